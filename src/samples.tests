@@ -4,6 +4,8 @@
 //     D F G   J
 //       L     T
 import ./board { Board, Key }
+import ./keymap
+import ./strokes
 
 pub const board_text = """
   R 1 0 left-index
@@ -15,6 +17,16 @@ pub const board_text = """
   T 4 2 right-thumb home
   """
 
-pub fn small_board() -> Board { board.parse(board_text) }
+pub fn small_board() -> Board {
+  board.parse(board_text) catch _ { panic("the board is valid") }
+}
 
 pub fn key(name: Str) -> Key { small_board().key_named(name) else panic("no such key") }
+
+pub fn name_of(wanted: Key) -> Text {
+  "R D F G J L T".words().first_where(name => key(name) == wanted) else panic("no such key")
+}
+
+pub fn strokes_in(keymap_text: Str) -> strokes.Repertoire {
+  strokes.repertoire(small_board(), keymap.parse(keymap_text, small_board()))
+}
