@@ -31,6 +31,13 @@ pub fn Point.distance(self, other: Point) -> Widths {
   Widths.units((across * across + down * down).isqrt())
 }
 
+pub fn Point.midpoint(self, other: Point) -> Point {
+  Point {
+    x: Widths.units((@x.units + other.x.units).floor_div(2)),
+    y: Widths.units((@y.units + other.y.units).floor_div(2)),
+  }
+}
+
 pub data Key { center: Point, finger: Finger }
 
 pub type Board {

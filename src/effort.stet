@@ -1,0 +1,146 @@
+// What it takes to go from one stroke to the next. A finger that a stroke doesn't use is at home
+// during it, so the two strokes alone decide what the move between them costs.
+import ./board { Board, Finger, Key, Point, Widths, finger_count }
+import ./strokes { Hold, Stroke }
+
+// A cost is the travel that takes the same effort. The range keeps totals from overflowing.
+pub type Cost = Widths where 0 <= it <= 1000
+
+pub data Costs { repeat: Cost, stretch: Cost, press: Cost, hold: Cost }
+
+// Neighboring fingers stretch when they're this much farther apart than their home keys, or more.
+const stretch_margin: Widths = 1
+
+const neighbors: List<(Finger, Finger)> = [
+  (:left_pinky, :left_ring),
+  (:left_ring, :left_middle),
+  (:left_middle, :left_index),
+  (:right_index, :right_middle),
+  (:right_middle, :right_ring),
+  (:right_ring, :right_pinky),
+]
+
+pub type Load {
+  pub readonly total: Int = 0,
+  pub readonly by_finger: [Int; finger_count] = [0; finger_count],
+}
+  // Per-finger presses add up to total presses exactly.
+  claim @by_finger.sum() == @total
+
+fn Load.press(edit self, finger: Finger, times: Int) {
+  claim @total == old @total + times
+  claim @by_finger[Int(finger)] == (old @by_finger)[Int(finger)] + times
+
+  @by_finger[Int(finger)] += times
+  @total += times
+}
+
+// The work in one move, or in many.
+pub data Tally {
+  presses: Load = Load {},
+  travel: Widths = 0,
+  repeats: Int = 0,
+  stretches: Int = 0,
+  layer_switches: Int = 0,
+  shifts: Int = 0,
+  combos: Int = 0,
+  holds: Int = 0,  // a held key counts once for each character that's typed while it's down
+}
+
+pub fn Tally.add(edit self, other: Tally, times: Int) {
+  for finger in Finger.all {
+    @presses.press(finger, other.presses.by_finger[Int(finger)] * times)
+  }
+
+  @travel += other.travel * times
+  @repeats += other.repeats * times
+  @stretches += other.stretches * times
+  @layer_switches += other.layer_switches * times
+  @shifts += other.shifts * times
+  @combos += other.combos * times
+  @holds += other.holds * times
+}
+
+pub fn Tally.effort(self, costs: Costs) -> Widths {
+  @travel
+    + costs.repeat * @repeats
+    + costs.stretch * @stretches
+    + costs.press * @presses.total
+    + costs.hold * @holds
+}
+
+pub fn measure(keyboard: Board, previous: Stroke, next: Stroke) -> Tally {
+  before = pose(previous)
+  after = pose(next)
+  new_holds = holds_to_press(previous, next)
+  Tally {
+    presses: load_of(new_holds, next.taps),
+    travel: Finger.all.sum(finger => travel(keyboard, finger, before, after)),
+    repeats: Finger.all.count(finger => is_repeat(finger, before, after)),
+    stretches: neighbors.count(((one, other)) => is_stretch(keyboard, one, other, before, after)),
+    layer_switches: new_holds.count(hold => hold.effect is :layer(_)),
+    shifts: new_holds.count(hold => hold.effect is :shift),
+    combos: Int(next.taps.size == 2),
+    holds: next.grip.holds.size,
+  }
+}
+
+fn holds_to_press(previous: Stroke, next: Stroke) -> List<Hold> {
+  kept = next.kept_from(previous)
+  next.grip.holds.filter(hold => not kept.has(hold))
+}
+
+fn load_of(holds: [Hold], taps: [Key]) -> Load {
+  claim result.total == holds.size + taps.size
+
+  var load = Load {}
+  for hold in holds { load.press(hold.key.finger, 1) }
+  for tap in taps { load.press(tap.finger, 1) }
+  load
+}
+
+// Where each finger is pressing, or none if it's resting.
+type Pose = [Point?; finger_count]
+
+fn pose(stroke: Stroke) -> Pose {
+  var places: Pose = [none; finger_count]
+  for hold in stroke.grip.holds { places[Int(hold.key.finger)] = hold.key.center }
+  for tap in stroke.taps {
+    // A finger that presses both keys of a combo lands between them.
+    edit place = places[Int(tap.finger)]
+    place = if place is some(first) { first.midpoint(tap.center) } else { tap.center }
+  }
+
+  places
+}
+
+fn travel(keyboard: Board, finger: Finger, before: Pose, after: Pose) -> Widths {
+  from = before[Int(finger)]
+  to = after[Int(finger)]
+  if from == to { return 0 }
+  home = home_of(keyboard, finger)
+  (from else home).distance(to else home)
+}
+
+fn is_repeat(finger: Finger, before: Pose, after: Pose) -> Bool {
+  before[Int(finger)] is not none and arrives(finger, before, after)
+}
+
+// Whether the finger presses somewhere that it wasn't already pressing.
+fn arrives(finger: Finger, before: Pose, after: Pose) -> Bool {
+  after[Int(finger)] is not none and after[Int(finger)] != before[Int(finger)]
+}
+
+// The two keys may be pressed together or one after the other. Staying stretched doesn't count
+// again.
+fn is_stretch(keyboard: Board, one: Finger, other: Finger, before: Pose, after: Pose) -> Bool {
+  if not arrives(one, before, after) and not arrives(other, before, after) { return false }
+  first = (after[Int(one)] else before[Int(one)]) else return false
+  second = (after[Int(other)] else before[Int(other)]) else return false
+  relaxed = home_of(keyboard, one).distance(home_of(keyboard, other))
+  first.distance(second) >= relaxed + stretch_margin
+}
+
+fn home_of(keyboard: Board, finger: Finger) -> Point {
+  keyboard.home(finger) else panic("a finger that has a key has a home")
+}
