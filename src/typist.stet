@@ -1,0 +1,92 @@
+// Types text on one layout in the cheapest way, and keeps count of the moves that it makes.
+import ./board { Board }
+import ./effort { Costs, Tally }
+import ./route { Leg }
+import ./strokes { Repertoire, Stroke }
+
+// Two characters in a row. None stands for the hands at rest, before or after a passage.
+pub data Pair { first: Char?, second: Char? }
+
+// The costs between a pair's strokes, and how often each (from, to) of them has been chosen.
+data Link { pair: Pair, leg: Frozen<Leg>, uses: Map<(Size, Size), Int> = Map() }
+
+pub type Typist {
+  keyboard: Board,
+  repertoire: Repertoire,
+  costs: Costs,
+  resting: List<Stroke> = [strokes.rest()],
+  links: List<Link> = [],
+  link_ids: Map<Pair, Size> = Map(),
+}
+
+pub fn Typist.new(take keyboard: Board, take repertoire: Repertoire, costs: Costs) -> Typist {
+  Typist { keyboard, repertoire, costs }
+}
+
+pub fn Typist.alphabet(self) -> Set<Char> { Set.of(@repertoire.keys()) }
+
+// The hands start and finish at home. Every character has to be in the alphabet.
+pub fn Typist.type_passage(edit self, passage: Str) {
+  var previous: Char? = none, undecided = List<Size>()
+  for character in passage.chars {
+    @advance(Pair { first: previous, second: character }, edit undecided)
+    previous = character
+  }
+
+  @advance(Pair { first: previous, second: none }, edit undecided)
+}
+
+// Every route passes through a character that has just one stroke, so nothing after it can change
+// the choices before it. Settling them there keeps a very long line from filling memory.
+fn Typist.advance(edit self, pair: Pair, edit undecided: List<Size>) {
+  id = @link_id(pair)
+  undecided.push(id)
+  if @links[id].leg.costs.size == 1 {
+    @settle(undecided)
+    undecided.clear()
+  }
+}
+
+fn Typist.settle(edit self, ids: [Size]) {
+  choices = route.cheapest(ids.map(id => @links[id].leg))
+  for at, id in ids { @links[id].uses.increment((choices[at], choices[at + 1])) }
+}
+
+// A pair's costs are worked out the first time that it's met.
+fn Typist.link_id(edit self, pair: Pair) -> Size {
+  if @link_ids.get(pair) is some(id) { return id }
+  sources = @strokes_for(pair.first)
+  costs = @strokes_for(pair.second).map(to => {
+    sources.map(from => effort.measure(@keyboard, from, to).effort(@costs).units)
+  })
+
+  id = @links.size
+  @links.push(Link { pair, leg: Frozen.of(Leg { from_count: sources.size, costs }) })
+  @link_ids[pair] = id
+  id
+}
+
+fn Typist.strokes_for(self, character: Char?) -> [Stroke] {
+  wanted = character else return @resting
+  @repertoire.get(wanted) else panic("a passage has only characters that the layout can type")
+}
+
+// The work so far, divided among the pairs that caused it.
+pub fn Typist.work_by_pair(self) -> Map<Pair, Tally> {
+  Map.of(@links, link => {
+    sources = @strokes_for(link.pair.first)
+    targets = @strokes_for(link.pair.second)
+    var work = Tally {}
+    for (from, to), times in link.uses {
+      work.add(effort.measure(@keyboard, sources[from], targets[to]), times)
+    }
+
+    (link.pair, work)
+  })
+}
+
+pub fn Typist.total_work(self) -> Tally {
+  var total = Tally {}
+  for _, work in @work_by_pair() { total.add(work, 1) }
+  total
+}

@@ -1,0 +1,41 @@
+import ./samples { small_board, strokes_in }
+
+const usual = Costs { repeat: 3, stretch: 2, press: 1, hold: 0.25 }
+
+fn work(keymap_text: Str, passages: [Str], costs: Costs = usual) -> Tally {
+  var hands = Typist(small_board(), strokes_in(keymap_text), costs)
+  for passage in passages { hands.type_passage(passage) }
+  hands.total_work()
+}
+
+const two_ways = """
+  layer base
+    r d f g j [num] --
+    combo D R 1
+  layer num
+    -- -- 2 -- 1 __ --
+  """
+
+test "a lone symbol takes its combo, and a run of them takes the layer" {
+  dear_holds = Costs { ..usual, press: 5, hold: 2.5 }
+  expect work(two_ways, ["j1j"], dear_holds) is Tally { combos: 1, layer_switches: 0, .. }
+  expect work(two_ways, ["j1111j"], dear_holds) is Tally { combos: 0, layer_switches: 1, .. }
+}
+
+test "a shift key is chosen with the rest of the line in view" {
+  text = "layer base\n r d[shift] f g j[shift] -- --"
+  expect work(text, [each("FFFFJ", "FFFFD")]).shifts == 1
+  expect work(text, ["JFFFD"]).shifts == 2
+}
+
+test "a finger lets go of its layer to type, and presses it again afterward" {
+  text = "layer base\n r d [num] g j -- --\n layer num\n __ __ __ __ 1 __ __"
+  expect work(text, ["1d1"]) is Tally { layer_switches: 1, repeats: 0, .. }
+  expect work(text, ["1r1"]) is Tally { layer_switches: 2, repeats: 2, .. }
+}
+
+test "nothing carries over from one passage to the next" {
+  expect work(two_ways, ["r", "g"]).travel == 4 and work(two_ways, ["r", "g"]).repeats == 0
+  expect work(two_ways, ["2", "2"]).layer_switches == 2
+  expect work(two_ways, [""]) == Tally {}
+}
