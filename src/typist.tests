@@ -1,3 +1,6 @@
+import random
+import ./board { Widths }
+import ./model
 import ./samples { small_board, strokes_in }
 
 const usual = Costs { repeat: 3, stretch: 2, press: 1, hold: 0.25 }
@@ -38,4 +41,44 @@ test "nothing carries over from one passage to the next" {
   expect work(two_ways, ["r", "g"]).travel == 4 and work(two_ways, ["r", "g"]).repeats == 0
   expect work(two_ways, ["2", "2"]).layer_switches == 2
   expect work(two_ways, [""]) == Tally {}
+}
+
+fn compare_with_model(seed: u64) {
+  var rng = random.new(seed)
+  layout = model.random_layout(edit rng)
+  prices = model.Prices {
+    repeat: 1000 * rng.below(5),
+    stretch: 1000 * rng.below(5),
+    press: 1000 * rng.below(4),
+    hold: 250 * rng.below(3),
+  }
+
+  costs = Costs {
+    repeat: Widths.units(prices.repeat),
+    stretch: Widths.units(prices.stretch),
+    press: Widths.units(prices.press),
+    hold: Widths.units(prices.hold),
+  }
+
+  var hands = Typist(small_board(), strokes_in(layout.file_text()), costs)
+  typable = "abc1!ABC".char_list().filter(each => layout.least_effort("{each}", prices) is not none)
+  expect hands.alphabet() == Set.of(typable)
+  if typable.is_empty() { return }
+
+  var expected = 0, typed = 0
+  for _ in 0..3 {
+    var line = ""
+    for _ in 0..rng.below(9) { line.push_char(typable[rng.below(typable.size)]) }
+    hands.type_passage(line)
+    expected += layout.least_effort(line, prices) else panic("each character can be typed")
+    typed += line.size
+  }
+
+  total = hands.total_work()
+  expect total.effort(costs).units == expected
+  expect total.presses.by_finger.sum() == typed + total.combos + total.shifts + total.layer_switches
+}
+
+test "on any keymap, the effort is the least that a slow typist can find" (seed: u64) {
+  compare_with_model(seed)
 }
