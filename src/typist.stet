@@ -1,5 +1,6 @@
 // Types text on one layout in the cheapest way, and keeps count of the moves that it makes.
 import ./board { Board }
+import ./coverage { Alphabet }
 import ./effort { Costs, Tally }
 import ./route { Leg }
 import ./strokes { Repertoire, Stroke }
@@ -23,12 +24,12 @@ pub fn Typist.new(take keyboard: Board, take repertoire: Repertoire, costs: Cost
   Typist { keyboard, repertoire, costs }
 }
 
-pub fn Typist.alphabet(self) -> Set<Char> { Set.of(@repertoire.keys()) }
+pub fn Typist.alphabet(self) -> Alphabet { Set.of(@repertoire.keys()) }
 
 // The hands start and finish at home. Every character has to be in the alphabet.
-pub fn Typist.type_passage(edit self, passage: Str) {
+pub fn Typist.type_passage(edit self, passage: [Char]) {
   var previous: Char? = none, undecided = List<Size>()
-  for character in passage.chars {
+  for character in passage {
     @advance(Pair { first: previous, second: character }, edit undecided)
     previous = character
   }

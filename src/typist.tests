@@ -7,7 +7,7 @@ const usual = Costs { repeat: 3, stretch: 2, press: 1, hold: 0.25 }
 
 fn work(keymap_text: Str, passages: [Str], costs: Costs = usual) -> Tally {
   var hands = Typist(small_board(), strokes_in(keymap_text), costs)
-  for passage in passages { hands.type_passage(passage) }
+  for passage in passages { hands.type_passage(passage.char_list()) }
   hands.total_work()
 }
 
@@ -69,7 +69,7 @@ fn compare_with_model(seed: u64) {
   for _ in 0..3 {
     var line = ""
     for _ in 0..rng.below(9) { line.push_char(typable[rng.below(typable.size)]) }
-    hands.type_passage(line)
+    hands.type_passage(line.char_list())
     expected += layout.least_effort(line, prices) else panic("each character can be typed")
     typed += line.size
   }
