@@ -4,8 +4,11 @@
 //     D F G   J
 //       L     T
 import ./board { Board, Key }
+import ./effort { Costs }
 import ./keymap
 import ./strokes
+
+pub const usual_costs = Costs { repeat: 3, stretch: 2, press: 1, hold: 0.25 }
 
 pub const board_text = """
   R 1 0 left-index

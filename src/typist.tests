@@ -1,11 +1,9 @@
 import random
 import ./board { Widths }
 import ./model
-import ./samples { small_board, strokes_in }
+import ./samples { small_board, strokes_in, usual_costs }
 
-const usual = Costs { repeat: 3, stretch: 2, press: 1, hold: 0.25 }
-
-fn work(keymap_text: Str, passages: [Str], costs: Costs = usual) -> Tally {
+fn work(keymap_text: Str, passages: [Str], costs: Costs = usual_costs) -> Tally {
   var hands = Typist(small_board(), strokes_in(keymap_text), costs)
   for passage in passages { hands.type_passage(passage.char_list()) }
   hands.total_work()
@@ -20,7 +18,7 @@ const two_ways = """
   """
 
 test "a lone symbol takes its combo, and a run of them takes the layer" {
-  dear_holds = Costs { ..usual, press: 5, hold: 2.5 }
+  dear_holds = Costs { ..usual_costs, press: 5, hold: 2.5 }
   expect work(two_ways, ["j1j"], dear_holds) is Tally { combos: 1, layer_switches: 0, .. }
   expect work(two_ways, ["j1111j"], dear_holds) is Tally { combos: 0, layer_switches: 1, .. }
 }
