@@ -1,0 +1,126 @@
+// Lays out the results for a terminal.
+import unicode { Align }
+import ./board { Widths }
+import ./comparison { Results, Score }
+
+pub fn render(results: Results, files_read: Int) -> Text {
+  var sections: List<Text> = [overview(results, files_read)]
+  if results.ranked_characters > 0 { sections.push(ranking(results)) }
+  sections.push(missing_characters(results.scores))
+  sections.join("\n")
+}
+
+fn overview(results: Results, files_read: Int) -> Text {
+  ranked = results.ranked_characters
+  rows: List<List<Text>> = [
+    ["files read", files_read.with_commas()],
+    ["characters", results.characters.with_commas()],
+    ["ranked", ranked.with_commas(), "every layout can type these"],
+    ["left out", (results.characters - ranked).with_commas()],
+  ]
+
+  section("Text", unicode.format_table(rows, [:left, :right]))
+}
+
+fn ranking(results: Results) -> Text {
+  scores = results.scores
+  costs = results.costs
+  columns: List<List<Text>> = [
+    scores.map(score => score.name),
+    placed_lengths(scores.map(score => score.work.effort(costs))),
+    placed_lengths(scores.map(score => score.work.travel)),
+    placed_counts(scores.map(score => score.work.repeats)),
+    placed_counts(scores.map(score => score.work.stretches)),
+  ]
+
+  rows = List.filled_by(scores.size, row => columns.map(column => column[row]))
+  formula = "effort = travel in key widths + {exact(costs.repeat)} a repeat"
+    + " + {exact(costs.stretch)} a stretch + {exact(costs.press)} a press + {exact(costs.hold)} a hold\n"
+  headings: List<Text> = ["layout", "effort", "travel", "same-finger repeats", "stretches"]
+  section("Ranking (#1 is the least)", number_table(headings, rows) + formula)
+}
+
+fn placed_lengths(lengths: [Widths]) -> List<Text> {
+  places = comparison.places(lengths.map(length => length.units))
+  List.filled_by(lengths.size, at => "{rounded(lengths[at])} #{places[at]}")
+}
+
+fn placed_counts(counts: [Int]) -> List<Text> {
+  places = comparison.places(counts)
+  List.filled_by(counts.size, at => "{counts[at].with_commas()} #{places[at]}")
+}
+
+const missing_per_row = 5
+
+fn missing_characters(scores: [Score]) -> Text {
+  sections = scores.map(score => {
+    cells =
+      score.missing.map(count => "{identified(count.character)} ({count.times.with_commas()})")
+    rows = cells.chunks(missing_per_row).map(row => copy row)
+    total = score.missing.sum(count => count.times).with_commas()
+    section("Characters that {score.name} can't type: {total}", unicode.format_table(rows, []))
+  })
+
+  sections.join("")
+}
+
+// Outside ASCII many characters look alike, so those get their code too.
+fn identified(character: Char) -> Text {
+  if Int(character) > 127 and is_visible(character) {
+    "{character} {code(character)}"
+  } else {
+    shown(character)
+  }
+}
+
+fn shown(character: Char) -> Text {
+  match character {
+    ' ' => "space"
+    '\t' => "tab"
+    '\n' => "enter"
+    else => if is_visible(character) { "{character}" } else { code(character) }
+  }
+}
+
+fn is_visible(character: Char) -> Bool {
+  unicode.is_printable(character)
+    and unicode.char_width(character) > 0
+    and not unicode.is_default_ignorable(character)
+}
+
+fn code(character: Char) -> Text { "U+{Int(character).hex(4).upper_ascii()}" }
+
+fn exact(length: Widths) -> Text { length.text().without_trailing_zeros() }
+
+type Tenths = Decimal(1)
+
+fn rounded(length: Widths) -> Text {
+  tenths = Tenths.from_decimal(length, :half_up) else panic("dropping decimals can't overflow")
+  tenths.text().with_commas()
+}
+
+// A table with labels in its first column, and numbers in the others.
+fn number_table(take headings: List<Text>, take rows: List<List<Text>>) -> Text {
+  alignments =
+    List.filled_by(headings.size, column => if column == 0 { Align.left } else { Align.right })
+  rows.insert(0, headings)
+  unicode.format_table(rows, alignments)
+}
+
+fn section(title: Str, body: Str) -> Text {
+  var text = "{title}\n"
+  for line in body.lines() { text += "  {line}\n" }
+  text
+}
+
+test identified {
+  '{'       => "\{"
+  '\t'      => "tab"
+  '’'       => "’ U+2019"
+  '😀'      => "😀 U+1F600"
+  '\u{1b}'  => "U+001B"
+  '\u{a0}'  => "U+00A0"
+  '\u{301}' => "U+0301"
+}
+
+expect rounded(1234.55) == "1,234.6" and exact(10) == "10" and exact(0) == "0"
