@@ -12,12 +12,14 @@ import ./report
 import ./syntax { Mistake }
 
 type Keymaps = List<cli.File> where it.size > 0
+type RowCount = Size where it >= 1
 
 // Types your own text on several keyboard layouts, and ranks them by effort.
 data Options {
   folder: cli.File,        // your writing and code
   board: cli.File,         // where the keys are, and which finger presses each
   keymaps: Keymaps,        // the layouts to compare
+  top: RowCount = 5,       // show the N worst sequences of each kind
   repeat_cost: Cost = 3,   // cost of a same-finger repeat, in key widths of travel
   stretch_cost: Cost = 2,  // cost of a stretch
   press_cost: Cost = 1,    // cost of a press
@@ -69,7 +71,7 @@ fn run(options: Options) -> u8 {
   }
 
   results = compared.results()
-  io.with_stdout(add => add(report.render(results, files.files_read))) catch e {
+  io.with_stdout(add => add(report.render(results, files.files_read, options.top))) catch e {
     return io.report(output_lost, "effort: the report is incomplete: {e}")
   }
 

@@ -46,6 +46,36 @@ test "the report, worked out by hand" with scenarios {
       far     23.4 #2  7.4 #2                 1 #2       2 #2
       effort = travel in key widths + 3 a repeat + 2 a stretch + 1 a press + 0.25 a hold
 
+    Layers and combos
+      layout  layer switches  shifts  holds  combos
+      near                 1       0      2       0
+      far                  0       0      0       2
+
+    Presses by finger
+      finger            near       far
+      left-pinky    0   0.0%  0   0.0%
+      left-ring     0   0.0%  0   0.0%
+      left-middle   2  25.0%  3  33.3%
+      left-index    1  12.5%  5  55.6%
+      left-thumb    1  12.5%  0   0.0%
+      right-thumb   1  12.5%  1  11.1%
+      right-index   3  37.5%  0   0.0%
+      right-middle  0   0.0%  0   0.0%
+      right-ring    0   0.0%  0   0.0%
+      right-pinky   0   0.0%  0   0.0%
+      total         8 100.0%  9 100.0%
+
+    Worst sequences on near
+      travel  |  same-finger repeats  |  stretches
+      none    |  none                 |  none
+
+    Worst sequences on far
+      travel        |  same-finger repeats  |  stretches
+      1.4  a b      |  1  a b               |  1  b space
+      1.0  ( enter  |                       |  1  space (
+      1.0  b space  |                       |
+      1.0  space (  |                       |
+
     Characters that near can't type: 3
       é U+00E9 (2)  A (1)
     Characters that far can't type: 3
@@ -54,6 +84,13 @@ test "the report, worked out by hand" with scenarios {
     """
   with_tool(() => {
     expect run_command(both) == CommandResult { stdout: expected }
+  })
+}
+
+test "--top limits the sequences to the worst" with scenarios {
+  with_tool(() => {
+    expect run_command("{both} --top 1").stdout.contains("1  b space\n\n")
+    expect run_command("{both} --top 0").exit_code == 2
   })
 }
 

@@ -1,11 +1,20 @@
 // Lays out the results for a terminal.
 import unicode { Align }
-import ./board { Widths }
+import ./board { Finger, Widths }
 import ./comparison { Results, Score }
+import ./effort { Load, Tally }
+import ./typist { Pair }
 
-pub fn render(results: Results, files_read: Int) -> Text {
+// `top` is how many of each layout's worst sequences are shown.
+pub fn render(results: Results, files_read: Int, top: Size) -> Text {
   var sections: List<Text> = [overview(results, files_read)]
-  if results.ranked_characters > 0 { sections.push(ranking(results)) }
+  if results.ranked_characters > 0 {
+    sections.push(ranking(results))
+    sections.push(layers_and_combos(results.scores))
+    sections.push(finger_load(results.scores))
+    for score in results.scores { sections.push(worst_sequences(score, top)) }
+  }
+
   sections.push(missing_characters(results.scores))
   sections.join("\n")
 }
@@ -48,6 +57,77 @@ fn placed_lengths(lengths: [Widths]) -> List<Text> {
 fn placed_counts(counts: [Int]) -> List<Text> {
   places = comparison.places(counts)
   List.filled_by(counts.size, at => "{counts[at].with_commas()} #{places[at]}")
+}
+
+fn layers_and_combos(scores: [Score]) -> Text {
+  rows = scores.map(score => {
+    work = score.work
+    counts = [work.layer_switches, work.shifts, work.holds, work.combos]
+    labeled(score.name, counts.map(count => count.with_commas()))
+  })
+
+  section(
+    "Layers and combos",
+    number_table(["layout", "layer switches", "shifts", "holds", "combos"], rows),
+  )
+}
+
+fn finger_load(scores: [Score]) -> Text {
+  var rows = Finger.all.map(finger => {
+    labeled(finger.label, scores.map(score => share(score.work.presses, finger)))
+  })
+
+  rows.push(
+    labeled("total", scores.map(score => "{score.work.presses.total.with_commas()} 100.0%"))
+  )
+  section(
+    "Presses by finger",
+    number_table(labeled("finger", scores.map(score => score.name)), rows),
+  )
+}
+
+fn share(load: Load, finger: Finger) -> Text {
+  presses = load.by_finger[Int(finger)]
+  percent = 100.0 * F64(presses) / F64(load.total)
+  "{presses.with_commas()} {percent.to_fixed(1).pad_start(5)}%"
+}
+
+fn worst_sequences(score: Score, top: Size) -> Text {
+  pairs = score.work_by_pair
+  columns: List<List<Text>> = [
+    worst(pairs, top, work => work.travel.units, units => rounded(Widths.units(units))),
+    worst(pairs, top, work => work.repeats, count => count.with_commas()),
+    worst(pairs, top, work => work.stretches, count => count.with_commas()),
+  ]
+
+  var rows: List<List<Text>> = [["travel", "|", "same-finger repeats", "|", "stretches"]]
+  for row in 0..top {
+    if columns.all(column => row >= column.size) { break }
+    cells = columns.map(column => if row < column.size { column[row] } else { "" })
+    rows.push([cells[0], "|", cells[1], "|", cells[2]])
+  }
+
+  section("Worst sequences on {score.name}", unicode.format_table(rows, []))
+}
+
+// A column of the pairs of characters that add the most to one measure over the whole text.
+fn worst(
+  pairs: Map<Pair, Tally>,
+  top: Size,
+  amount: fn(Tally) -> Int,
+  format: fn(Int) -> Text,
+) -> List<Text> {
+  var found = List<(Int, Text)>()
+  for pair, work in pairs {
+    if pair.first is some(first) and pair.second is some(second) and amount(work) > 0 {
+      found.push((amount(work), "{shown(first)} {shown(second)}"))
+    }
+  }
+
+  if found.is_empty() { return ["none"] }
+  found.sort_by(((total, sequence)) => (-total, sequence[..]))
+  width = format(found[0].0).size
+  found.first_items(top).map(((total, sequence)) => "{format(total).pad_start(width)}  {sequence}")
 }
 
 const missing_per_row = 5
@@ -97,6 +177,11 @@ type Tenths = Decimal(1)
 fn rounded(length: Widths) -> Text {
   tenths = Tenths.from_decimal(length, :half_up) else panic("dropping decimals can't overflow")
   tenths.text().with_commas()
+}
+
+fn labeled(label: Str, take cells: List<Text>) -> List<Text> {
+  cells.insert(0, label)
+  cells
 }
 
 // A table with labels in its first column, and numbers in the others.
