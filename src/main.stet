@@ -12,7 +12,7 @@ import ./report
 import ./syntax { Mistake }
 
 type Keymaps = List<cli.File> where it.size > 0
-type RowCount = Size where it >= 1
+type RowCount = Int where it >= 1
 
 // Types your own text on several keyboard layouts, and ranks them by effort.
 data Options {

@@ -6,7 +6,7 @@ import ./effort { Load, Tally }
 import ./typist { Pair }
 
 // `top` is how many of each layout's worst sequences are shown.
-pub fn render(results: Results, files_read: Int, top: Size) -> Text {
+pub fn render(results: Results, files_read: Int, top: Int) -> Text {
   var sections: List<Text> = [overview(results, files_read)]
   if results.ranked_characters > 0 {
     sections.push(ranking(results))
@@ -92,7 +92,7 @@ fn share(load: Load, finger: Finger) -> Text {
   "{presses.with_commas()} {percent.to_fixed(1).pad_start(5)}%"
 }
 
-fn worst_sequences(score: Score, top: Size) -> Text {
+fn worst_sequences(score: Score, top: Int) -> Text {
   pairs = score.work_by_pair
   columns: List<List<Text>> = [
     worst(pairs, top, work => work.travel.units, units => rounded(Widths.units(units))),
@@ -113,7 +113,7 @@ fn worst_sequences(score: Score, top: Size) -> Text {
 // A column of the pairs of characters that add the most to one measure over the whole text.
 fn worst(
   pairs: Map<Pair, Tally>,
-  top: Size,
+  top: Int,
   amount: fn(Tally) -> Int,
   format: fn(Int) -> Text,
 ) -> List<Text> {
