@@ -18,3 +18,20 @@
 4. Rankings use only text that every layout can type, and all of that text.
 5. Per-finger presses add up to total presses exactly.
 6. A layout never ranks behind one that did worse, and layouts that tie share a place.
+
+## Other rules that a user would notice
+- A line ending, LF or CR LF, is one press of enter. A CR by itself is a character like any other.
+- Indentation is typed in full, as if the editor added none.
+- Text and keymaps are normalized to NFC, and a byte-order mark is dropped. A character is one code point.
+- A file with a zero byte in it isn't text. A file or folder that can't be read stops the run.
+- One finger can press both keys of a combo if they're at most 1.5 key widths apart. It lands between
+  them, and is charged two presses. A keymap that asks for a wider reach is refused.
+- Shift with tab or enter types nothing. Any other character with no shifted form is unchanged.
+- Two keys for the same layer, or two shift keys, are never held at once.
+- A key that was reached through a layer is let go when that layer's key is.
+- Thumbs never count in a stretch, and staying stretched doesn't count again.
+- The worst sequences are pairs of characters, ordered by what they add over the whole text. The
+  moves from and to home at a passage's ends are in the totals, but belong to no pair.
+- Places go by exact amounts, so two layouts can show the same rounded number and different places.
+  Layouts with equal effort are listed by name.
+- Positions are from -1000 to 1000 and costs from 0 to 1000, with at most three decimals.
