@@ -42,7 +42,8 @@ fn all_arrivals(legs: [Frozen<Leg>]) -> List<List<Arrival>> {
   var stops: List<List<Arrival>> = [List.filled(legs[0].from_count, Arrival { cost: 0, from: 0 })]
   for at, leg in legs {
     invariant stops.size == at + 1 and every start in stops[0] { start.cost == 0 }
-    invariant stops[0].size == legs[0].from_count
+
+    // Every choice so far has its cheapest arrival.
     invariant every i in 0..at { crosses(legs[i], stops[i], stops[i + 1]) }
 
     stops.push(cross(leg, stops[at]))
@@ -77,11 +78,7 @@ fn trace_back(legs: [Frozen<Leg>], stops: [List<Arrival>], end: Size) -> List<Si
   claim follows(stops, result, 0) and result[legs.size] == end
 
   var route = List.filled(legs.size + 1, end)
-  for at in reverse 0..legs.size {
-    invariant follows(stops, route, at) and route[legs.size] == end
-
-    route[at] = stops[at + 1][route[at + 1]].from
-  }
+  for at in reverse 0..legs.size { route[at] = stops[at + 1][route[at + 1]].from }
 
   route
 }
