@@ -26,8 +26,10 @@ pub fn Typist.new(take keyboard: Board, take repertoire: Repertoire, costs: Cost
 
 pub fn Typist.alphabet(self) -> Alphabet { Set.of(@repertoire.keys()) }
 
-// The hands start and finish at home. Every character has to be in the alphabet.
+// The hands start and finish at home.
 pub fn Typist.type_passage(edit self, passage: [Char]) {
+  require passage.all(character => @repertoire.has(character))
+
   var previous: Char? = none, undecided = List<Size>()
   for character in passage {
     @advance(Pair { first: previous, second: character }, edit undecided)
