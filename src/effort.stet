@@ -77,7 +77,7 @@ pub fn measure(keyboard: Board, previous: Stroke, next: Stroke) -> Tally {
     presses: load_of(new_holds, next.taps),
     travel: Finger.all.sum(finger => travel(keyboard, finger, before, after)),
     repeats: Finger.all.count(finger => is_repeat(finger, before, after)),
-    stretches: neighbors.count(((one, other)) => is_stretch(keyboard, one, other, before, after)),
+    stretches: count_stretches(keyboard, before, after),
     layer_switches: new_holds.count(hold => hold.effect is :layer(_)),
     shifts: new_holds.count(hold => hold.effect is :shift),
     combos: Int(next.taps.size == 2),
@@ -129,6 +129,25 @@ fn is_repeat(finger: Finger, before: Pose, after: Pose) -> Bool {
 // Whether the finger presses somewhere that it wasn't already pressing.
 fn arrives(finger: Finger, before: Pose, after: Pose) -> Bool {
   after[Int(finger)] is not none and after[Int(finger)] != before[Int(finger)]
+}
+
+fn count_stretches(keyboard: Board, before: Pose, after: Pose) -> Int {
+  // Each pair of neighboring fingers is tried once, and no other pair is.
+  claim result
+    == stretches_on(keyboard, left_hand, before, after)
+      + stretches_on(keyboard, right_hand, before, after)
+
+  neighbors.count(((one, other)) => is_stretch(keyboard, one, other, before, after))
+}
+
+// The fingers of each hand in order, without the thumb. Only the claim above uses these.
+const left_hand: [Finger; 4] = [:left_pinky, :left_ring, :left_middle, :left_index]
+const right_hand: [Finger; 4] = [:right_index, :right_middle, :right_ring, :right_pinky]
+
+spec fn stretches_on(keyboard: Board, hand: [Finger; 4], before: Pose, after: Pose) -> Int {
+  Int(is_stretch(keyboard, hand[0], hand[1], before, after))
+    + Int(is_stretch(keyboard, hand[1], hand[2], before, after))
+    + Int(is_stretch(keyboard, hand[2], hand[3], before, after))
 }
 
 // The two keys may be pressed together or one after the other. Staying stretched doesn't count

@@ -1,3 +1,5 @@
+import ./board
+import ./keymap
 import ./samples { small_board, strokes_in }
 
 const sample = """
@@ -35,6 +37,29 @@ test "a stretch is neighbors a key farther apart than at home, in turn or togeth
   expect move('d', 'g').stretches == 1 and move('g', 'd').stretches == 1
   expect move(none, 'x').stretches == 1 and move('x', 'x').stretches == 0
   expect move('d', 'r').stretches == 0 and move('j', 'g').stretches == 0
+}
+
+// Counts the stretches in a move on a board with two fingers, whose home keys a and b are two key
+// widths apart. Key c is `reach` beyond b, and x is the combo of a and c.
+fn stretches(one: Finger, other: Finger, reach: Str, from: Char, to: Char) -> Int {
+  keyboard =
+    board.parse("A -2 0 {one.label} home\nB 0 0 {other.label} home\nC {reach} 0 {other.label}")
+  all = strokes.repertoire(keyboard, keymap.parse("layer base\n a b c\n combo A C x", keyboard))
+  measure(keyboard, all[from][0], all[to][0]).stretches
+}
+
+test "any two fingers stretch if they're side by side on a hand, and neither is a thumb" {
+  one = each(Finger.all)
+  other = each(Finger.all.filter(finger => finger != one))
+  hands =
+    "left-pinky left-ring left-middle left-index, right-index right-middle right-ring right-pinky"
+  expected =
+    Int(hands.contains("{one.label} {other.label}") or hands.contains("{other.label} {one.label}"))
+  expect stretches(one, other, "1", 'a', 'c') == expected
+  expect stretches(one, other, "1", 'c', 'a') == expected
+  expect stretches(one, other, "1", 'b', 'x') == expected
+  expect stretches(one, other, "1", 'x', 'x') == 0
+  expect stretches(one, other, "0.999", 'a', 'c') == 0
 }
 
 test "a held key is pressed once, however long it stays down" {
