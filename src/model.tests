@@ -1,48 +1,105 @@
-// A slow typist for the sample board, who tries every order of releasing and pressing keys. It
-// shares no code with the real one. Lengths and costs are in thousandths of a key width.
+// A slow typist, who tries every order of releasing and pressing keys. It shares no code with the
+// real one. Lengths and costs are in thousandths of a key width.
 import random
 
-// The (x, y, finger) of R, D, F, G, J, L and T, and each finger's home. Fingers 0 and 1 are
-// neighbors.
-const keys: List<(Int, Int, Int)> = [
-  (1000, 0, 1),
-  (0, 1000, 0),
-  (1000, 1000, 1),
-  (2000, 1000, 1),
-  (4000, 1000, 2),
-  (1000, 2000, 3),
-  (4000, 2000, 4),
-]
+const finger_names: List<Text> = "pinky ring middle index thumb".words().map(name => "left-{name}")
+  + "thumb index middle ring pinky".words().map(name => "right-{name}")
 
-const homes: List<Spot> = [(0, 1000), (1000, 1000), (4000, 1000), (1000, 2000), (4000, 2000)]
-const key_names = "RDFGJLT".char_list()
+const thumbs = [4, 5]
+const key_names = "RDFGJLTUVWXYZ".char_list()
 const hold_names: List<Text> = ["shift", "layer1", "layer2"]
 
 type Spot = (Int, Int)
 type Held = List<(Int, Int)>  // each key, with an index into hold_names
 type Hands = List<Spot?>
 
+data Button { spot: Spot, finger: Int, is_home: Bool }
+pub data Keyboard { keys: List<Button> }
 data Cell { tap: Char?, hold: Int? }
 data Chord { layer: Int, keys: List<Int>, output: Char }
-pub data Layout { layers: List<List<Cell?>>, chords: List<Chord> }
+pub data Layout { keys: List<Button>, layers: List<List<Cell?>>, chords: List<Chord> }
 pub data Prices { repeat: Int, stretch: Int, press: Int, hold: Int }
 
+// The board in samples.tests.
+pub fn small_keyboard() -> Keyboard {
+  Keyboard {
+    keys: [
+      Button { spot: (1000, 0), finger: 3, is_home: false },
+      Button { spot: (0, 1000), finger: 2, is_home: true },
+      Button { spot: (1000, 1000), finger: 3, is_home: true },
+      Button { spot: (2000, 1000), finger: 3, is_home: false },
+      Button { spot: (4000, 1000), finger: 6, is_home: true },
+      Button { spot: (1000, 2000), finger: 4, is_home: true },
+      Button { spot: (4000, 2000), finger: 5, is_home: true },
+    ],
+  }
+}
+
+// A board for a run of two to ten fingers, with some keys that take a reach. Most positions are on
+// a grid, so that reaches often tie, or come exactly to the limit of a stretch.
+pub fn random_keyboard(edit rng: random.Rng) -> Keyboard {
+  finger_count = 2 + rng.below(9)
+  first_finger = rng.below(11 - finger_count)
+  key_count = finger_count + 3
+  var keys = List<Button>()
+  while keys.size < key_count {
+    is_home = keys.size < finger_count
+    finger = first_finger + if is_home { keys.size } else { rng.below(finger_count) }
+    reach = if is_home { 0 } else { rng.below(5) - 2 }
+    nudge = if rng.below(4) == 0 { rng.below(3) - 1 } else { 0 }
+    spot = (1000 * (finger + reach - 5) + nudge, [0, 0, -1000, 375][rng.below(4)])
+    if keys.all(key => key.spot != spot) { keys.push(Button { spot, finger, is_home }) }
+  }
+
+  rng.shuffle(edit keys)
+  Keyboard { keys }
+}
+
+pub fn Keyboard.file_text(self) -> Text {
+  var text = ""
+  for at, key in @keys {
+    position = "{thousandths(key.spot.0)} {thousandths(key.spot.1)}"
+    home = if key.is_home { "home" } else { "" }
+    text += "{key_names[at]} {position} {finger_names[key.finger]} {home}\n"
+  }
+
+  text
+}
+
+pub fn thousandths(amount: Int) -> Text {
+  sign = if amount < 0 { "-" } else { "" }
+  "{sign}{amount.abs() / 1000}.{(amount.abs() % 1000).zero_pad(3)}"
+}
+
+pub fn random_prices(edit rng: random.Rng) -> Prices {
+  Prices {
+    repeat: 1000 * rng.below(5),
+    stretch: 1000 * rng.below(5),
+    press: 1000 * rng.below(4),
+    hold: 250 * rng.below(3),
+  }
+}
+
 // There are few characters, so that most can be typed in several ways.
-pub fn random_layout(edit rng: random.Rng) -> Layout {
+pub fn random_layout(keyboard: Keyboard, edit rng: random.Rng) -> Layout {
+  keys = keyboard.keys
   letters = "abc1!".char_list()
-  var layout = Layout { layers: [], chords: [] }
+  var layout = Layout { keys, layers: [], chords: [] }
   for layer in 0..3 {
     var cells = List<Cell?>()
     for _ in keys {
       tap: Char? = if rng.below(4) == 0 { none } else { letters[rng.below(5)] }
-      hold: Int? = if rng.below(3) == 0 { rng.below(3) } else { none }
+      hold: Int? = if rng.below(3 * keys.size) < 7 { rng.below(3) } else { none }
       cells.push(if rng.below(3) == 0 { none } else { Cell { tap, hold } })
     }
 
-    first = rng.below(7)
-    second = (first + 1 + rng.below(6)) % 7
+    first = rng.below(keys.size)
+    second = (first + 1 + rng.below(keys.size - 1)) % keys.size
     layout.layers.push(cells)
-    layout.chords.push(Chord { layer, keys: [first, second], output: letters[rng.below(5)] })
+    if keys[first].finger != keys[second].finger
+        or gap(keys[first].spot, keys[second].spot) <= 1500 {
+      layout.chords.push(Chord { layer, keys: [first, second], output: letters[rng.below(5)] })
+    }
   }
 
   layout
@@ -80,14 +137,16 @@ fn Layout.cell(self, key: Int, held: Held) -> Cell {
   Cell { tap: none, hold: none }
 }
 
-fn is_free(key: Int, held: Held) -> Bool { held.all(hold => keys[hold.0].2 != keys[key].2) }
+fn Layout.is_free(self, key: Int, held: Held) -> Bool {
+  held.all(hold => @keys[hold.0].finger != @keys[key].finger)
+}
 
 // All that can be held after any number of further presses.
 fn Layout.pressing_on(self, held: Held) -> Set<Held> {
   var found = Set.of([held.sorted()])
-  for key in 0..keys.size {
+  for key in 0..@keys.size {
     hold = @cell(key, held).hold else continue
-    if is_free(key, held) and held.all(other => other.1 != hold) {
+    if @is_free(key, held) and held.all(other => other.1 != hold) {
       found.add_all(@pressing_on(held + [(key, hold)]))
     }
   }
@@ -97,7 +156,7 @@ fn Layout.pressing_on(self, held: Held) -> Set<Held> {
 
 fn Layout.taps_for(self, wanted: Char, held: Held) -> List<List<Int>> {
   var options = @chords.filter(chord => chord.layer == layers_on(held)[0])
-  for key in 0..keys.size {
+  for key in 0..@keys.size {
     if @cell(key, held).tap is some(output) {
       options.push(Chord { layer: 0, keys: [key], output })
     }
@@ -107,7 +166,7 @@ fn Layout.taps_for(self, wanted: Char, held: Held) -> List<List<Int>> {
   options.retain(
     option => wanted == if is_shifted { shifted(option.output) } else { option.output }
   )
-  options.map(option => option.keys).filter(taps => taps.all(key => is_free(key, held)))
+  options.map(option => option.keys).filter(taps => taps.all(key => @is_free(key, held)))
 }
 
 table shifted(plain: Char) -> Char {
@@ -117,50 +176,70 @@ table shifted(plain: Char) -> Char {
   else => '!'
 }
 
-fn hands_on(down: [Int]) -> Hands {
-  List.filled_by(homes.size, finger => spot_of(down.filter(key => keys[key].2 == finger)))
+fn Layout.hands_on(self, down: [Int]) -> Hands {
+  pressed = down.map(key => @keys[key])
+  List.filled_by(10, finger => spot_of(pressed.filter(key => key.finger == finger)))
 }
 
-fn spot_of(own: [Int]) -> Spot? {
+fn spot_of(own: [Button]) -> Spot? {
   if own.is_empty() { return none }
-  (own.sum(key => keys[key].0) / own.size, own.sum(key => keys[key].1) / own.size)
+  (own.sum(key => key.spot.0).floor_div(own.size), own.sum(key => key.spot.1).floor_div(own.size))
 }
 
-fn gap(a: Spot, b: Spot) -> Int { ((a.0 - b.0).pow(2) + (a.1 - b.1).pow(2)).isqrt() }
+fn Layout.homes(self) -> Hands {
+  List.filled_by(10, finger => spot_of(@keys.filter(key => key.finger == finger and key.is_home)))
+}
 
-fn strain(before: Hands, after: Hands, prices: Prices) -> Int {
-  var total = 0, latest = List<Spot>(), neighbor_landed = false
-  for finger, home in homes {
+fn gap(a: Spot, b: Spot) -> Int {
+  ((a.0 - b.0) * (a.0 - b.0) + (a.1 - b.1) * (a.1 - b.1)).isqrt()
+}
+
+fn strain(homes: Hands, before: Hands, after: Hands, prices: Prices) -> Int {
+  var total = 0
+  for finger, rest in homes {
+    home = rest else continue
     total += gap(before[finger] else home, after[finger] else home)
     if before[finger] is some(a) and after[finger] is some(b) and a != b { total += prices.repeat }
-    if finger > 1 { continue }
-    if after[finger] is some(spot) {
+    if is_stretched_from_the_left(finger, homes, before, after) { total += prices.stretch }
+  }
+
+  total
+}
+
+fn is_stretched_from_the_left(finger: Int, homes: Hands, before: Hands, after: Hands) -> Bool {
+  if finger == 0 or thumbs.has(finger) or thumbs.has(finger - 1) { return false }
+  var latest = List<Spot>(), has_landed = false
+  for each in [finger - 1, finger] {
+    if after[each] is some(spot) {
       latest.push(spot)
-      if before[finger] != spot { neighbor_landed = true }
-    } else if before[finger] is some(spot) {
+      if before[each] != spot { has_landed = true }
+    } else if before[each] is some(spot) {
       latest.push(spot)
     }
   }
 
-  if neighbor_landed and latest is [a, b] and gap(a, b) >= 2000 { total += prices.stretch }
-  total
+  has_landed
+    and latest is [a, b]
+    and homes[finger - 1..=finger] is [some(left), some(right)]
+    and gap(a, b) - gap(left, right) >= 1000
 }
 
 // The least effort in which the line can be typed, or none if it can't be.
 pub fn Layout.least_effort(self, line: Str, prices: Prices) -> Int? {
   holdable = @pressing_on([])
+  homes = @homes()
   var states = Map<(Held, Hands), Int>()
-  states[([], hands_on([]))] = 0
+  states[([], @hands_on([]))] = 0
   for wanted in line.chars {
     var next = Map<(Held, Hands), Int>()
     for kept in holdable {
       for held in @pressing_on(kept) {
         for taps in @taps_for(wanted, held) {
-          hands = hands_on(held.map(hold => hold.0) + taps)
+          hands = @hands_on(held.map(hold => hold.0) + taps)
           pressing = (held.size - kept.size + taps.size) * prices.press + held.size * prices.hold
           for (held_before, hands_before), so_far in states {
             if not kept.all(hold => held_before.has(hold)) { continue }
-            cost = so_far + pressing + strain(hands_before, hands, prices)
+            cost = so_far + pressing + strain(homes, hands_before, hands, prices)
             edit best = next.get_or_insert((held, hands), cost)
             best = min(best, cost)
           }
@@ -171,5 +250,5 @@ pub fn Layout.least_effort(self, line: Str, prices: Prices) -> Int? {
     states = next
   }
 
-  states.map((state, cost) => cost + strain(state.1, hands_on([]), prices)).min()
+  states.map((state, cost) => cost + strain(homes, state.1, @hands_on([]), prices)).min()
 }

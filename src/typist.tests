@@ -1,5 +1,6 @@
 import random
 import ./board { Widths }
+import ./keymap
 import ./model
 import ./samples { small_board, strokes_in, usual_costs }
 
@@ -41,16 +42,9 @@ test "nothing carries over from one passage to the next" {
   expect work(two_ways, [""]) == Tally {}
 }
 
-fn compare_with_model(seed: u64) {
-  var rng = random.new(seed)
-  layout = model.random_layout(edit rng)
-  prices = model.Prices {
-    repeat: 1000 * rng.below(5),
-    stretch: 1000 * rng.below(5),
-    press: 1000 * rng.below(4),
-    hold: 250 * rng.below(3),
-  }
-
+fn compare_with_model(slow_board: model.Keyboard, edit rng: random.Rng) {
+  layout = model.random_layout(slow_board, edit rng)
+  prices = model.random_prices(edit rng)
   costs = Costs {
     repeat: Widths.units(prices.repeat),
     stretch: Widths.units(prices.stretch),
@@ -58,7 +52,9 @@ fn compare_with_model(seed: u64) {
     hold: Widths.units(prices.hold),
   }
 
-  var hands = Typist(small_board(), strokes_in(layout.file_text()), costs)
+  keyboard = board.parse(slow_board.file_text())
+  repertoire = strokes.repertoire(keyboard, keymap.parse(layout.file_text(), keyboard))
+  var hands = Typist(keyboard, repertoire, costs)
   typable = "abc1!ABC".char_list().filter(each => layout.least_effort("{each}", prices) is not none)
   expect hands.alphabet() == Set.of(typable)
   if typable.is_empty() { return }
@@ -78,5 +74,12 @@ fn compare_with_model(seed: u64) {
 }
 
 test "on any keymap, the effort is the least that a slow typist can find" (seed: u64) {
-  compare_with_model(seed)
+  var rng = random.new(seed)
+  compare_with_model(model.small_keyboard(), edit rng)
+}
+
+test "on any board, the effort is the least that a slow typist can find" (seed: u64) {
+  var rng = random.new(seed)
+  slow_board = model.random_keyboard(edit rng)
+  compare_with_model(slow_board, edit rng)
 }
