@@ -194,16 +194,32 @@ fn gap(a: Spot, b: Spot) -> Int {
   ((a.0 - b.0) * (a.0 - b.0) + (a.1 - b.1) * (a.1 - b.1)).isqrt()
 }
 
-fn strain(homes: Hands, before: Hands, after: Hands, prices: Prices) -> Int {
-  var total = 0
+// What the report counts, besides each finger's presses.
+pub type Measure = travel | repeats | stretches | layer_switches | shifts | holds | combos
+
+// An amount for each measure, and then the presses of each finger.
+pub type Amounts = [Int; 17]
+
+const first_finger_amount = 7
+
+pub fn amounts_of(measures: [Int], presses: [Int]) -> Amounts {
+  var amounts: Amounts = [0; 17]
+  for at, amount in measures + presses { amounts[at] = amount }
+  amounts
+}
+
+fn strain(homes: Hands, before: Hands, after: Hands) -> Amounts {
+  var amounts: Amounts = [0; 17]
   for finger, rest in homes {
     home = rest else continue
-    total += gap(before[finger] else home, after[finger] else home)
-    if before[finger] is some(a) and after[finger] is some(b) and a != b { total += prices.repeat }
-    if is_stretched_from_the_left(finger, homes, before, after) { total += prices.stretch }
+    amounts[Int(Measure.travel)] += gap(before[finger] else home, after[finger] else home)
+    amounts[Int(Measure.repeats)] += Int(
+      before[finger] is some(a) and after[finger] is some(b) and a != b
+    )
+    amounts[Int(Measure.stretches)] += Int(is_stretched_from_the_left(finger, homes, before, after))
   }
 
-  total
+  amounts
 }
 
 fn is_stretched_from_the_left(finger: Int, homes: Hands, before: Hands, after: Hands) -> Bool {
@@ -224,24 +240,74 @@ fn is_stretched_from_the_left(finger: Int, homes: Hands, before: Hands, after: H
     and gap(a, b) - gap(left, right) >= 1000
 }
 
-// The least effort in which the line can be typed, or none if it can't be.
-pub fn Layout.least_effort(self, line: Str, prices: Prices) -> Int? {
+fn Layout.pressing(self, kept: Held, held: Held, taps: [Int]) -> Amounts {
+  var amounts: Amounts = [0; 17]
+  for key in taps { amounts[first_finger_amount + @keys[key].finger] += 1 }
+  for (key, hold) in held.filter(each => not kept.has(each)) {
+    amounts[first_finger_amount + @keys[key].finger] += 1
+    amounts[Int(if hold == 0 { Measure.shifts } else { Measure.layer_switches })] += 1
+  }
+
+  amounts[Int(Measure.holds)] = held.size
+  amounts[Int(Measure.combos)] = taps.size - 1
+  amounts
+}
+
+pub fn Prices.effort(self, amounts: Amounts) -> Int {
+  amounts[Int(Measure.travel)]
+    + @repeat * amounts[Int(Measure.repeats)]
+    + @stretch * amounts[Int(Measure.stretches)]
+    + @hold * amounts[Int(Measure.holds)]
+    + @press * amounts[first_finger_amount..].sum()
+}
+
+// The least effort, with the lowest and highest of each amount among the ways that tie for it.
+pub data Cheapest { effort: Int = 0, low: Amounts = [0; 17], high: Amounts = [0; 17] }
+
+fn only_way(amounts: Amounts, prices: Prices) -> Cheapest {
+  Cheapest { effort: prices.effort(amounts), low: amounts, high: amounts }
+}
+
+pub fn Cheapest.then(self, next: Cheapest) -> Cheapest {
+  var sum = Cheapest { effort: @effort + next.effort }
+  for at in 0..@low.size {
+    sum.low[at] = @low[at] + next.low[at]
+    sum.high[at] = @high[at] + next.high[at]
+  }
+
+  sum
+}
+
+fn Cheapest.consider(edit self, other: Cheapest) {
+  if other.effort < @effort { self = other }
+  if other.effort > @effort { return }
+  for at in 0..@low.size {
+    @low[at] = min(@low[at], other.low[at])
+    @high[at] = max(@high[at], other.high[at])
+  }
+}
+
+pub fn Cheapest.allows(self, amounts: Amounts) -> Bool {
+  every at in 0..amounts.size { @low[at] <= amounts[at] <= @high[at] }
+}
+
+// The cheapest ways to type the line, or none if it can't be typed.
+pub fn Layout.cheapest(self, line: Str, prices: Prices) -> Cheapest? {
   holdable = @pressing_on([])
   homes = @homes()
-  var states = Map<(Held, Hands), Int>()
-  states[([], @hands_on([]))] = 0
+  var states = Map<(Held, Hands), Cheapest>()
+  states[([], @hands_on([]))] = Cheapest {}
   for wanted in line.chars {
-    var next = Map<(Held, Hands), Int>()
+    var next = Map<(Held, Hands), Cheapest>()
     for kept in holdable {
       for held in @pressing_on(kept) {
         for taps in @taps_for(wanted, held) {
           hands = @hands_on(held.map(hold => hold.0) + taps)
-          pressing = (held.size - kept.size + taps.size) * prices.press + held.size * prices.hold
+          pressing = only_way(@pressing(kept, held, taps), prices)
           for (held_before, hands_before), so_far in states {
             if not kept.all(hold => held_before.has(hold)) { continue }
-            cost = so_far + pressing + strain(homes, hands_before, hands, prices)
-            edit best = next.get_or_insert((held, hands), cost)
-            best = min(best, cost)
+            way = so_far.then(pressing).then(only_way(strain(homes, hands_before, hands), prices))
+            next.get_or_insert((held, hands), way).consider(way)
           }
         }
       }
@@ -250,5 +316,11 @@ pub fn Layout.least_effort(self, line: Str, prices: Prices) -> Int? {
     states = next
   }
 
-  states.map((state, cost) => cost + strain(homes, state.1, @hands_on([]), prices)).min()
+  finished = states.map((state, so_far) => {
+    so_far.then(only_way(strain(homes, state.1, @hands_on([])), prices))
+  })
+
+  var best = try finished.first()
+  for way in finished { best.consider(way) }
+  best
 }

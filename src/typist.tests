@@ -42,6 +42,20 @@ test "nothing carries over from one passage to the next" {
   expect work(two_ways, [""]) == Tally {}
 }
 
+fn amounts_in(tally: Tally) -> model.Amounts {
+  measures = model.Measure.all.map(measure => match measure {
+    :travel => tally.travel.units
+    :repeats => tally.repeats
+    :stretches => tally.stretches
+    :layer_switches => tally.layer_switches
+    :shifts => tally.shifts
+    :holds => tally.holds
+    :combos => tally.combos
+  })
+
+  model.amounts_of(measures, tally.presses.by_finger)
+}
+
 fn compare_with_model(slow_board: model.Keyboard, edit rng: random.Rng) {
   layout = model.random_layout(slow_board, edit rng)
   prices = model.random_prices(edit rng)
@@ -55,21 +69,23 @@ fn compare_with_model(slow_board: model.Keyboard, edit rng: random.Rng) {
   keyboard = board.parse(slow_board.file_text())
   repertoire = strokes.repertoire(keyboard, keymap.parse(layout.file_text(), keyboard))
   var hands = Typist(keyboard, repertoire, costs)
-  typable = "abc1!ABC".char_list().filter(each => layout.least_effort("{each}", prices) is not none)
+  typable = "abc1!ABC".char_list().filter(each => layout.cheapest("{each}", prices) is not none)
   expect hands.alphabet() == Set.of(typable)
   if typable.is_empty() { return }
 
-  var expected = 0, typed = 0
+  var expected = model.Cheapest {}, typed = 0
   for _ in 0..3 {
     var line = ""
     for _ in 0..rng.below(9) { line.push_char(typable[rng.below(typable.size)]) }
     hands.type_passage(line.char_list())
-    expected += layout.least_effort(line, prices) else panic("each character can be typed")
+    expected =
+      expected.then(layout.cheapest(line, prices) else panic("each character can be typed"))
     typed += line.size
   }
 
   total = hands.total_work()
-  expect total.effort(costs).units == expected
+  expect total.effort(costs).units == expected.effort
+  expect expected.allows(amounts_in(total))
   expect total.presses.by_finger.sum() == typed + total.combos + total.shifts + total.layer_switches
 }
 
