@@ -60,6 +60,10 @@ pub fn Comparison.results(self) -> Results {
   }
 }
 
+pub spec fn place_of(amount: Int, amounts: [Int]) -> Int {
+  amounts.size + 1 - amounts.count(other => other >= amount)
+}
+
 // The place of each amount, counting from 1 for the least.
 pub fn places(amounts: [Int]) -> List<Int> {
   claim result.size == amounts.size
@@ -68,6 +72,9 @@ pub fn places(amounts: [Int]) -> List<Int> {
   claim every i in 0..amounts.size {
     every j in 0..amounts.size { (result[i] < result[j]) == (amounts[i] < amounts[j]) }
   }
+
+  // Places start at 1, and skip only as many as tied.
+  claim every at, amount in amounts { result[at] == place_of(amount, amounts) }
 
   amounts.map(amount => 1 + amounts.count(other => other < amount))
 }

@@ -61,7 +61,18 @@ pub fn Tally.add(edit self, other: Tally, times: Int) {
   @holds += other.holds * times
 }
 
+// The effort in thousandths of a key width, for claims.
+pub spec fn Tally.weighed(self, costs: Costs) -> Int {
+  @travel.units
+    + costs.repeat.units * @repeats
+    + costs.stretch.units * @stretches
+    + costs.press.units * @presses.total
+    + costs.hold.units * @holds
+}
+
 pub fn Tally.effort(self, costs: Costs) -> Widths {
+  claim result.units == @weighed(costs)
+
   @travel
     + costs.repeat * @repeats
     + costs.stretch * @stretches

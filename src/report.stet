@@ -1,8 +1,8 @@
 // Lays out the results for a terminal.
 import unicode { Align }
 import ./board { Finger, Widths }
-import ./comparison { Results, Score }
-import ./effort { Load, Tally }
+import ./comparison { Results, Score, place_of }
+import ./effort { Costs, Load, Tally }
 import ./typist { Pair }
 
 // `top` is how many of each layout's worst sequences are shown.
@@ -32,29 +32,68 @@ fn overview(results: Results, files_read: Int) -> Text {
 }
 
 fn ranking(results: Results) -> Text {
-  scores = results.scores
   costs = results.costs
-  columns: List<List<Text>> = [
-    scores.map(score => score.name),
-    placed_lengths(scores.map(score => score.work.effort(costs))),
-    placed_lengths(scores.map(score => score.work.travel)),
-    placed_counts(scores.map(score => score.work.repeats)),
-    placed_counts(scores.map(score => score.work.stretches)),
-  ]
-
-  rows = List.filled_by(scores.size, row => columns.map(column => column[row]))
   formula = "effort = travel in key widths + {exact(costs.repeat)} a repeat"
     + " + {exact(costs.stretch)} a stretch + {exact(costs.press)} a press + {exact(costs.hold)} a hold\n"
   headings: List<Text> = ["layout", "effort", "travel", "same-finger repeats", "stretches"]
+  rows = ranking_rows(results.scores, costs)
   section("Ranking (#1 is the least)", number_table(headings, rows) + formula)
 }
 
+fn ranking_rows(scores: [Score], costs: Costs) -> List<List<Text>> {
+  claim result.size == scores.size
+  claim every at, score in scores { result[at].size == 5 and result[at][0] == score.name }
+
+  // Each cell has that layout's own amount, and the place of its exact amount among all of them.
+  claim every at, score in scores {
+    place = place_of(score.work.weighed(costs), scores.map(each => each.work.weighed(costs)))
+    result[at][1] == "{rounded(score.work.effort(costs))} #{place}"
+  }
+
+  claim every at, score in scores {
+    place = place_of(score.work.travel.units, scores.map(each => each.work.travel.units))
+    result[at][2] == "{rounded(score.work.travel)} #{place}"
+  }
+
+  claim every at, score in scores {
+    place = place_of(score.work.repeats, scores.map(each => each.work.repeats))
+    result[at][3] == "{score.work.repeats.with_commas()} #{place}"
+  }
+
+  claim every at, score in scores {
+    place = place_of(score.work.stretches, scores.map(each => each.work.stretches))
+    result[at][4] == "{score.work.stretches.with_commas()} #{place}"
+  }
+
+  efforts = placed_lengths(scores.map(score => score.work.effort(costs)))
+  travels = placed_lengths(scores.map(score => score.work.travel))
+  repeats = placed_counts(scores.map(score => score.work.repeats))
+  stretches = placed_counts(scores.map(score => score.work.stretches))
+  List.filled_by(scores.size, at => [
+    scores[at].name,
+    efforts[at],
+    travels[at],
+    repeats[at],
+    stretches[at],
+  ])
+}
+
 fn placed_lengths(lengths: [Widths]) -> List<Text> {
+  claim result.size == lengths.size
+  claim every at, length in lengths {
+    result[at] == "{rounded(length)} #{place_of(length.units, lengths.map(each => each.units))}"
+  }
+
   places = comparison.places(lengths.map(length => length.units))
   List.filled_by(lengths.size, at => "{rounded(lengths[at])} #{places[at]}")
 }
 
 fn placed_counts(counts: [Int]) -> List<Text> {
+  claim result.size == counts.size
+  claim every at, count in counts {
+    result[at] == "{count.with_commas()} #{place_of(count, counts)}"
+  }
+
   places = comparison.places(counts)
   List.filled_by(counts.size, at => "{counts[at].with_commas()} #{places[at]}")
 }

@@ -1,0 +1,79 @@
+import ./printed { count, length, place, rows_under }
+import ./samples { usual_costs }
+
+fn report_on(works: [Tally], pairs: Map<Pair, Tally> = Map(), top: Int = 5) -> Text {
+  scores = List.filled_by(works.size, at => Score {
+    name: "layout{at}",
+    work: works[at],
+    work_by_pair: pairs,
+    missing: [],
+  })
+
+  render(Results { costs: usual_costs, characters: 1, ranked_characters: 1, scores }, 1, top)
+}
+
+test "amounts that print alike still get their own places" {
+  works = [1004, 1001, 1004, 1400].map(units => Tally { travel: Widths.units(units) })
+  expect rows_under("Ranking", report_on(works))[1..5].map(row => row.join(" ")) == [
+    "layout0 1.0 #2 1.0 #2 0 #1 0 #1",
+    "layout1 1.0 #1 1.0 #1 0 #1 0 #1",
+    "layout2 1.0 #2 1.0 #2 0 #1 0 #1",
+    "layout3 1.4 #4 1.4 #4 0 #1 0 #1",
+  ]
+}
+
+// Amounts are a little above a power of ten, so that they're close together at every size.
+type Nudge = Int where 0 <= it <= 60
+type Exponent = Int where 0 <= it <= 14
+data Nudges { travel: Nudge, repeats: Nudge, stretches: Nudge, holds: Nudge }
+
+test "each layout's amounts and places are printed, however large or close they are" (
+  exponent: Exponent,
+  layouts: List<Nudges>,
+) {
+  base = 10.pow(exponent) - 1
+  works = layouts.map(nudges => Tally {
+    travel: Widths.units(base + nudges.travel),
+    repeats: base + nudges.repeats % 3,
+    stretches: base + nudges.stretches % 3,
+    holds: base + nudges.holds % 3,
+  })
+
+  travels = works.map(work => work.travel.units)
+  efforts = works.map(
+    work => work.travel.units + 3000 * work.repeats + 2000 * work.stretches + 250 * work.holds
+  )
+  rows = rows_under("Ranking", report_on(works))
+  expect rows.size == works.size + 2
+  for at, work in works {
+    expect rows[at + 1] == [
+      "layout{at}",
+      length(efforts[at]),
+      place(efforts[at], efforts),
+      length(travels[at]),
+      place(travels[at], travels),
+      count(work.repeats),
+      place(work.repeats, works.map(each => each.repeats)),
+      count(work.stretches),
+      place(work.stretches, works.map(each => each.stretches)),
+    ]
+  }
+}
+
+test "the worst sequences go by exact amounts, and each column by its own measure" {
+  pairs = Map.of_pairs([
+    (Pair { first: none, second: 'a' }, Tally { travel: 9000, repeats: 9000, stretches: 9000 }),
+    (Pair { first: 'a', second: none }, Tally { travel: 9000, repeats: 9000, stretches: 9000 }),
+    (Pair { first: 'b', second: 'a' }, Tally { travel: 1000.002, repeats: 999, stretches: 7 }),
+    (Pair { first: 'a', second: 'b' }, Tally { travel: 1000.001, repeats: 1002, stretches: 7 }),
+    (Pair { first: 'a', second: 'c' }, Tally { travel: 99, repeats: 1001 }),
+    (Pair { first: 'c', second: 'c' }, Tally { travel: 0.001, repeats: 20 }),
+  ])
+
+  expect rows_under("Worst", report_on([Tally {}], pairs, top: 3))[1..].map(row => row.join(" "))
+    == [
+      "1,000.0 b a | 1,002 a b | 7 a b",
+      "1,000.0 a b | 1,001 a c | 7 b a",
+      "99.0 a c | 999 b a |",
+    ]
+}
