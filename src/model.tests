@@ -2,7 +2,8 @@
 // real one. Lengths and costs are in thousandths of a key width.
 import random
 
-const finger_names: List<Text> = "pinky ring middle index thumb".words().map(name => "left-{name}")
+pub const finger_names: List<Text> = "pinky ring middle index thumb".words()
+    .map(name => "left-{name}")
   + "thumb index middle ring pinky".words().map(name => "right-{name}")
 
 const thumbs = [4, 5]
@@ -80,15 +81,18 @@ pub fn random_prices(edit rng: random.Rng) -> Prices {
   }
 }
 
+// All that a random layout may be able to type.
+pub const characters = "abc1!ABC\n".char_list()
+
 // There are few characters, so that most can be typed in several ways.
 pub fn random_layout(keyboard: Keyboard, edit rng: random.Rng) -> Layout {
   keys = keyboard.keys
-  letters = "abc1!".char_list()
+  letters = "abc1!\n".char_list()
   var layout = Layout { keys, layers: [], chords: [] }
   for layer in 0..3 {
     var cells = List<Cell?>()
     for _ in keys {
-      tap: Char? = if rng.below(4) == 0 { none } else { letters[rng.below(5)] }
+      tap: Char? = if rng.below(4) == 0 { none } else { letters[rng.below(6)] }
       hold: Int? = if rng.below(3 * keys.size) < 7 { rng.below(3) } else { none }
       cells.push(if rng.below(3) == 0 { none } else { Cell { tap, hold } })
     }
@@ -98,7 +102,7 @@ pub fn random_layout(keyboard: Keyboard, edit rng: random.Rng) -> Layout {
     layout.layers.push(cells)
     if keys[first].finger != keys[second].finger
         or gap(keys[first].spot, keys[second].spot) <= 1500 {
-      layout.chords.push(Chord { layer, keys: [first, second], output: letters[rng.below(5)] })
+      layout.chords.push(Chord { layer, keys: [first, second], output: letters[rng.below(6)] })
     }
   }
 
@@ -110,17 +114,21 @@ pub fn Layout.file_text(self) -> Text {
   for layer, cells in @layers {
     text += "layer layer{layer}\n{cells.map(cell => word_for(cell)).join(" ")}\n"
     for chord in @chords.filter(chord => chord.layer == layer) {
-      text += "combo {key_names[chord.keys[0]]} {key_names[chord.keys[1]]} {chord.output}\n"
+      text += "combo {key_names[chord.keys[0]]} {key_names[chord.keys[1]]} {name_of(chord.output)}\n"
     }
   }
 
   text
 }
 
+pub fn name_of(character: Char) -> Text {
+  if character == '\n' { "enter" } else { "{character}" }
+}
+
 fn word_for(cell: Cell?) -> Text {
   filled = cell else return "__"
   var word = ""
-  if filled.tap is some(character) { word += "{character}" }
+  if filled.tap is some(character) { word += name_of(character) }
   if filled.hold is some(hold) { word += "[{hold_names[hold]}]" }
   if word == "" { "--" } else { word }
 }
@@ -163,16 +171,20 @@ fn Layout.taps_for(self, wanted: Char, held: Held) -> List<List<Int>> {
   }
 
   is_shifted = held.any(hold => hold.1 == 0)
-  options.retain(
-    option => wanted == if is_shifted { shifted(option.output) } else { option.output }
-  )
+  options.retain(option => if is_shifted {
+    shifted(option.output) == wanted
+  } else {
+    option.output == wanted
+  })
+
   options.map(option => option.keys).filter(taps => taps.all(key => @is_free(key, held)))
 }
 
-table shifted(plain: Char) -> Char {
+table shifted(plain: Char) -> Char? {
   'a'  => 'A'
   'b'  => 'B'
   'c'  => 'C'
+  '\n' => none
   else => '!'
 }
 
@@ -200,7 +212,7 @@ pub type Measure = travel | repeats | stretches | layer_switches | shifts | hold
 // An amount for each measure, and then the presses of each finger.
 pub type Amounts = [Int; 17]
 
-const first_finger_amount = 7
+pub const first_finger_amount = 7
 
 pub fn amounts_of(measures: [Int], presses: [Int]) -> Amounts {
   var amounts: Amounts = [0; 17]
@@ -323,4 +335,8 @@ pub fn Layout.cheapest(self, line: Str, prices: Prices) -> Cheapest? {
   var best = try finished.first()
   for way in finished { best.consider(way) }
   best
+}
+
+pub fn Layout.can_type(self, character: Char) -> Bool {
+  @pressing_on([]).any(held => not @taps_for(character, held).is_empty())
 }

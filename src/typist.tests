@@ -69,7 +69,7 @@ fn compare_with_model(slow_board: model.Keyboard, edit rng: random.Rng) {
   keyboard = board.parse(slow_board.file_text())
   repertoire = strokes.repertoire(keyboard, keymap.parse(layout.file_text(), keyboard))
   var hands = Typist(keyboard, repertoire, costs)
-  typable = "abc1!ABC".char_list().filter(each => layout.cheapest("{each}", prices) is not none)
+  typable = model.characters.filter(each => layout.cheapest("{each}", prices) is not none)
   expect hands.alphabet() == Set.of(typable)
   if typable.is_empty() { return }
 
