@@ -28,6 +28,7 @@ test "a shift key is chosen with the rest of the line in view" {
   text = "layer base\n r d[shift] f g j[shift] -- --"
   expect work(text, [each("FFFFJ", "FFFFD")]).shifts == 1
   expect work(text, ["JFFFD"]).shifts == 2
+  expect work(text, ["F".repeat(20_000) + each("J", "D")]).shifts == 1
 }
 
 test "a finger lets go of its layer to type, and presses it again afterward" {
