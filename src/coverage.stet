@@ -23,8 +23,21 @@ pub fn passages(text: [Char], alphabets: [Alphabet]) -> List<List<Char>> {
   claim result.flat_map(passage => passage)
     == text.filter(character => is_shared(character, alphabets))
 
+  // It's cut wherever it has to be, and nowhere else.
+  claim result == passages_in(text, alphabets)
+
+  // No sequence is made up, and none is lost if it's on one line and every layout can type it.
+  claim every first: Char {
+    every second: Char { keeps_sequence(first, second, text, result, alphabets) }
+  } by {
+    cuts_keep_sequence(first, second, text, alphabets)
+  }
+
   var found = List<List<Char>>(), current = List<Char>()
   for at, character in text {
+    invariant current.is_empty() == not runs_on(text[..at], alphabets)
+    invariant passages_in(text[..at], alphabets)
+      == if current.is_empty() { found } else { found + [current] }
     invariant found.flat_map(passage => passage) + current
       == text[..at].filter(each => is_shared(each, alphabets))
 
@@ -37,6 +50,55 @@ pub fn passages(text: [Char], alphabets: [Alphabet]) -> List<List<Char>> {
 
   if not current.is_empty() { found.push(current) }
   found
+}
+
+// Each shared character joins the passage of the one just before it in the text, if that runs on.
+// Otherwise it starts a new one.
+pub spec fn passages_in(text: [Char], alphabets: [Alphabet]) -> [[Char]] {
+  claim if runs_on(text, alphabets) {
+    result.size > 0 and result[result.size - 1].last() == text.last()
+  }
+
+  last = text.last() else return []
+  before = text[..text.size - 1]
+  earlier = passages_in(before, alphabets)
+  if not is_in_all(last, alphabets) { return earlier }
+  if not runs_on(before, alphabets) { return earlier + [[last]] }
+  earlier[..earlier.size - 1] + [earlier[earlier.size - 1] + [last]]
+}
+
+spec fn runs_on(text: [Char], alphabets: [Alphabet]) -> Bool {
+  text.last() is some(last) and last != '\n' and is_in_all(last, alphabets)
+}
+
+pub spec fn is_in_all(character: Char, alphabets: [Alphabet]) -> Bool {
+  every alphabet in alphabets { alphabet.has(character) }
+}
+
+spec fn times_in_a_row(text: [Char], first: Char, second: Char) -> Int {
+  if text.size < 2 { return 0 }
+  times_in_a_row(text[..text.size - 1], first, second)
+    + Int(text[text.size - 2] == first and text[text.size - 1] == second)
+}
+
+spec fn keeps_sequence(
+  first: Char,
+  second: Char,
+  text: [Char],
+  cut: [[Char]],
+  alphabets: [Alphabet],
+) -> Bool {
+  is_ranked = first != '\n' and is_in_all(first, alphabets) and is_in_all(second, alphabets)
+  expected = if is_ranked { times_in_a_row(text, first, second) } else { 0 }
+  cut.sum(passage => times_in_a_row(passage, first, second)) == expected
+}
+
+proof fn cuts_keep_sequence(first: Char, second: Char, text: [Char], alphabets: [Alphabet]) {
+  claim keeps_sequence(first, second, text, passages_in(text, alphabets), alphabets)
+
+  if text.size > 0 {
+    cuts_keep_sequence(first, second, text[..text.size - 1], alphabets)
+  }
 }
 
 pub data Count { character: Char, times: Int }
