@@ -103,22 +103,54 @@ proof fn cuts_keep_sequence(first: Char, second: Char, text: [Char], alphabets: 
 
 pub data Count { character: Char, times: Int }
 
-// How often each character occurs in the text.
-pub type Census { counts: Map<Char, Int> = Map() }
+// How often each character occurs in the text. Only proofs keep the text itself.
+pub type Census {
+  counts: Map<Char, Int> = Map(),
+  pub readonly text: ProofOnly<List<Char>> = proof_only([]),
+}
+  claim every character: Char {
+    (@counts.get(character) else 0) == @text.count(each => each == character)
+  }
+  claim every _, times in @counts { times > 0 }
+  claim every alphabet: Alphabet {
+    @counts.entry_list().sum(entry => if alphabet.has(entry.key) { 0 } else { entry.value })
+      == @text.count(each => not alphabet.has(each))
+  }
+  claim @counts.values().sum() == @text.size
 
-pub fn Census.new() -> Census { Census {} }
+pub fn Census.new() -> Census {
+  claim result.text.is_empty()
+
+  Census {}
+}
 
 spec fn Census.times(self, character: Char) -> Int { @counts.get(character) else 0 }
 
 pub fn Census.add(edit self, text: [Char]) {
+  claim @text == old @text + text
   claim every character: Char {
     @times(character) == (old self).times(character) + text.count(each => each == character)
   }
 
-  for character in text { @counts.get_or_insert(character, 0) += 1 }
+  for at, character in text {
+    invariant @text == old @text + text[..at]
+
+    @add_one(character)
+  }
 }
 
-pub fn Census.total(self) -> Int { @counts.values().sum() }
+fn Census.add_one(edit self, character: Char) {
+  claim @text == old @text + [character]
+
+  @counts.get_or_insert(character, 0) += 1
+  @text = proof_only(@text + [character])
+}
+
+pub fn Census.total(self) -> Int {
+  claim result == @text.size
+
+  @counts.values().sum()
+}
 
 // The characters of the text that a layout can't type, the commonest first.
 pub fn Census.missing_from(self, alphabet: Alphabet) -> List<Count> {
@@ -130,10 +162,31 @@ pub fn Census.missing_from(self, alphabet: Alphabet) -> List<Count> {
     not alphabet.has(count.character) and count.times == @times(count.character)
   }
 
+  claim lists_missing(result, @text, alphabet)
+
   var missing = List<Count>()
   for character, times in @counts {
     if not alphabet.has(character) { missing.push(Count { character, times }) }
   }
 
+  prove missing.sum(count => count.times)
+    == @counts.entry_list().sum(entry => if alphabet.has(entry.key) { 0 } else { entry.value })
+  prove missing.sum(count => count.times) == @text.count(each => not alphabet.has(each))
+  prove every character in @text { @times(character) > 0 }
   missing.sorted_by(count => (-count.times, Int(count.character)))
+}
+
+// The list has each character of the text that isn't in the alphabet, once and with its exact
+// count, and nothing else. So its counts add up to all of the text that can't be typed.
+pub spec fn lists_missing(list: [Count], text: [Char], alphabet: Alphabet) -> Bool {
+  (every character in text {
+    alphabet.has(character) or any count in list { count.character == character }
+  })
+    and list.all_distinct(count => count.character)
+    and (every count in list {
+      not alphabet.has(count.character)
+        and count.times > 0
+        and count.times == text.count(each => each == count.character)
+    })
+    and list.sum(count => count.times) == text.count(each => not alphabet.has(each))
 }
