@@ -30,9 +30,26 @@ pub type Load {
 fn Load.press(edit self, finger: Finger, times: Int) {
   claim @total == old @total + times
   claim @by_finger[Int(finger)] == (old @by_finger)[Int(finger)] + times
+  claim every at in 0..finger_count { at == Int(finger) or @by_finger[at] == (old @by_finger)[at] }
 
   @by_finger[Int(finger)] += times
   @total += times
+}
+
+fn Load.add(edit self, other: Load, times: Int) {
+  claim @total == old @total + other.total * times
+  claim every at in 0..finger_count {
+    @by_finger[at] == (old @by_finger)[at] + other.by_finger[at] * times
+  }
+
+  for at in 0..finger_count {
+    invariant @total == old @total + other.by_finger[..at].sum() * times
+    invariant every i in 0..finger_count {
+      @by_finger[i] == (old @by_finger)[i] + if i < at { other.by_finger[i] * times } else { 0 }
+    }
+
+    @press(Finger.all[at], other.by_finger[at] * times)
+  }
 }
 
 // The work in one move, or in many.
@@ -47,11 +64,43 @@ pub data Tally {
   holds: Int = 0,  // a held key counts once for each character that's typed while it's down
 }
 
+// Each figure that can be read from a tally, so that one claim can cover them all.
+pub type Figure =
+  | effort(Costs)
+  | characters
+  | presses
+  | presses_by(Finger)
+  | travel
+  | repeats
+  | stretches
+  | layer_switches
+  | shifts
+  | combos
+  | holds
+
+pub spec fn Tally.amount(self, figure: Figure) -> Int {
+  match figure {
+    :effort(costs) => @weighed(costs)
+    // A character is one press, and every other press is counted under one of these.
+    :characters => @presses.total - @layer_switches - @shifts - @combos
+    :presses => @presses.total
+    :presses_by(finger) => @presses.by_finger[Int(finger)]
+    :travel => @travel.units
+    :repeats => @repeats
+    :stretches => @stretches
+    :layer_switches => @layer_switches
+    :shifts => @shifts
+    :combos => @combos
+    :holds => @holds
+  }
+}
+
 pub fn Tally.add(edit self, other: Tally, times: Int) {
-  for finger in Finger.all {
-    @presses.press(finger, other.presses.by_finger[Int(finger)] * times)
+  claim every figure: Figure {
+    @amount(figure) == (old self).amount(figure) + other.amount(figure) * times
   }
 
+  @presses.add(other.presses, times)
   @travel += other.travel * times
   @repeats += other.repeats * times
   @stretches += other.stretches * times
@@ -81,6 +130,9 @@ pub fn Tally.effort(self, costs: Costs) -> Widths {
 }
 
 pub fn measure(keyboard: Board, previous: Stroke, next: Stroke) -> Tally {
+  // Each press types the character, or else is counted as a layer switch, a shift or a combo.
+  claim result.amount(:characters) == Int(next.taps.size > 0)
+
   before = pose(previous)
   after = pose(next)
   new_holds = holds_to_press(previous, next)
@@ -103,6 +155,12 @@ fn holds_to_press(previous: Stroke, next: Stroke) -> List<Hold> {
 
 fn load_of(holds: [Hold], taps: [Key]) -> Load {
   claim result.total == holds.size + taps.size
+
+  // Each press is charged to the finger whose key it is.
+  claim every finger: Finger {
+    result.by_finger[Int(finger)]
+      == holds.count(hold => hold.key.finger == finger) + taps.count(tap => tap.finger == finger)
+  }
 
   var load = Load {}
   for hold in holds { load.press(hold.key.finger, 1) }

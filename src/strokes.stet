@@ -35,9 +35,12 @@ pub type Stroke {
   claim every hold in @grip.holds {
     every tap in @taps { tap.finger != hold.key.finger }
   }
+  claim @taps.size <= 2
 
 // The hands at home, with nothing held. Each line begins and ends like this.
 pub fn rest() -> Stroke {
+  claim result.taps.is_empty() and result.grip.holds.is_empty()
+
   Stroke { grip: Grip {}, taps: [], head_starts: Frozen.of(Set.of([Grip {}])) }
 }
 
@@ -56,7 +59,16 @@ pub fn Stroke.kept_from(self, previous: Stroke) -> [Hold] {
 // Every stroke for each character that a layout can type.
 pub type Repertoire = Map<Char, List<Stroke>>
 
+// No character is typed without tapping a key.
+pub spec fn always_taps(all: Repertoire) -> Bool {
+  every _, ways in all {
+    every stroke in ways { stroke.taps.size > 0 }
+  }
+}
+
 pub fn repertoire(keyboard: Board, layout: Keymap) -> Repertoire {
+  claim always_taps(result)
+
   var found: Repertoire = Map()
   for grip, starts in reachable_grips(keyboard, layout) {
     effects = grip.effects()
@@ -72,6 +84,8 @@ pub fn repertoire(keyboard: Board, layout: Keymap) -> Repertoire {
 }
 
 fn stroke_of(grip: Grip, taps: [Key], head_starts: Frozen<Set<Grip>>) -> Stroke? {
+  proved require taps.size <= 2
+
   // A stroke is ruled out only when it needs a finger that's holding a key.
   claim (result is none) == grip.holds.any(hold => taps.any(tap => tap.finger == hold.key.finger))
 
@@ -81,6 +95,8 @@ fn stroke_of(grip: Grip, taps: [Key], head_starts: Frozen<Set<Grip>>) -> Stroke?
 
 // What each key and each combo types on the active layers, before shift is applied.
 fn unshifted_taps(keyboard: Board, layout: Keymap, effects: [Effect]) -> List<(List<Key>, Char)> {
+  claim every each in result { 1 <= each.0.size <= 2 }
+
   var found = List<(List<Key>, Char)>()
   for index, key in keyboard.keys {
     if layout.binding(index, effects).tap is some(output) { found.push(([key], output)) }
