@@ -3,8 +3,9 @@ import ./board { Board }
 import ./coverage { Census, Count }
 import ./effort { Costs, Tally }
 import ./keymap { Keymap }
+import ./moves { Pair, Setup }
 import ./strokes
-import ./typist { Pair, Typist }
+import ./typist { Typist }
 
 pub data Layout { name: Text, keymap: Keymap }
 
@@ -20,7 +21,7 @@ pub type Comparison {
 pub fn Comparison.new(keyboard: Board, layouts: [Layout], costs: Costs) -> Comparison {
   entrants = layouts.map(layout => {
     repertoire = strokes.repertoire(keyboard, layout.keymap)
-    Entrant { name: layout.name, hands: Typist(keyboard, repertoire, costs) }
+    Entrant { name: layout.name, hands: Typist(Setup(keyboard, repertoire, costs)) }
   })
 
   Comparison { entrants, costs }

@@ -3,7 +3,7 @@ import unicode { Align }
 import ./board { Finger, Widths }
 import ./comparison { Results, Score, place_of }
 import ./effort { Costs, Load, Tally }
-import ./typist { Pair }
+import ./moves { Pair }
 
 // `top` is how many of each layout's worst sequences are shown.
 pub fn render(results: Results, files_read: Int, top: Int) -> Text {

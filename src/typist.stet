@@ -1,34 +1,21 @@
 // Types text on one layout in the cheapest way, and keeps count of the moves that it makes.
-import ./board { Board }
 import ./coverage { Alphabet }
-import ./effort { Costs, Tally }
+import ./effort { Tally }
+import ./moves { Move, Pair, Setup }
 import ./route { Leg }
-import ./strokes { Repertoire, Stroke }
-
-// Two characters in a row. None stands for the hands at rest, before or after a passage.
-pub data Pair { first: Char?, second: Char? }
 
 // The costs between a pair's strokes, and how often each (from, to) of them has been chosen.
 data Link { pair: Pair, leg: Frozen<Leg>, uses: Map<(Size, Size), Int> = Map() }
 
-pub type Typist {
-  keyboard: Board,
-  repertoire: Repertoire,
-  costs: Costs,
-  resting: List<Stroke> = [strokes.rest()],
-  links: List<Link> = [],
-  link_ids: Map<Pair, Size> = Map(),
-}
+pub type Typist { setup: Setup, links: List<Link> = [], link_ids: Map<Pair, Size> = Map() }
 
-pub fn Typist.new(take keyboard: Board, take repertoire: Repertoire, costs: Costs) -> Typist {
-  Typist { keyboard, repertoire, costs }
-}
+pub fn Typist.new(take setup: Setup) -> Typist { Typist { setup } }
 
-pub fn Typist.alphabet(self) -> Alphabet { Set.of(@repertoire.keys()) }
+pub fn Typist.alphabet(self) -> Alphabet { Set.of(@setup.repertoire.keys()) }
 
 // The hands start and finish at home.
 pub fn Typist.type_passage(edit self, passage: [Char]) {
-  require passage.all(character => @repertoire.has(character))
+  require passage.all(character => @setup.repertoire.has(character))
 
   var previous: Char? = none, undecided = List<Size>()
   for character in passage {
@@ -58,30 +45,18 @@ fn Typist.settle(edit self, ids: [Size]) {
 // A pair's costs are worked out the first time that it's met.
 fn Typist.link_id(edit self, pair: Pair) -> Size {
   if @link_ids.get(pair) is some(id) { return id }
-  sources = @strokes_for(pair.first)
-  costs = @strokes_for(pair.second).map(to => {
-    sources.map(from => effort.measure(@keyboard, from, to).effort(@costs).units)
-  })
-
   id = @links.size
-  @links.push(Link { pair, leg: Frozen.of(Leg { from_count: sources.size, costs }) })
+  @links.push(Link { pair, leg: Frozen.of(@setup.leg(pair)) })
   @link_ids[pair] = id
   id
-}
-
-fn Typist.strokes_for(self, character: Char?) -> [Stroke] {
-  wanted = character else return @resting
-  @repertoire.get(wanted) else panic("a passage has only characters that the layout can type")
 }
 
 // The work so far, divided among the pairs that caused it.
 pub fn Typist.work_by_pair(self) -> Map<Pair, Tally> {
   Map.of(@links, link => {
-    sources = @strokes_for(link.pair.first)
-    targets = @strokes_for(link.pair.second)
     var work = Tally {}
     for (from, to), times in link.uses {
-      work.add(effort.measure(@keyboard, sources[from], targets[to]), times)
+      work.add(@setup.work(Move { pair: link.pair, from, to }), times)
     }
 
     (link.pair, work)

@@ -1,11 +1,13 @@
 import random
 import ./board { Widths }
+import ./effort { Costs }
 import ./keymap
 import ./model
 import ./samples { small_board, strokes_in, usual_costs }
+import ./strokes
 
 fn work(keymap_text: Str, passages: [Str], costs: Costs = usual_costs) -> Tally {
-  var hands = Typist(small_board(), strokes_in(keymap_text), costs)
+  var hands = Typist(Setup(small_board(), strokes_in(keymap_text), costs))
   for passage in passages { hands.type_passage(passage.char_list()) }
   hands.total_work()
 }
@@ -69,7 +71,7 @@ fn compare_with_model(slow_board: model.Keyboard, edit rng: random.Rng) {
 
   keyboard = board.parse(slow_board.file_text())
   repertoire = strokes.repertoire(keyboard, keymap.parse(layout.file_text(), keyboard))
-  var hands = Typist(keyboard, repertoire, costs)
+  var hands = Typist(Setup(keyboard, repertoire, costs))
   typable = model.characters.filter(each => layout.cheapest("{each}", prices) is not none)
   expect hands.alphabet() == Set.of(typable)
   if typable.is_empty() { return }

@@ -1,0 +1,88 @@
+// The moves that can be made on one layout, and what each of them costs.
+import ./board { Board }
+import ./effort { Costs, Figure, Tally }
+import ./route { Leg }
+import ./strokes { Repertoire, Stroke }
+
+// Two characters in a row. None stands for the hands at rest, before or after a passage.
+pub data Pair { first: Char?, second: Char? }
+
+// Going from one of the first character's strokes to one of the second's.
+pub data Move { pair: Pair, from: Size, to: Size }
+
+// All that decides what a move costs. It never changes while text is typed.
+pub type Setup {
+  pub readonly keyboard: Board,
+  pub readonly repertoire: Repertoire,
+  pub readonly costs: Costs,
+  resting: List<Stroke>,
+}
+  claim strokes.always_taps(@repertoire)
+  claim @resting is [rest] and rest.taps.is_empty() and rest.grip.holds.is_empty()
+
+pub fn Setup.new(take keyboard: Board, take repertoire: Repertoire, costs: Costs) -> Setup {
+  proved require strokes.always_taps(repertoire)
+  claim identical(result.keyboard, keyboard) and identical(result.repertoire, repertoire)
+  claim result.costs == costs
+
+  Setup { keyboard, repertoire, costs, resting: [strokes.rest()] }
+}
+
+// The costs of all the moves for a pair.
+pub fn Setup.leg(self, pair: Pair) -> Leg {
+  claim @is_leg_for(pair, result)
+
+  from_count = @strokes_for(pair.first).size
+  costs = List.filled_by(@strokes_for(pair.second).size, to => {
+    List.filled_by(from_count, from => @work(Move { pair, from, to }).effort(@costs).units)
+  })
+
+  Leg { from_count, costs }
+}
+
+pub fn Setup.work(self, move: Move) -> Tally {
+  claim @known_work(move) == result
+
+  @known_work(move) else panic("a move is between strokes that exist")
+}
+
+// To a proof this is none if a sum overflows, so claims can add it up without ruling that out.
+fn Setup.known_work(self, move: Move) -> Tally? {
+  claim if result is some(work) {
+    work.amount(:characters) == Int(move.pair.second is not none)
+  }
+
+  from = try @strokes_for(move.pair.first).get(move.from)
+  to = try @strokes_for(move.pair.second).get(move.to)
+  effort.measure(@keyboard, from, to)
+}
+
+fn Setup.strokes_for(self, character: Char?) -> [Stroke] {
+  claim result.size == @choices(character)
+  claim every stroke in result { (stroke.taps.size > 0) == (character is not none) }
+
+  wanted = character else return @resting
+  @repertoire.get(wanted) else panic("a passage has only characters that the layout can type")
+}
+
+// How many strokes there are for a character.
+pub spec fn Setup.choices(self, character: Char?) -> Int {
+  wanted = character else return 1
+  if @repertoire.get(wanted) is some(ways) { ways.size } else { 0 }
+}
+
+pub spec fn Setup.amount(self, move: Move, figure: Figure) -> Int {
+  opaque
+  if @known_work(move) is some(work) { work.amount(figure) } else { 0 }
+}
+
+pub spec fn Setup.is_leg_for(self, pair: Pair, leg: Leg) -> Bool {
+  leg.from_count == @choices(pair.first)
+    and leg.costs.size == @choices(pair.second)
+    and every to in 0..leg.costs.size {
+      every from in 0..leg.from_count {
+        leg.costs[to][from] == @amount(Move { pair, from, to }, :effort(@costs))
+          and @amount(Move { pair, from, to }, :characters) == Int(pair.second is not none)
+      }
+    }
+}
