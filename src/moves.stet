@@ -10,6 +10,20 @@ pub data Pair { first: Char?, second: Char? }
 // Going from one of the first character's strokes to one of the second's.
 pub data Move { pair: Pair, from: Size, to: Size }
 
+// The pairs that a passage is typed in, from rest to rest.
+pub spec fn pairs_in(passage: [Char]) -> [Pair] {
+  range_list(0, passage.size + 1)
+    .map(at => Pair { first: passage.get(at - 1), second: passage.get(at) })
+}
+
+// The moves through these pairs, given a stroke for each stop.
+pub spec fn along(pairs: [Pair], choices: [Size]) -> [Move] {
+  require choices.size == pairs.size + 1
+
+  range_list(0, pairs.size)
+    .map(at => Move { pair: pairs[at], from: choices[at], to: choices[at + 1] })
+}
+
 // All that decides what a move costs. It never changes while text is typed.
 pub type Setup {
   pub readonly keyboard: Board,
@@ -41,7 +55,8 @@ pub fn Setup.leg(self, pair: Pair) -> Leg {
 }
 
 pub fn Setup.work(self, move: Move) -> Tally {
-  claim @known_work(move) == result
+  claim every figure: Figure { result.amount(figure) == @amount(move, figure) }
+  claim result.amount(:characters) == Int(move.pair.second is not none)
 
   @known_work(move) else panic("a move is between strokes that exist")
 }
@@ -74,6 +89,10 @@ pub spec fn Setup.choices(self, character: Char?) -> Int {
 pub spec fn Setup.amount(self, move: Move, figure: Figure) -> Int {
   opaque
   if @known_work(move) is some(work) { work.amount(figure) } else { 0 }
+}
+
+pub spec fn Setup.total(self, moves: [Move], figure: Figure) -> Int {
+  moves.sum(move => @amount(move, figure))
 }
 
 pub spec fn Setup.is_leg_for(self, pair: Pair, leg: Leg) -> Bool {
