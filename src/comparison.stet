@@ -9,7 +9,13 @@ import ./typist { Typist }
 
 pub data Layout { name: Text, keymap: Keymap }
 
-data Entrant { name: Text, hands: Typist }
+type Entrant { name: Text, hands: Typist }
+  // No other choice of strokes would have typed the same passages with less effort.
+  claim @hands.has_typed_cheaply()
+
+fn Entrant.type_all(edit self, passages: [List<Char>]) {
+  for passage in passages { @hands.type_passage(passage) }
+}
 
 pub type Comparison {
   entrants: List<Entrant>,
@@ -31,9 +37,7 @@ pub fn Comparison.add(edit self, text: [Char]) {
   passages = coverage.passages(text, @entrants.map(entrant => entrant.hands.alphabet()))
   @census.add(text)
   @ranked_characters += passages.sum(passage => passage.size)
-  @entrants.parallel_each((_, edit entrant) => {
-    for passage in passages { entrant.hands.type_passage(passage) }
-  })
+  @entrants.parallel_each((_, edit entrant) => entrant.type_all(passages))
 }
 
 pub data Score { name: Text, work: Tally, work_by_pair: Map<Pair, Tally>, missing: List<Count> }

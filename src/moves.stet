@@ -1,4 +1,6 @@
 // The moves that can be made on one layout, and what each of them costs.
+part proofs/moves
+
 import ./board { Board }
 import ./effort { Costs, Figure, Tally }
 import ./route { Leg }
@@ -104,4 +106,25 @@ pub spec fn Setup.is_leg_for(self, pair: Pair, leg: Leg) -> Bool {
           and @amount(Move { pair, from, to }, :characters) == Int(pair.second is not none)
       }
     }
+}
+
+// Each move is between strokes that exist, and starts from the stroke where the last one ended.
+pub spec fn Setup.is_way(self, moves: [Move]) -> Bool {
+  (every move in moves {
+    move.from < @choices(move.pair.first) and move.to < @choices(move.pair.second)
+  }) and every at in 1..moves.size { moves[at].from == moves[at - 1].to }
+}
+
+spec fn have_same_pairs(one: [Move], other: [Move]) -> Bool {
+  one.size == other.size and every at in 0..one.size { one[at].pair == other[at].pair }
+}
+
+// No other choice of strokes for the same characters takes less effort.
+pub spec fn Setup.is_cheapest(self, moves: [Move]) -> Bool {
+  opaque
+  @is_way(moves) and every other: List<Move> {
+    if @is_way(other) and have_same_pairs(other, moves) {
+      @total(moves, :effort(@costs)) <= @total(other, :effort(@costs))
+    }
+  }
 }

@@ -83,14 +83,14 @@ fn trace_back(legs: [Frozen<Leg>], stops: [List<Arrival>], end: Size) -> List<Si
   route
 }
 
-spec fn is_route(legs: [Frozen<Leg>], route: [Size]) -> Bool {
+pub spec fn is_route(legs: [Frozen<Leg>], route: [Size]) -> Bool {
   route.size == legs.size + 1 and every i in 0..legs.size {
     route[i] < legs[i].from_count and route[i + 1] < legs[i].costs.size
   }
 }
 
 // What a route has cost by the time it gets to a stop.
-spec fn cost_up_to(legs: [Frozen<Leg>], route: [Size], stop: Int) -> Int {
+pub spec fn cost_up_to(legs: [Frozen<Leg>], route: [Size], stop: Int) -> Int {
   require is_route(legs, route) and stop <= legs.size
 
   if stop <= 0 { return 0 }

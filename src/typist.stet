@@ -30,9 +30,15 @@ pub type Typist {
   }
   claim @setup.total(@made, :characters) == @made.count(move => move.pair.second is not none)
 
-pub fn Typist.new(take setup: Setup) -> Typist {
-  claim identical(result.setup, setup) and result.made.is_empty()
+// The moves so far are the cheapest way to type their characters, and end at a lone stroke.
+pub spec fn Typist.has_typed_cheaply(self) -> Bool {
+  @setup.is_cheapest(@made) and (@made.is_empty() or @made[@made.size - 1].to == 0)
+}
 
+pub fn Typist.new(take setup: Setup) -> Typist {
+  claim identical(result.setup, setup) and result.made.is_empty() and result.has_typed_cheaply()
+
+  proof moves.nothing_is_cheapest(setup)
   Typist { setup }
 }
 
@@ -47,16 +53,18 @@ pub spec fn Typist.pairs(self) -> [Pair] { @made.map(move => move.pair) }
 // The hands start and finish at home.
 pub fn Typist.type_passage(edit self, passage: [Char]) {
   require passage.all(character => @setup.repertoire.has(character))
+  proved require @has_typed_cheaply()
   claim identical(@setup, old @setup)
 
   // There's one move to each character, in order, and one more to go home.
   claim @pairs() == (old self).pairs() + pairs_in(passage)
+  claim @has_typed_cheaply()
 
   var previous: Char? = none, undecided = List<Size>()
   for at, character in passage {
     invariant identical(@setup, old @setup)
     invariant previous == if at == 0 { none } else { passage[at - 1] }
-    invariant @can_wait(undecided, previous)
+    invariant @can_wait(undecided, previous) and @has_typed_cheaply()
     invariant @pairs() + @pairs_of(undecided) == (old self).pairs() + pairs_in(passage)[..at]
 
     prove pairs_in(passage)[..at + 1]
@@ -86,8 +94,8 @@ spec fn Typist.can_wait(self, undecided: [Size], latest: Char?) -> Bool {
 // Every route passes through a character that has just one stroke, so nothing after it can change
 // the choices before it. Settling them there keeps a very long line from filling memory.
 fn Typist.advance(edit self, pair: Pair, edit undecided: List<Size>) {
-  proved require @can_wait(undecided, pair.first)
-  claim identical(@setup, old @setup) and @can_wait(undecided, pair.second)
+  proved require @can_wait(undecided, pair.first) and @has_typed_cheaply()
+  claim identical(@setup, old @setup) and @can_wait(undecided, pair.second) and @has_typed_cheaply()
   claim @pairs() + @pairs_of(undecided)
     == (old self).pairs() + (old self).pairs_of(old undecided) + [pair]
   claim if pair.second is none { undecided.is_empty() }
@@ -102,12 +110,18 @@ fn Typist.advance(edit self, pair: Pair, edit undecided: List<Size>) {
 }
 
 fn Typist.settle(edit self, ids: [Size]) {
-  proved require every id in ids { id < @links.size }
-  claim identical(@setup, old @setup)
+  proved require ids.size > 0 and every id in ids { id < @links.size }
+  proved require @links[ids[0]].leg.from_count == 1
+    and @links[ids[ids.size - 1]].leg.costs.size == 1
+  proved require @has_typed_cheaply()
+  claim identical(@setup, old @setup) and @has_typed_cheaply()
   claim @pairs() == (old self).pairs() + (old self).pairs_of(ids)
 
-  choices = route.cheapest(ids.map(id => @links[id].leg))
+  legs = ids.map(id => @links[id].leg)
+  choices = route.cheapest(legs)
   spec chosen = moves.along(@pairs_of(ids), choices)
+  proof moves.cheapest_route_is_cheapest_way(@setup, @pairs_of(ids), legs, choices)
+  proof moves.cheapest_joined(@setup, @made, chosen)
   for at, id in ids {
     invariant identical(@setup, old @setup) and @has_links_of(old self)
     invariant @made == old @made + chosen[..at]

@@ -1,0 +1,78 @@
+// Why searching a piece at a time, over cached costs, finds the cheapest way to type it all.
+part of moves
+
+pub proof fn nothing_is_cheapest(setup: Setup) { claim setup.is_cheapest([]) }
+
+// Two cheapest ways make a cheapest way, if one starts where the other ends.
+pub proof fn cheapest_joined(setup: Setup, before: [Move], after: [Move]) {
+  require setup.is_cheapest(before) and setup.is_cheapest(after)
+  require before.is_empty() or after.is_empty() or before[before.size - 1].to == after[0].from
+  claim setup.is_cheapest(before + after)
+
+  prove setup.is_way(before + after)
+  prove every other: List<Move> {
+    if setup.is_way(other) and have_same_pairs(other, before + after) {
+      setup.total(before + after, :effort(setup.costs)) <= setup.total(other, :effort(setup.costs))
+    }
+  } by {
+    (head, tail) = (other[..before.size], other[before.size..])
+    prove setup.is_way(head) and have_same_pairs(head, before)
+    prove setup.is_way(tail) and have_same_pairs(tail, after)
+    prove other == head + tail
+  }
+}
+
+spec fn are_legs_for(setup: Setup, pairs: [Pair], legs: [Frozen<Leg>]) -> Bool {
+  legs.size == pairs.size and every at in 0..pairs.size { setup.is_leg_for(pairs[at], legs[at]) }
+}
+
+// The cheapest route through the legs of some pairs is the cheapest way to type them.
+pub proof fn cheapest_route_is_cheapest_way(
+  setup: Setup,
+  pairs: [Pair],
+  legs: [Frozen<Leg>],
+  choices: List<Size>,
+) {
+  require legs.size > 0, are_legs_for(setup, pairs, legs), route.is_route(legs, choices)
+  require every other: List<Size> {
+    if route.is_route(legs, other) {
+      route.cost_up_to(legs, choices, legs.size) <= route.cost_up_to(legs, other, legs.size)
+    }
+  }
+
+  claim setup.is_cheapest(along(pairs, choices))
+
+  chosen = along(pairs, choices)
+  route_costs_its_moves(setup, legs, choices, chosen, legs.size)
+  prove setup.is_way(chosen)
+  prove every other: List<Move> {
+    if setup.is_way(other) and have_same_pairs(other, chosen) {
+      setup.total(chosen, :effort(setup.costs)) <= setup.total(other, :effort(setup.costs))
+    }
+  } by {
+    stops = [other[0].from] + other.map(move => move.to)
+    prove every at in 0..other.size {
+      other[at].from == stops[at] and other[at].to == stops[at + 1]
+    }
+
+    prove route.is_route(legs, stops)
+    route_costs_its_moves(setup, legs, stops, other, legs.size)
+  }
+}
+
+proof fn route_costs_its_moves(
+  setup: Setup,
+  legs: [Frozen<Leg>],
+  stops: [Size],
+  moves: [Move],
+  count: Size,
+) {
+  require route.is_route(legs, stops), moves.size == legs.size, count <= legs.size
+  require every at, move in moves {
+    setup.is_leg_for(move.pair, legs[at]) and move.from == stops[at] and move.to == stops[at + 1]
+  }
+
+  claim route.cost_up_to(legs, stops, count) == setup.total(moves[..count], :effort(setup.costs))
+
+  if count > 0 { route_costs_its_moves(setup, legs, stops, moves, count - 1) }
+}
