@@ -1,9 +1,11 @@
 // Runs the same text through several layouts, and ranks them.
+part proofs/comparison
+
 import ./board { Board }
-import ./coverage { Census, Count }
-import ./effort { Costs, Tally }
+import ./coverage { Alphabet, Census, Count, is_in_all, lists_missing, passages_in }
+import ./effort { Costs, Figure, Tally }
 import ./keymap { Keymap }
-import ./moves { Pair, Setup }
+import ./moves { Pair, Setup, pairs_in }
 import ./strokes
 import ./typist { Typist }
 
@@ -13,31 +15,80 @@ type Entrant { name: Text, hands: Typist }
   // No other choice of strokes would have typed the same passages with less effort.
   claim @hands.has_typed_cheaply()
 
+fn Entrant.new(keyboard: Board, layout: Layout, costs: Costs) -> Entrant {
+  claim result.name == layout.name and result.hands.made.is_empty()
+  claim identical(result.hands.setup.keyboard, keyboard) and result.hands.setup.costs == costs
+  claim identical(result.hands.setup.repertoire, strokes.repertoire(keyboard, layout.keymap))
+
+  repertoire = strokes.repertoire(keyboard, layout.keymap)
+  Entrant { name: layout.name, hands: Typist(Setup(keyboard, repertoire, costs)) }
+}
+
 fn Entrant.type_all(edit self, passages: [List<Char>]) {
-  for passage in passages { @hands.type_passage(passage) }
+  claim @is_same_layout(old self)
+  claim @hands.pairs() == (old @hands).pairs() + pairs_in_all(passages)
+
+  for at, passage in passages {
+    invariant @is_same_layout(old self) and @hands.has_typed_cheaply()
+    invariant @hands.pairs() == (old @hands).pairs() + pairs_in_all(passages[..at])
+
+    @hands.type_passage(passage)
+  }
+}
+
+spec fn Entrant.is_same_layout(self, other: Entrant) -> Bool {
+  @name == other.name and identical(@hands.setup, other.hands.setup)
+}
+
+spec fn pairs_in_all(passages: [[Char]]) -> [Pair] {
+  passages.flat_map(passage => pairs_in(passage))
 }
 
 pub type Comparison {
   entrants: List<Entrant>,
+  alphabets: List<Alphabet>,
   costs: Costs,
   census: Census = Census(),
   ranked_characters: Int = 0,
+  // What the layouts are ranked on. Only proofs keep this.
+  passages: ProofOnly<List<List<Char>>> = proof_only([]),
 }
+  // Each alphabet is what that layout can type.
+  claim @alphabets.size == @entrants.size and every at, entrant in @entrants {
+    every character: Char {
+      @alphabets[at].has(character) == entrant.hands.setup.repertoire.has(character)
+    }
+  }
+  // The passages are all the text that every layout can type, and only that.
+  claim @passages.flat_map(passage => passage)
+    == @census.text.filter(character => is_in_all(character, @alphabets))
+  claim @ranked_characters == @passages.sum(passage => passage.size)
+  // Every layout has typed each of them once, at the same costs.
+  claim every entrant in @entrants {
+    entrant.hands.pairs() == pairs_in_all(@passages) and entrant.hands.setup.costs == @costs
+  }
 
 pub fn Comparison.new(keyboard: Board, layouts: [Layout], costs: Costs) -> Comparison {
-  entrants = layouts.map(layout => {
-    repertoire = strokes.repertoire(keyboard, layout.keymap)
-    Entrant { name: layout.name, hands: Typist(Setup(keyboard, repertoire, costs)) }
-  })
+  claim result.census.text.is_empty() and result.passages.is_empty() and result.costs == costs
+  claim result.entrants.size == layouts.size and every at, layout in layouts {
+    identical(result.entrants[at], Entrant(keyboard, layout, costs))
+  }
 
-  Comparison { entrants, costs }
+  entrants = layouts.map(layout => Entrant(keyboard, layout, costs))
+  Comparison { entrants, alphabets: entrants.map(entrant => entrant.hands.alphabet()), costs }
 }
 
 pub fn Comparison.add(edit self, text: [Char]) {
-  passages = coverage.passages(text, @entrants.map(entrant => entrant.hands.alphabet()))
+  claim @census.text == old @census.text + text
+  claim @passages == old @passages + passages_in(text, @alphabets)
+  claim @entrants.size == old @entrants.size
+    and every at, entrant in @entrants { entrant.is_same_layout((old @entrants)[at]) }
+
+  passages = coverage.passages(text, @alphabets)
   @census.add(text)
   @ranked_characters += passages.sum(passage => passage.size)
   @entrants.parallel_each((_, edit entrant) => entrant.type_all(passages))
+  @passages = proof_only(@passages + passages)
 }
 
 pub data Score { name: Text, work: Tally, work_by_pair: Map<Pair, Tally>, missing: List<Count> }
@@ -50,18 +101,82 @@ pub data Results {
 }
 
 pub fn Comparison.results(self) -> Results {
-  scores = @entrants.map(entrant => Score {
-    name: entrant.name,
-    work: entrant.hands.total_work(),
-    work_by_pair: entrant.hands.work_by_pair(),
-    missing: @census.missing_from(entrant.hands.alphabet()),
-  })
+  // The ranked characters and those that some layout lacks are together all of the text.
+  claim result.characters == @census.text.size
+  claim result.ranked_characters
+      + @census.text.count(character => not is_in_all(character, @alphabets))
+    == result.characters
+
+  // On every layout, each ranked character is one press. The rest are layer keys, shifts and
+  // combos.
+  claim every score in result.scores { score.work.amount(:characters) == result.ranked_characters }
+
+  // Each layout has a score, and each score is a layout's.
+  claim result.costs == @costs and result.scores.size == @entrants.size
+  claim every at in 0..@entrants.size {
+    any score in result.scores { @is_score_of(at, score) }
+  }
+
+  claim every score in result.scores {
+    any at in 0..@entrants.size { @is_score_of(at, score) }
+  }
+
+  claim are_in_order(result.scores, @costs)
+
+  proof ranked_or_left_out(@census.text, @passages, @alphabets)
+  scores = List.filled_by(@entrants.size, at => @score(at))
+  prove every at, score in scores {
+    @is_score_of(at, score) and score.work.amount(:characters) == @ranked_characters
+  }
 
   Results {
     costs: @costs,
     characters: @census.total(),
     ranked_characters: @ranked_characters,
-    scores: scores.sorted_by(score => (score.work.effort(@costs).units, score.name[..])),
+    scores: in_order(scores, @costs),
+  }
+}
+
+// Each figure is the total over that layout's moves, and the pairs share out that total.
+spec fn Comparison.is_score_of(self, at: Int, score: Score) -> Bool {
+  opaque
+  entrant = @entrants.get(at) else return false
+  score.name == entrant.name
+    and lists_missing(score.missing, @census.text, @alphabets[at])
+    and every figure: Figure {
+      total = entrant.hands.setup.total(entrant.hands.made, figure)
+      score.work.amount(figure) == total
+        and score.work_by_pair.values().sum(work => work.amount(figure)) == total
+    }
+}
+
+fn Comparison.score(self, at: Size) -> Score {
+  proved require at < @entrants.size
+  claim @is_score_of(at, result) and result.work.amount(:characters) == @ranked_characters
+
+  proof one_pair_for_each_character(@passages)
+  entrant = @entrants[at]
+  Score {
+    name: entrant.name,
+    work: entrant.hands.total_work(),
+    work_by_pair: entrant.hands.work_by_pair(),
+    missing: @census.missing_from(@alphabets[at]),
+  }
+}
+
+// Layouts with equal effort are listed by name.
+fn in_order(scores: [Score], costs: Costs) -> List<Score> {
+  claim is_permutation(result, scores) and are_in_order(result, costs)
+
+  scores.sorted_by(score => (score.work.effort(costs).units, score.name[..]))
+}
+
+// A layout is never listed behind one that took more effort.
+spec fn are_in_order(scores: [Score], costs: Costs) -> Bool {
+  every later in 0..scores.size {
+    every earlier in 0..later {
+      scores[earlier].work.weighed(costs) <= scores[later].work.weighed(costs)
+    }
   }
 }
 
