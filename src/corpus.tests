@@ -26,3 +26,27 @@ test "text is read from every folder, and what's skipped is named" {
 test "a missing folder is an error" {
   expect each_text("nowhere", _ => {}) fails io.Error { reason: :missing, .. }
 }
+
+test "every character but a line ending is read as it is" {
+  ascii = List.filled_by(127, at => u8(at + 1))
+  Fs.files["other/ascii"] = ascii
+  var texts = List<List<Char>>()
+  _ = each_text("other", text => texts.push(text))
+  expect texts == [ascii.map(byte => Char(byte))]
+}
+
+// The line is 5 bytes, so reads end inside an accent, before one, and between CR and LF.
+test "a file that takes many reads comes through whole" {
+  Fs.files["other/long"] = copy "e\u{301}\r\n".repeat(100_000).bytes
+  var texts = List<List<Char>>()
+  _ = each_text("other", text => texts.push(text))
+  expect texts == ["é\n".repeat(100_000).char_list()]
+}
+
+test "each of many files is read once" {
+  names = List.filled_by(1200, at => at.zero_pad(4))
+  for name in names { Fs.files["other/{name[..2]}/{name}"] = copy name.bytes }
+  var texts = List<List<Char>>()
+  expect each_text("other", text => texts.push(text)) == Summary { files_read: 1200 }
+  expect texts == names.map(name => name.char_list())
+}

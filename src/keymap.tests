@@ -46,6 +46,12 @@ test "shift gives capitals and US symbols, unless the keymap says otherwise" {
   expect shifted == `AÉ~!)_+{}|:">?;! `.char_list()
 }
 
+test "shift gives every digit its US symbol" {
+  keymap = parse(sample, small_board())
+  expect "0123456789".char_list().filter_map(digit => keymap.shifted(digit))
+    == ")!@#$%^&*(".char_list()
+}
+
 fn refusal(text: Str) -> Text {
   keyboard = small_board()
   _ = parse(text, keyboard) catch e { return "{e.line_number else 0}: {e.message}" }
@@ -68,6 +74,7 @@ test refusal {
   "shifted a b\nshifted a c"          => "2: a already has a shifted line"
   "layer a\ncombo D F"                => "2: expected combo KEY KEY CHARACTER"
   "layer a\ncombo D Z x"              => "2: the board has no key named Z"
+  "layer a\ncombo Z D x"              => "2: the board has no key named Z"
   "layer a\ncombo D D x"              => "2: a combo needs two different keys"
   "layer a\ncombo D F x\ncombo F D y" => "3: F and D already make a combo on this layer"
 }
@@ -78,4 +85,10 @@ test "one finger can't press two keys that are far apart" {
     line_number: 3,
     message: "A and B are too far apart for left-ring to press both",
   }
+}
+
+test "one finger can press two keys up to 1.5 key widths apart" {
+  keyboard = board.parse("A 0 0 left-ring home\nB 0 1.5 left-ring\nC 0 -1.501 left-ring")
+  expect parse("layer base\na b c\ncombo A B x", keyboard) succeeds
+  expect parse("layer base\na b c\ncombo A C x", keyboard) fails Mistake { line_number: 3, .. }
 }

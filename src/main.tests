@@ -129,6 +129,14 @@ test "keymaps with the same name are told apart by their paths" with scenarios {
   })
 }
 
+test "a keymap's name can't send control characters to the terminal" with scenarios {
+  with_tool(() => {
+    write_file("red\u{1b}c.keymap", near)
+    outcome = run_command("text board red\u{1b}c.keymap")
+    expect outcome.exit_code == 0 and not outcome.stdout.has('\u{1b}')
+  })
+}
+
 fn refused(message: Str) -> CommandResult {
   CommandResult { exit_code: 2, stderr: "effort: {message}\n" }
 }

@@ -238,13 +238,14 @@ fn section(title: Str, body: Str) -> Text {
 }
 
 test identified {
-  '{'       => "\{"
-  '\t'      => "tab"
-  '’'       => "’ U+2019"
-  '😀'      => "😀 U+1F600"
-  '\u{1b}'  => "U+001B"
-  '\u{a0}'  => "U+00A0"
-  '\u{301}' => "U+0301"
+  '{'        => "\{"
+  '\t'       => "tab"
+  '’'        => "’ U+2019"
+  '😀'       => "😀 U+1F600"
+  '\u{1b}'   => "U+001B"
+  '\u{a0}'   => "U+00A0"
+  '\u{301}'  => "U+0301"
+  '\u{3164}' => "U+3164"
 }
 
 expect rounded(1234.55) == "1,234.6" and exact(10) == "10" and exact(0) == "0"

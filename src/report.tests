@@ -1,3 +1,4 @@
+import ./coverage { Count }
 import ./printed { count, length, place, rows_under }
 import ./samples { usual_costs }
 
@@ -76,4 +77,36 @@ test "the worst sequences go by exact amounts, and each column by its own measur
       "1,000.0 a b | 1,001 a c | 7 b a",
       "99.0 a c | 999 b a |",
     ]
+}
+
+test "--top can ask for any number of sequences" {
+  letters = "abcdefghijklmnopqrstuvwxyz".char_list()
+  pairs = Map.of(letters, letter => (Pair { first: letter, second: letter }, Tally { repeats: 1 }))
+  top = each(1, 25, 26, 27, Int.max_value())
+  expect rows_under("Worst", report_on([Tally {}], pairs, top)).size == 1 + min(top, 26)
+}
+
+test "layer and combo counts are printed in full" (
+  layer_switches: u32,
+  shifts: u32,
+  holds: u32,
+  combos: u32,
+) {
+  expect rows_under("Layers", report_on([Tally { layer_switches, shifts, holds, combos }]))[1]
+    == ["layout0", count(layer_switches), count(shifts), count(holds), count(combos)]
+}
+
+test "every missing character is listed, however many there are" {
+  missing = List.filled_by(2001, at => Count {
+    character: Char.of(u32(0x4e00 + at)) else '?',
+    times: 2001 - at,
+  })
+
+  score = Score { name: "latin", work: Tally {}, work_by_pair: Map(), missing }
+  listed = rows_under("Characters that latin can't type: 2,003,001", missing_characters([score]))
+  expect listed.flat_map(row => row) == missing.flat_map(each => [
+    "{each.character}",
+    "U+{Int(each.character).hex(4).upper_ascii()}",
+    "({count(each.times)})",
+  ])
 }

@@ -60,3 +60,19 @@ test "a layer that covers the shift key has to be let go before shift is added" 
   expect all['!'][0].kept_from(all['!'][0]).size == 2
   expect all['!'][0].kept_from(rest()).is_empty()
 }
+
+// Each layer has the key to the next, under the next finger. The last has a character on every key.
+test "nine fingers can hold nested layers, and then only the tenth can type" {
+  keyboard = board.parse(
+    Finger.all.map(finger => "{finger.name} {Int(finger)} 0 {finger.label} home").join("\n")
+  )
+  var text = ""
+  for layer in 0..9 {
+    words = List.filled_by(10, key => if key == layer { "[layer{layer + 1}]" } else { "--" })
+    text += "layer layer{layer}\n{words.join(" ")}\n"
+  }
+
+  all = repertoire(keyboard, keymap.parse(text + "layer layer9\n0 1 2 3 4 5 6 7 8 9", keyboard))
+  expect all.keys() == ['9']
+  expect all['9'].map(stroke => stroke.grip.holds.map(hold => hold.key)) == [keyboard.keys[..9]]
+}
