@@ -28,12 +28,7 @@ fn Entrant.type_all(edit self, passages: [List<Char>]) {
   claim @is_same_layout(old self)
   claim @hands.pairs() == (old @hands).pairs() + pairs_in_all(passages)
 
-  for at, passage in passages {
-    invariant @is_same_layout(old self) and @hands.has_typed_cheaply()
-    invariant @hands.pairs() == (old @hands).pairs() + pairs_in_all(passages[..at])
-
-    @hands.type_passage(passage)
-  }
+  for passage in passages { @hands.type_passage(passage) }
 }
 
 spec fn Entrant.is_same_layout(self, other: Entrant) -> Bool {
@@ -125,10 +120,6 @@ pub fn Comparison.results(self) -> Results {
 
   proof ranked_or_left_out(@census.text, @passages, @alphabets)
   scores = List.filled_by(@entrants.size, at => @score(at))
-  prove every at, score in scores {
-    @is_score_of(at, score) and score.work.amount(:characters) == @ranked_characters
-  }
-
   Results {
     costs: @costs,
     characters: @census.total(),

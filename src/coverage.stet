@@ -108,10 +108,12 @@ pub type Census {
   counts: Map<Char, Int> = Map(),
   pub readonly text: ProofOnly<List<Char>> = proof_only([]),
 }
+  // Each character of the text has its exact count, and no other has one.
   claim every character: Char {
     (@counts.get(character) else 0) == @text.count(each => each == character)
   }
   claim every _, times in @counts { times > 0 }
+  // The counts add up, for what an alphabet lacks and for the whole text.
   claim every alphabet: Alphabet {
     @counts.entry_list().sum(entry => if alphabet.has(entry.key) { 0 } else { entry.value })
       == @text.count(each => not alphabet.has(each))
@@ -132,11 +134,7 @@ pub fn Census.add(edit self, text: [Char]) {
     @times(character) == (old self).times(character) + text.count(each => each == character)
   }
 
-  for at, character in text {
-    invariant @text == old @text + text[..at]
-
-    @add_one(character)
-  }
+  for character in text { @add_one(character) }
 }
 
 fn Census.add_one(edit self, character: Char) {

@@ -38,7 +38,6 @@ pub spec fn Typist.has_typed_cheaply(self) -> Bool {
 pub fn Typist.new(take setup: Setup) -> Typist {
   claim identical(result.setup, setup) and result.made.is_empty() and result.has_typed_cheaply()
 
-  proof moves.nothing_is_cheapest(setup)
   Typist { setup }
 }
 
@@ -62,9 +61,9 @@ pub fn Typist.type_passage(edit self, passage: [Char]) {
 
   var previous: Char? = none, undecided = List<Size>()
   for at, character in passage {
-    invariant identical(@setup, old @setup)
     invariant previous == if at == 0 { none } else { passage[at - 1] }
-    invariant @can_wait(undecided, previous) and @has_typed_cheaply()
+
+    // Each pair so far has been typed, or is waiting for its strokes to be chosen.
     invariant @pairs() + @pairs_of(undecided) == (old self).pairs() + pairs_in(passage)[..at]
 
     prove pairs_in(passage)[..at + 1]
@@ -102,7 +101,6 @@ fn Typist.advance(edit self, pair: Pair, edit undecided: List<Size>) {
 
   id = @link_id(pair)
   undecided.push(id)
-  prove @pairs_of(undecided) == (old self).pairs_of(old undecided) + [pair]
   if @links[id].leg.costs.size == 1 {
     @settle(undecided)
     undecided.clear()

@@ -7,8 +7,6 @@ proof fn ranked_or_left_out(text: [Char], passages: [[Char]], alphabets: [Alphab
     == text.size
 
   sizes_add_up(passages)
-  prove text.filter(each => is_in_all(each, alphabets)).size
-    == text.count(each => is_in_all(each, alphabets))
 }
 
 proof fn sizes_add_up(passages: [[Char]]) {
@@ -24,7 +22,5 @@ proof fn one_pair_for_each_character(passages: [[Char]]) {
   if passages.last() is some(last) {
     one_pair_for_each_character(passages[..passages.size - 1])
     prove every at in 0..last.size { pairs_in(last)[at].second is not none }
-    prove pairs_in(last)[..last.size].count(pair => pair.second is not none) == last.size
-    prove pairs_in(last).count(pair => pair.second is not none) == last.size
   }
 }

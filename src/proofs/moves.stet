@@ -1,15 +1,12 @@
 // Why searching a piece at a time, over cached costs, finds the cheapest way to type it all.
 part of moves
 
-pub proof fn nothing_is_cheapest(setup: Setup) { claim setup.is_cheapest([]) }
-
 // Two cheapest ways make a cheapest way, if one starts where the other ends.
 pub proof fn cheapest_joined(setup: Setup, before: [Move], after: [Move]) {
   require setup.is_cheapest(before) and setup.is_cheapest(after)
   require before.is_empty() or after.is_empty() or before[before.size - 1].to == after[0].from
   claim setup.is_cheapest(before + after)
 
-  prove setup.is_way(before + after)
   prove every other: List<Move> {
     if setup.is_way(other) and have_same_pairs(other, before + after) {
       setup.total(before + after, :effort(setup.costs)) <= setup.total(other, :effort(setup.costs))
@@ -18,7 +15,6 @@ pub proof fn cheapest_joined(setup: Setup, before: [Move], after: [Move]) {
     (head, tail) = (other[..before.size], other[before.size..])
     prove setup.is_way(head) and have_same_pairs(head, before)
     prove setup.is_way(tail) and have_same_pairs(tail, after)
-    prove other == head + tail
   }
 }
 
@@ -44,7 +40,6 @@ pub proof fn cheapest_route_is_cheapest_way(
 
   chosen = along(pairs, choices)
   route_costs_its_moves(setup, legs, choices, chosen, legs.size)
-  prove setup.is_way(chosen)
   prove every other: List<Move> {
     if setup.is_way(other) and have_same_pairs(other, chosen) {
       setup.total(chosen, :effort(setup.costs)) <= setup.total(other, :effort(setup.costs))
