@@ -14,8 +14,9 @@
 ## Rules that must always hold
 1. A finger that is holding a layer key, or shift, is never used to press another key.
 2. Each line is typed in the cheapest way that the layout allows.
-3. Every character that a layout can't type is counted and listed.
-4. Rankings use only text that every layout can type, and all of that text.
+3. Every character that a layout can't type is counted, and listed once.
+4. Rankings use only text that every layout can type, and all of that text. Each layout types each
+   character of it exactly once, and it and the left-out characters are together all of the text.
 5. Per-finger presses add up to total presses exactly.
 6. A layout never ranks behind one that did worse, and layouts that tie share a place.
 

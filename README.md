@@ -65,16 +65,41 @@ the number of mostly transparent layers that can be held at once, since every co
 four more such layers add about 2 seconds, and six add about 20. Leave out layers that type nothing.
 
 ## What's proved, and what's tested
+The proofs begin with the characters that were read and each layout's ways of typing them. They end
+with each layout's totals and the cells of the ranking table.
+
 Proved:
-- In every way of typing a character, a finger that holds a key neither taps nor holds another.
-- Given the costs of the moves between ways of typing, the search picks a sequence that no other beats.
-- The text that's picked for ranking is exactly the characters that are in every layout's alphabet,
-  once each and in order.
-- Each character that's missing from a layout's alphabet is on its list, with its exact count.
-- In every tally, per-finger presses add up to total presses.
-- A smaller amount always gets a better place, and equal amounts share one.
+- **Holding.** In every way of typing a character, a finger that holds a key neither taps nor holds
+  another.
+- **What's ranked.** It's exactly the characters that every layout has a way to type, once each and
+  in order. Those and the left-out characters are together all of the text.
+- **Where it's cut.** A passage ends with its line, with its file or at a left-out character, and
+  nowhere else. No pair of characters is made up, and none within a line is lost if every layout can
+  type both.
+- **Typed once.** Every layout types each passage once, from home to home, with one stroke for each
+  character. Its presses are the ranked characters plus its layer switches, shifts and combos.
+- **The cheapest way.** No other choice among the ways that were found types the same passages with
+  less effort, however long a line is. That takes the work in each single move as given.
+- **Totals.** Each of a layout's figures is the sum over the moves that it made, and its pairs add up
+  to the same. Per-finger presses add up to total presses.
+- **Missing characters.** A layout's list has each character that it has no way to type, once and
+  with its exact count, and nothing else.
+- **Places.** Each cell of the ranking is made from that layout's own amount. Its place is one more
+  than the number of layouts with a smaller exact amount, so ties share a place. Layouts come in
+  order of effort.
+- **Stretches.** The count tries each of the six pairs of neighboring fingers once, and no other
+  pair. Whether a pair is stretched is only tested.
 
 Only tested:
-- Finding a layout's alphabet and all its ways of typing, the cost of each move, and feeding a line
-  to the search in pieces. These are compared with a slow, separate typist on random keymaps.
-- Reading the files, where passages are cut, passing results between the parts, and the printed report.
+- Finding a layout's ways of typing, which keys can stay down, and the travel, repeats and stretches
+  in one move. These are compared with a slow, separate typist on random keymaps, and on random
+  boards with up to ten fingers. Where several ways tie for least effort, each measure only has to
+  lie within their range.
+- Reading the options, the board, the keymaps and the folder, and passing them on.
+- Rounding, picking the worst pairs, laying out the ranking, and filling in the other tables. The
+  printed totals, order and missing characters are compared with the slow typist's on random text.
+  test/large.sh checks a whole report on two million characters against figures worked out by hand.
+
+Checked at run time: no total overflows, a passage has only characters that the layout can type, and
+the pieces that are searched fit together. A failure would stop the program. The proofs are about
+runs that finish, and say nothing of time or memory.
