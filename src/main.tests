@@ -106,6 +106,19 @@ test "the costs can be changed" with scenarios {
   })
 }
 
+// Between the two g's, one combo makes two stretches. The other makes two repeats, but saves
+// travel.
+test "the order of a keymap's lines doesn't change its places" with scenarios {
+  with_tool(() => {
+    write_file("one", "layer base\n r d f g j -- --\n combo D J x\n combo F G x")
+    write_file("two", "layer base\n r d f g j -- --\n combo F G x\n combo D J x")
+    write_file("other/a", "gxg")
+    shown = run_command("other board one two --repeat-cost 2.5").stdout
+    expect rows_under("Ranking", shown)[1..3].map(row => row.join(" "))
+      == ["one 12.0 #1 3.0 #1 2 #1 0 #1", "two 12.0 #1 3.0 #1 2 #1 0 #1"]
+  })
+}
+
 test "with no shared text there's no ranking, but missing characters are still listed"
     with scenarios {
   with_tool(() => {
