@@ -203,9 +203,7 @@ fn expect_work(report: Str, name: Str, expected: Cheapest, typed: Int) {
   expect ranks[1] == printed.length(expected.effort)
 
   travel = Int(Measure.travel)
-  expect number(printed.length(expected.low[travel]))
-    <= number(ranks[3])
-    <= number(printed.length(expected.high[travel]))
+  expect ranks[3] == printed.length(expected.low[travel])
 
   column = row_for("finger", "Presses", report).find_where(heading => heading == name)
     else panic("no column")
@@ -275,7 +273,10 @@ fn compare_with_model(edit rng: random.Rng) {
   efforts = totals.map(total => total.effort)
   for at, name in names {
     expect_work(report, name, totals[at], shared.size)
-    expect row_for(name, "Ranking", report)[2] == printed.place(efforts[at], efforts)
+    for column, amount in totals[at].ranked() {
+      expect row_for(name, "Ranking", report)[2 + 2 * column]
+        == printed.place(amount, totals.map(total => total.ranked()[column]))
+    }
   }
 
   in_order = List.filled_by(names.size, at => (efforts[at], names[at])).sorted()

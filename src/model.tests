@@ -273,7 +273,8 @@ pub fn Prices.effort(self, amounts: Amounts) -> Int {
     + @press * amounts[first_finger_amount..].sum()
 }
 
-// The least effort, with the lowest and highest of each amount among the ways that tie for it.
+// The least effort, and then the least travel, repeats and stretches, so those are exact. Ways can
+// tie on all four, so this has the lowest and highest of each amount among them.
 pub data Cheapest { effort: Int = 0, low: Amounts = [0; 17], high: Amounts = [0; 17] }
 
 fn only_way(amounts: Amounts, prices: Prices) -> Cheapest {
@@ -290,9 +291,14 @@ pub fn Cheapest.then(self, next: Cheapest) -> Cheapest {
   sum
 }
 
+// The amounts in the ranking's four columns.
+pub fn Cheapest.ranked(self) -> List<Int> {
+  [@effort, @low[Int(Measure.travel)], @low[Int(Measure.repeats)], @low[Int(Measure.stretches)]]
+}
+
 fn Cheapest.consider(edit self, other: Cheapest) {
-  if other.effort < @effort { self = other }
-  if other.effort > @effort { return }
+  if other.ranked() < @ranked() { self = other }
+  if other.ranked() > @ranked() { return }
   for at in 0..@low.size {
     @low[at] = min(@low[at], other.low[at])
     @high[at] = max(@high[at], other.high[at])

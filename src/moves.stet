@@ -119,12 +119,21 @@ spec fn have_same_pairs(one: [Move], other: [Move]) -> Bool {
   one.size == other.size and every at in 0..one.size { one[at].pair == other[at].pair }
 }
 
-// No other choice of strokes for the same characters takes less effort.
+// All that a layout is ranked by.
+pub spec fn Setup.ranked(self, moves: [Move]) -> (Int, Int, Int, Int) {
+  (
+    @total(moves, :effort(@costs)),
+    @total(moves, :travel),
+    @total(moves, :repeats),
+    @total(moves, :stretches),
+  )
+}
+
+// No other choice of strokes for the same characters takes less effort. A tie goes to the least
+// travel, then repeats, then stretches, so no ranked amount depends on which way was found first.
 pub spec fn Setup.is_cheapest(self, moves: [Move]) -> Bool {
   opaque
   @is_way(moves) and every other: List<Move> {
-    if @is_way(other) and have_same_pairs(other, moves) {
-      @total(moves, :effort(@costs)) <= @total(other, :effort(@costs))
-    }
+    if @is_way(other) and have_same_pairs(other, moves) { @ranked(moves) <= @ranked(other) }
   }
 }

@@ -59,9 +59,8 @@ fn amounts_in(tally: Tally) -> model.Amounts {
   model.amounts_of(measures, tally.presses.by_finger)
 }
 
-fn compare_with_model(slow_board: model.Keyboard, edit rng: random.Rng) {
+fn compare_with_model(slow_board: model.Keyboard, prices: model.Prices, edit rng: random.Rng) {
   layout = model.random_layout(slow_board, edit rng)
-  prices = model.random_prices(edit rng)
   costs = Costs {
     repeat: Widths.units(prices.repeat),
     stretch: Widths.units(prices.stretch),
@@ -94,11 +93,20 @@ fn compare_with_model(slow_board: model.Keyboard, edit rng: random.Rng) {
 
 test "on any keymap, the effort is the least that a slow typist can find" (seed: u64) {
   var rng = random.new(seed)
-  compare_with_model(model.small_keyboard(), edit rng)
+  prices = model.random_prices(edit rng)
+  compare_with_model(model.small_keyboard(), prices, edit rng)
 }
 
 test "on any board, the effort is the least that a slow typist can find" (seed: u64) {
   var rng = random.new(seed)
   slow_board = model.random_keyboard(edit rng)
-  compare_with_model(slow_board, edit rng)
+  prices = model.random_prices(edit rng)
+  compare_with_model(slow_board, prices, edit rng)
+}
+
+// A reach to the next key and back is 2 key widths, so these prices make many ways tie.
+test "where ways tie for effort, the ranked amounts are still the slow typist's" (seed: u64) {
+  var rng = random.new(seed)
+  prices = model.Prices { repeat: each(0, 2000), stretch: each(0, 2000), press: 0, hold: 0 }
+  compare_with_model(model.small_keyboard(), prices, edit rng)
 }
