@@ -19,6 +19,7 @@
    character of it exactly once, and it and the left-out characters are together all of the text.
 5. Per-finger presses add up to total presses exactly.
 6. A layout never ranks behind one that did worse, and layouts that tie share a place.
+7. No ranked amount depends on the order in which keys or combos are written down.
 
 ## Other rules that a user would notice
 - A line ending, LF or CR LF, is one press of enter. A CR by itself is a character like any other.

@@ -60,6 +60,9 @@ uses it. Effort is the sum of these:
 
 A layer switch is a press of a layer key. The key can stay down for a run of characters.
 
+If several ways to type a line take the least effort, the one with the least travel is used, then
+the one with the fewest repeats, and then the fewest stretches.
+
 The three example layouts get through about 5 MB of text a second. Time and memory grow steeply with
 the number of mostly transparent layers that can be held at once, since every combination is tried:
 four more such layers add about 2 seconds, and six add about 20. Leave out layers that type nothing.
@@ -79,7 +82,8 @@ Proved:
 - **Typed once.** Every layout types each passage once, from home to home, with one stroke for each
   character. Its presses are the ranked characters plus its layer switches, shifts and combos.
 - **The cheapest way.** No other choice among the ways that were found types the same passages with
-  less effort, however long a line is. That takes the work in each single move as given.
+  less effort, however long a line is, or ties and does better on travel, then repeats, then
+  stretches. That takes the work in each single move as given.
 - **Totals.** Each of a layout's figures is the sum over the moves that it made, and its pairs add up
   to the same. Per-finger presses add up to total presses.
 - **Missing characters.** A layout's list has each character that it has no way to type, once and
@@ -93,8 +97,8 @@ Proved:
 Only tested:
 - Finding a layout's ways of typing, which keys can stay down, and the travel, repeats and stretches
   in one move. These are compared with a slow, separate typist on random keymaps, and on random
-  boards with up to ten fingers. Where several ways tie for least effort, each measure only has to
-  lie within their range.
+  boards with up to ten fingers. Where several ways tie on all four ranked amounts, each other
+  count only has to lie within their range.
 - Reading the options, the board, the keymaps and the folder, and passing them on.
 - Rounding, picking the worst pairs, laying out the ranking, and filling in the other tables. The
   printed totals, order and missing characters are compared with the slow typist's on random text.

@@ -50,10 +50,16 @@ pub fn Setup.leg(self, pair: Pair) -> Leg {
 
   from_count = @strokes_for(pair.first).size
   costs = List.filled_by(@strokes_for(pair.second).size, to => {
-    List.filled_by(from_count, from => @work(Move { pair, from, to }).effort(@costs).units)
+    List.filled_by(from_count, from => @step(Move { pair, from, to }))
   })
 
   Leg { from_count, costs }
+}
+
+// The limits on positions and costs keep one move's effort below 100,000 key widths, so this fits.
+fn Setup.step(self, move: Move) -> route.Step {
+  work = @work(move)
+  (i32(work.effort(@costs).units), i32(work.travel.units), u8(work.repeats), u8(work.stretches))
 }
 
 pub fn Setup.work(self, move: Move) -> Tally {
@@ -102,7 +108,7 @@ pub spec fn Setup.is_leg_for(self, pair: Pair, leg: Leg) -> Bool {
     and leg.costs.size == @choices(pair.second)
     and every to in 0..leg.costs.size {
       every from in 0..leg.from_count {
-        leg.costs[to][from] == @amount(Move { pair, from, to }, :effort(@costs))
+        leg.costs[to][from] == @ranked([Move { pair, from, to }])
           and @amount(Move { pair, from, to }, :characters) == Int(pair.second is not none)
       }
     }

@@ -1,12 +1,31 @@
 // Finds the cheapest route through a row of stops, each of which offers a few choices, by the
 // Viterbi algorithm. A stop is a character, and its choices are the strokes that type it.
 
+// Costs are compared like words in a dictionary, so each amount settles a tie in those before it.
+pub type Cost = (Int, Int, Int, Int)
+
+// The cost of one step. A layout with many layers has millions of these, so they're kept small.
+pub type Step = (i32, i32, u8, u8)
+
+const free: Cost = (0, 0, 0, 0)
+
+fn plus(a: Cost, b: Step) -> Cost {
+  claim result == sum_of(a, b)
+
+  (a.0 + b.0, a.1 + b.1, a.2 + b.2, a.3 + b.3)
+}
+
+// For claims, whose sums can't overflow.
+spec fn sum_of(a: (Int, Int, Int, Int), b: Step) -> (Int, Int, Int, Int) {
+  (a.0 + b.0, a.1 + b.1, a.2 + b.2, a.3 + b.3)
+}
+
 // The costs between one stop's choices and the next one's, as costs[to][from].
-pub data Leg { from_count: Size, costs: List<List<Int>> }
+pub data Leg { from_count: Size, costs: List<List<Step>> }
   where from_count > 0 and costs.size > 0 and costs.all(row => row.size == from_count)
 
 // The cheapest way to get to a choice: what it costs in all, and the choice just before it.
-data Arrival { cost: Int, from: Size }
+data Arrival { cost: Cost, from: Size }
 
 // Returns a choice for each stop. There's one more stop than there are legs.
 pub fn cheapest(legs: [Frozen<Leg>]) -> List<Size> {
@@ -39,9 +58,11 @@ fn all_arrivals(legs: [Frozen<Leg>]) -> List<List<Arrival>> {
   proved require every i in 1..legs.size { legs[i].from_count == legs[i - 1].costs.size }
   claim are_best(legs, result)
 
-  var stops: List<List<Arrival>> = [List.filled(legs[0].from_count, Arrival { cost: 0, from: 0 })]
+  var stops: List<List<Arrival>> = [
+    List.filled(legs[0].from_count, Arrival { cost: free, from: 0 }),
+  ]
   for at, leg in legs {
-    invariant stops.size == at + 1 and every start in stops[0] { start.cost == 0 }
+    invariant stops.size == at + 1 and every start in stops[0] { start.cost == free }
 
     // Every choice so far has its cheapest arrival.
     invariant every i in 0..at { crosses(legs[i], stops[i], stops[i + 1]) }
@@ -60,13 +81,15 @@ fn cross(leg: Leg, before: [Arrival]) -> List<Arrival> {
 }
 
 // A tie goes to the first choice.
-fn best_arrival(before: [Arrival], costs: [Int]) -> Arrival {
+fn best_arrival(before: [Arrival], costs: [Step]) -> Arrival {
   proved require before.size == costs.size and costs.size > 0
   claim is_best(result, before, costs)
 
-  var best = Arrival { cost: before[0].cost + costs[0], from: 0 }
+  var best = Arrival { cost: plus(before[0].cost, costs[0]), from: 0 }
   for from in 1..costs.size {
-    cost = before[from].cost + costs[from]
+    // Most choices lose on the first amount, and it's much quicker to add up only that.
+    if before[from].cost.0 + costs[from].0 > best.cost.0 { continue }
+    cost = plus(before[from].cost, costs[from])
     if cost < best.cost { best = Arrival { cost, from } }
   }
 
@@ -90,18 +113,18 @@ pub spec fn is_route(legs: [Frozen<Leg>], route: [Size]) -> Bool {
 }
 
 // What a route has cost by the time it gets to a stop.
-pub spec fn cost_up_to(legs: [Frozen<Leg>], route: [Size], stop: Int) -> Int {
+pub spec fn cost_up_to(legs: [Frozen<Leg>], route: [Size], stop: Int) -> (Int, Int, Int, Int) {
   require is_route(legs, route) and stop <= legs.size
 
-  if stop <= 0 { return 0 }
-  cost_up_to(legs, route, stop - 1) + legs[stop - 1].costs[route[stop]][route[stop - 1]]
+  if stop <= 0 { return free }
+  sum_of(cost_up_to(legs, route, stop - 1), legs[stop - 1].costs[route[stop]][route[stop - 1]])
 }
 
-spec fn is_best(arrival: Arrival, before: [Arrival], costs: [Int]) -> Bool {
+spec fn is_best(arrival: Arrival, before: [Arrival], costs: [Step]) -> Bool {
   arrival.from < before.size
     and before.size == costs.size
-    and arrival.cost == before[arrival.from].cost + costs[arrival.from]
-    and every from in 0..before.size { arrival.cost <= before[from].cost + costs[from] }
+    and arrival.cost == sum_of(before[arrival.from].cost, costs[arrival.from])
+    and every from in 0..before.size { arrival.cost <= sum_of(before[from].cost, costs[from]) }
 }
 
 spec fn crosses(leg: Leg, before: [Arrival], after: [Arrival]) -> Bool {
@@ -112,7 +135,7 @@ spec fn crosses(leg: Leg, before: [Arrival], after: [Arrival]) -> Bool {
 
 spec fn are_best(legs: [Frozen<Leg>], stops: [List<Arrival>]) -> Bool {
   stops.size == legs.size + 1
-    and (every start in stops[0] { start.cost == 0 })
+    and (every start in stops[0] { start.cost == free })
     and every i in 0..legs.size { crosses(legs[i], stops[i], stops[i + 1]) }
 }
 

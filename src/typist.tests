@@ -1,5 +1,5 @@
 import random
-import ./board { Widths }
+import ./board { Finger, Widths }
 import ./effort { Costs }
 import ./keymap
 import ./model
@@ -43,6 +43,26 @@ test "nothing carries over from one passage to the next" {
   expect work(two_ways, ["r", "g"]).travel == 4 and work(two_ways, ["r", "g"]).repeats == 0
   expect work(two_ways, ["2", "2"]).layer_switches == 2
   expect work(two_ways, [""]) == Tally {}
+}
+
+// Nine fingers hold layers in the far corner of the board, and the tenth taps there.
+test "the longest reaches can be typed at the highest costs" {
+  var board_text = "", keymap_text = ""
+  for at, finger in Finger.all {
+    board_text += "home{at} -1000 {at - 1000} {finger.label} home\n"
+    board_text += "far{at} 1000 {at + 991} {finger.label}\n"
+    word = if at < 9 { "[layer{at + 1}]" } else { "x" }
+    keymap_text += "layer layer{at}\n{"-- ".repeat(2 * at + 1)}{word}{" --".repeat(18 - 2 * at)}\n"
+  }
+
+  keyboard = board.parse(board_text)
+  costs = Costs { repeat: 1000, stretch: 1000, press: 1000, hold: 1000 }
+  repertoire = strokes.repertoire(keyboard, keymap.parse(keymap_text, keyboard))
+  var hands = Typist(Setup(keyboard, repertoire, costs))
+  hands.type_passage(['x'])
+
+  // That's 20 trips of 2,822.070, 10 presses and 9 holds.
+  expect hands.total_work().effort(costs) == 75_441.4
 }
 
 fn amounts_in(tally: Tally) -> model.Amounts {

@@ -9,7 +9,7 @@ pub proof fn cheapest_joined(setup: Setup, before: [Move], after: [Move]) {
 
   prove every other: List<Move> {
     if setup.is_way(other) and have_same_pairs(other, before + after) {
-      setup.total(before + after, :effort(setup.costs)) <= setup.total(other, :effort(setup.costs))
+      setup.ranked(before + after) <= setup.ranked(other)
     }
   } by {
     (head, tail) = (other[..before.size], other[before.size..])
@@ -42,7 +42,7 @@ pub proof fn cheapest_route_is_cheapest_way(
   route_costs_its_moves(setup, legs, choices, chosen, legs.size)
   prove every other: List<Move> {
     if setup.is_way(other) and have_same_pairs(other, chosen) {
-      setup.total(chosen, :effort(setup.costs)) <= setup.total(other, :effort(setup.costs))
+      setup.ranked(chosen) <= setup.ranked(other)
     }
   } by {
     stops = [other[0].from] + other.map(move => move.to)
@@ -67,7 +67,7 @@ proof fn route_costs_its_moves(
     setup.is_leg_for(move.pair, legs[at]) and move.from == stops[at] and move.to == stops[at + 1]
   }
 
-  claim route.cost_up_to(legs, stops, count) == setup.total(moves[..count], :effort(setup.costs))
+  claim route.cost_up_to(legs, stops, count) == setup.ranked(moves[..count])
 
   if count > 0 { route_costs_its_moves(setup, legs, stops, moves, count - 1) }
 }
