@@ -1,4 +1,5 @@
 import random
+import tasks
 import ./board { Finger, Widths }
 import ./effort { Costs }
 import ./keymap
@@ -63,6 +64,21 @@ test "the longest reaches can be typed at the highest costs" {
 
   // That's 20 trips of 2,822.070, 10 presses and 9 holds.
   expect hands.total_work().effort(costs) == 75_441.4
+}
+
+// Stops the typist if it needs more than 100 bytes for each character of the line.
+fn work_in_little_memory(setup: Setup, line: [Char]) -> Tally {
+  tasks.isolated(limits: tasks.Limits { memory: 100 * line.size }, () => {
+    var hands = Typist(setup)
+    hands.type_passage(line)
+    hands.total_work()
+  })
+}
+
+test "a long line of spaces, which can be typed on any layer, doesn't fill memory" {
+  text = "layer base\n r d[shift] f g j[shift] [num] space\n layer num\n 1 __ 3 4 __ __ __"
+  setup = Setup(small_board(), strokes_in(text), usual_costs)
+  expect work_in_little_memory(setup, List.filled(50_000, ' ')).presses.total == 50_000
 }
 
 fn amounts_in(tally: Tally) -> model.Amounts {
