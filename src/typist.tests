@@ -81,6 +81,17 @@ test "a long line of spaces, which can be typed on any layer, doesn't fill memor
   expect work_in_little_memory(setup, List.filled(50_000, ' ')).presses.total == 50_000
 }
 
+test "on any keymap, a long line takes little memory, however many ways there are to type it" (
+  seed: u64,
+) {
+  var rng = random.new(seed)
+  repertoire = strokes_in(model.random_layout(model.small_keyboard(), edit rng).file_text())
+  character = rng.choice(repertoire.keys()) else return
+  setup = Setup(small_board(), repertoire, usual_costs)
+  total = work_in_little_memory(setup, List.filled(10_000, character))
+  expect total.presses.total == 10_000 + total.combos + total.shifts + total.layer_switches
+}
+
 fn amounts_in(tally: Tally) -> model.Amounts {
   measures = model.Measure.all.map(measure => match measure {
     :travel => tally.travel.units
