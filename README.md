@@ -66,6 +66,7 @@ the one with the fewest repeats, and then the fewest stretches.
 The three example layouts get through about 5 MB of text a second. Time and memory grow steeply with
 the number of mostly transparent layers that can be held at once, since every combination is tried:
 four more such layers add about 2 seconds, and six add about 20. Leave out layers that type nothing.
+One file is in memory at a time. A very long line adds some 30 bytes a character for each layout.
 
 ## What's proved, and what's tested
 The proofs begin with the characters that were read and each layout's ways of typing them. They end

@@ -27,8 +27,16 @@ pub data Leg { from_count: Size, costs: List<List<Step>> }
 // The cheapest way to get to a choice: what it costs in all, and the choice just before it.
 data Arrival { cost: Cost, from: Size }
 
+// The least cost of getting to each of a stop's choices, from which the search can be resumed.
+data Checkpoint { stop: Size, costs: List<Cost> }
+
+type Spacing = Size where it > 0
+
 // Returns a choice for each stop. There's one more stop than there are legs.
-pub fn cheapest(legs: [Frozen<Leg>]) -> List<Size> {
+//
+// Keeping the costs at every stop of a long route would fill memory. So they're kept only at
+// checkpoints, and those in between are worked out again as the route is traced back.
+pub fn cheapest(legs: [Frozen<Leg>], spacing: Spacing = 256) -> List<Size> {
   require legs.size > 0
   require every i in 1..legs.size { legs[i].from_count == legs[i - 1].costs.size }
   claim is_route(legs, result)
@@ -36,36 +44,58 @@ pub fn cheapest(legs: [Frozen<Leg>]) -> List<Size> {
     if is_route(legs, other) {
       cost_up_to(legs, result, legs.size) <= cost_up_to(legs, other, legs.size)
     }
+  } by {
+    costs_the_least(legs, result, legs.size)
+    if is_route(legs, other) { none_is_cheaper(legs, other, legs.size) }
   }
 
-  stops = all_arrivals(legs)
-  end = stops[legs.size].find_min_by(arrival => arrival.cost) else panic("a stop has a choice")
-  route = trace_back(legs, stops, end)
-  proof costs_what_was_found(legs, stops, route, legs.size)
-  prove every other: List<Size> {
-    if is_route(legs, other) {
-      stops[legs.size][end].cost <= cost_up_to(legs, other, legs.size)
+  starts = checkpoints(legs, spacing)
+  var route = List.filled(legs.size + 1, Size(0)), end = legs.size
+  for at, start in reverse starts {
+    invariant end == if at == starts.size { legs.size } else { starts[at].stop }
+    invariant route.size == legs.size + 1
+    invariant at == starts.size or (is_traced(legs, route, end) and ends_cheapest(legs, route))
+
+    stops = costs_from(legs, start, end)
+    if end == legs.size {
+      route[end] = stops[stops.size - 1].find_min_by(cost => cost) else panic("a stop has a choice")
     }
-  } by {
-    none_is_cheaper(legs, stops, other, legs.size)
+
+    trace_back(legs, start.stop, stops, edit route)
+    end = start.stop
   }
 
   route
 }
 
-fn all_arrivals(legs: [Frozen<Leg>]) -> List<List<Arrival>> {
-  proved require legs.size > 0
-  proved require every i in 1..legs.size { legs[i].from_count == legs[i - 1].costs.size }
-  claim are_best(legs, result)
+fn checkpoints(legs: [Frozen<Leg>], spacing: Spacing) -> List<Checkpoint> {
+  proved require are_joined(legs)
+  claim result.size > 0 and result[0].stop == 0
+  claim every i in 1..result.size { result[i - 1].stop < result[i].stop }
+  claim every each in result {
+    each.stop < legs.size and each.costs == least_costs(legs, each.stop)
+  }
 
-  var stops: List<List<Arrival>> = [
-    List.filled(legs[0].from_count, Arrival { cost: free, from: 0 }),
+  var found: List<Checkpoint> = [
+    Checkpoint { stop: 0, costs: List.filled(legs[0].from_count, free) },
   ]
-  for at, leg in legs {
-    invariant stops.size == at + 1 and every start in stops[0] { start.cost == free }
+  loop {
+    latest = found[found.size - 1]
+    stop = latest.stop + spacing
+    if stop >= legs.size { return found }
+    found.push(Checkpoint { stop, costs: costs_from(legs, latest, stop)[spacing] })
+  }
+}
 
-    // Every choice so far has its cheapest arrival.
-    invariant every i in 0..at { crosses(legs[i], stops[i], stops[i + 1]) }
+// The least costs at each stop, from a checkpoint to `end`.
+fn costs_from(legs: [Frozen<Leg>], start: Checkpoint, end: Size) -> List<List<Cost>> {
+  proved require are_joined(legs) and start.stop <= end <= legs.size
+  proved require start.costs == least_costs(legs, start.stop)
+  claim result.size == end - start.stop + 1 and are_least(legs, start.stop, result)
+
+  var stops: List<List<Cost>> = [start.costs]
+  for at, leg in legs[start.stop..end] {
+    invariant stops.size == at + 1 and are_least(legs, start.stop, stops)
 
     stops.push(cross(leg, stops[at]))
   }
@@ -73,37 +103,43 @@ fn all_arrivals(legs: [Frozen<Leg>]) -> List<List<Arrival>> {
   stops
 }
 
-fn cross(leg: Leg, before: [Arrival]) -> List<Arrival> {
+fn cross(leg: Leg, before: [Cost]) -> List<Cost> {
   proved require before.size == leg.from_count
-  claim crosses(leg, before, result)
+  claim result == leg.costs.map(row => least_sum(before, row, row.size))
 
-  leg.costs.map(row => best_arrival(before, row))
+  leg.costs.map(row => best_arrival(before, row).cost)
 }
 
 // A tie goes to the first choice.
-fn best_arrival(before: [Arrival], costs: [Step]) -> Arrival {
+fn best_arrival(before: [Cost], costs: [Step]) -> Arrival {
   proved require before.size == costs.size and costs.size > 0
-  claim is_best(result, before, costs)
+  claim result.cost == least_sum(before, costs, costs.size)
+  claim result.from < costs.size and result.cost == sum_of(before[result.from], costs[result.from])
 
-  var best = Arrival { cost: plus(before[0].cost, costs[0]), from: 0 }
+  var best = Arrival { cost: plus(before[0], costs[0]), from: 0 }
   for from in 1..costs.size {
+    invariant best.cost == least_sum(before, costs, from)
+
     // Most choices lose on the first amount, and it's much quicker to add up only that.
-    if before[from].cost.0 + costs[from].0 > best.cost.0 { continue }
-    cost = plus(before[from].cost, costs[from])
+    if before[from].0 + costs[from].0 > best.cost.0 { continue }
+    cost = plus(before[from], costs[from])
     if cost < best.cost { best = Arrival { cost, from } }
   }
 
   best
 }
 
-fn trace_back(legs: [Frozen<Leg>], stops: [List<Arrival>], end: Size) -> List<Size> {
-  proved require legs.size > 0 and are_best(legs, stops) and end < stops[legs.size].size
-  claim follows(stops, result, 0) and result[legs.size] == end
+// Given the route's choice at the last of these stops, fills in the others, back to `first`.
+fn trace_back(legs: [Frozen<Leg>], first: Size, stops: [List<Cost>], edit route: List<Size>) {
+  proved require are_joined(legs) and stops.size > 0 and are_least(legs, first, stops)
+  proved require is_traced(legs, route, first + stops.size - 1)
+  claim is_traced(legs, route, first) and route[legs.size] == (old route)[legs.size]
 
-  var route = List.filled(legs.size + 1, end)
-  for at in reverse 0..legs.size { route[at] = stops[at + 1][route[at + 1]].from }
+  for at in reverse first..first + stops.size - 1 {
+    invariant is_traced(legs, route, at) and route[legs.size] == (old route)[legs.size]
 
-  route
+    route[at] = best_arrival(stops[at - first], legs[at].costs[route[at + 1]]).from
+  }
 }
 
 pub spec fn is_route(legs: [Frozen<Leg>], route: [Size]) -> Bool {
@@ -120,48 +156,77 @@ pub spec fn cost_up_to(legs: [Frozen<Leg>], route: [Size], stop: Int) -> (Int, I
   sum_of(cost_up_to(legs, route, stop - 1), legs[stop - 1].costs[route[stop]][route[stop - 1]])
 }
 
-spec fn is_best(arrival: Arrival, before: [Arrival], costs: [Step]) -> Bool {
-  arrival.from < before.size
-    and before.size == costs.size
-    and arrival.cost == sum_of(before[arrival.from].cost, costs[arrival.from])
-    and every from in 0..before.size { arrival.cost <= sum_of(before[from].cost, costs[from]) }
+spec fn are_joined(legs: [Frozen<Leg>]) -> Bool {
+  legs.size > 0 and every i in 1..legs.size { legs[i].from_count == legs[i - 1].costs.size }
 }
 
-spec fn crosses(leg: Leg, before: [Arrival], after: [Arrival]) -> Bool {
-  before.size == leg.from_count
-    and after.size == leg.costs.size
-    and every to in 0..after.size { is_best(after[to], before, leg.costs[to]) }
+// The least cost of arriving from one of the first `count` choices.
+spec fn least_sum(
+  before: [(Int, Int, Int, Int)],
+  costs: [Step],
+  count: Int,
+) -> (Int, Int, Int, Int) {
+  require 0 < count <= costs.size and before.size == costs.size
+  claim every from in 0..count { result <= sum_of(before[from], costs[from]) }
+
+  last = sum_of(before[count - 1], costs[count - 1])
+  if count == 1 { return last }
+  earlier = least_sum(before, costs, count - 1)
+  if last < earlier { last } else { earlier }
 }
 
-spec fn are_best(legs: [Frozen<Leg>], stops: [List<Arrival>]) -> Bool {
-  stops.size == legs.size + 1
-    and (every start in stops[0] { start.cost == free })
-    and every i in 0..legs.size { crosses(legs[i], stops[i], stops[i + 1]) }
+// The least cost of getting to each of a stop's choices.
+spec fn least_costs(legs: [Frozen<Leg>], stop: Int) -> [(Int, Int, Int, Int)] {
+  require are_joined(legs) and 0 <= stop <= legs.size
+  claim result.size == if stop == 0 { legs[0].from_count } else { legs[stop - 1].costs.size }
+
+  if stop == 0 { return range_list(0, legs[0].from_count).map(_ => free) }
+  before = least_costs(legs, stop - 1)
+  legs[stop - 1].costs.map(row => least_sum(before, row, row.size))
 }
 
-// From the stop `first` on, each of the route's choices is the one that the next arrived from.
-spec fn follows(stops: [List<Arrival>], route: [Size], first: Size) -> Bool {
-  route.size == stops.size
-    and (every i in first..stops.size { route[i] < stops[i].size })
-    and every i in first..stops.size - 1 { route[i] == stops[i + 1][route[i + 1]].from }
+spec fn are_least(legs: [Frozen<Leg>], first: Size, stops: [List<Cost>]) -> Bool {
+  require are_joined(legs)
+
+  first + stops.size <= legs.size + 1
+    and every at, costs in stops { costs == least_costs(legs, first + at) }
 }
 
-proof fn costs_what_was_found(
-  legs: [Frozen<Leg>],
-  stops: [List<Arrival>],
-  route: [Size],
-  stop: Size,
-) {
-  require are_best(legs, stops), is_route(legs, route), follows(stops, route, 0), stop <= legs.size
-  claim cost_up_to(legs, route, stop) == stops[stop][route[stop]].cost
+// From the stop `first` on, each of the route's choices is a cheapest way to get to the next.
+spec fn is_traced(legs: [Frozen<Leg>], route: [Size], first: Int) -> Bool {
+  require are_joined(legs) and first >= 0
 
-  if stop > 0 { costs_what_was_found(legs, stops, route, stop - 1) }
+  route.size == legs.size + 1
+    and route[legs.size] < legs[legs.size - 1].costs.size
+    and every i in first..legs.size { leads_to(legs, i, route[i], route[i + 1]) }
 }
 
-proof fn none_is_cheaper(legs: [Frozen<Leg>], stops: [List<Arrival>], route: [Size], stop: Size) {
-  require legs.size > 0, are_best(legs, stops), is_route(legs, route), stop <= legs.size
-  claim route[stop] < stops[stop].size
-    and stops[stop][route[stop]].cost <= cost_up_to(legs, route, stop)
+spec fn leads_to(legs: [Frozen<Leg>], stop: Int, from: Size, to: Size) -> Bool {
+  require are_joined(legs) and 0 <= stop < legs.size
 
-  if stop > 0 { none_is_cheaper(legs, stops, route, stop - 1) }
+  from < legs[stop].from_count
+    and to < legs[stop].costs.size
+    and least_costs(legs, stop + 1)[to]
+      == sum_of(least_costs(legs, stop)[from], legs[stop].costs[to][from])
+}
+
+spec fn ends_cheapest(legs: [Frozen<Leg>], route: [Size]) -> Bool {
+  require are_joined(legs) and is_traced(legs, route, legs.size)
+
+  ends = least_costs(legs, legs.size)
+  every cost in ends { ends[route[legs.size]] <= cost }
+}
+
+proof fn costs_the_least(legs: [Frozen<Leg>], route: [Size], stop: Size) {
+  require are_joined(legs), is_route(legs, route), is_traced(legs, route, 0), stop <= legs.size
+  claim cost_up_to(legs, route, stop) == least_costs(legs, stop)[route[stop]]
+
+  if stop > 0 { costs_the_least(legs, route, stop - 1) }
+}
+
+proof fn none_is_cheaper(legs: [Frozen<Leg>], route: [Size], stop: Size) {
+  require are_joined(legs), is_route(legs, route), stop <= legs.size
+  claim least_costs(legs, stop)[route[stop]] <= cost_up_to(legs, route, stop)
+
+  if stop > 0 { none_is_cheaper(legs, route, stop - 1) }
 }

@@ -26,3 +26,13 @@ test "each amount outweighs all those after it" {
 test "a tie goes to the first choice" {
   expect cheapest([leg([[1], [1]]), leg([[1, 1]])]) == [0, 0, 0]
 }
+
+type Amount = i32 where 0 <= it <= 3
+
+test "the route is the same wherever the checkpoints are" (
+  first: [Amount; 4],
+  rest: List<[Amount; 4]>,
+) {
+  legs = ([first] + rest).map(amounts => leg([[amounts[0], amounts[1]], [amounts[2], amounts[3]]]))
+  expect cheapest(legs, each(1, 2, 3)) == cheapest(legs, legs.size)
+}

@@ -91,7 +91,7 @@ spec fn Typist.can_wait(self, undecided: [Size], latest: Char?) -> Bool {
 }
 
 // Every route passes through a character that has just one stroke, so nothing after it can change
-// the choices before it. Settling them there keeps a very long line from filling memory.
+// the choices before it. Settling them there keeps most searches short.
 fn Typist.advance(edit self, pair: Pair, edit undecided: List<Size>) {
   proved require @can_wait(undecided, pair.first) and @has_typed_cheaply()
   claim identical(@setup, old @setup) and @can_wait(undecided, pair.second) and @has_typed_cheaply()
