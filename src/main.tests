@@ -142,6 +142,15 @@ test "keymaps with the same name are told apart by their paths" with scenarios {
   })
 }
 
+test "a layout's short name is never blank, or another layout's path" with scenarios {
+  with_tool(() => {
+    paths = ".keymap x x.keymap x.keymap.keymap"
+    for path in paths.words() { write_file("{path}", near) }
+    rows = rows_under("Layers", run_command("text board {paths}").stdout)
+    expect rows[1..].map(row => row[0]).join(" ") == paths
+  })
+}
+
 test "a keymap's name can't send control characters to the terminal" with scenarios {
   with_tool(() => {
     write_file("red\u{1b}c.keymap", near)
