@@ -43,17 +43,24 @@ fn parse_file<T: Owned>(file: cli.File, parse: fn(Str) -> T fails Mistake) -> T 
 }
 
 // A layout is named after its file, or after its whole path if another file has the same name.
-fn layout_name(file: cli.File, all: [cli.File]) -> Text {
-  is_unique = all.count(other => stem(other.text()) == stem(file.text())) == 1
-  printf.replace_control_chars(if is_unique { stem(file.text()) } else { file.text() })
+fn layout_name(path: Str, all: [Text]) -> Str {
+  is_unique = all.count(other => stem(other) == stem(path)) == 1
+  if is_unique { stem(path) } else { path }
+}
+
+pub proof fn names_tell_layouts_apart(all: [Text], one: Size, other: Size) {
+  require one < all.size and other < all.size
+  claim all[one].is_empty() or not layout_name(all[one], all).is_empty()
+  claim all[one] == all[other] or layout_name(all[one], all) != layout_name(all[other], all)
 }
 
 fn stem(path: Str) -> Str { (path.cut_last('/').1 else path).trim_suffix(".keymap") }
 
 fn run(options: Options) -> u8 {
   keyboard = parse_file(options.board, text => board.parse(text))
+  paths = options.keymaps.map(file => copy file.text())
   layouts = options.keymaps.map(file => Layout {
-    name: layout_name(file, options.keymaps),
+    name: printf.replace_control_chars(layout_name(file.text(), paths)),
     keymap: parse_file(file, text => keymap.parse(text, keyboard)),
   })
 
