@@ -42,10 +42,11 @@ fn parse_file<T: Owned>(file: cli.File, parse: fn(Str) -> T fails Mistake) -> T 
   }
 }
 
-// A layout is named after its file, or after its whole path if another file has the same name.
+// A layout is named after its file, or after its whole path if that name is blank or ambiguous.
 fn layout_name(path: Str, all: [Text]) -> Str {
-  is_unique = all.count(other => stem(other) == stem(path)) == 1
-  if is_unique { stem(path) } else { path }
+  short = stem(path)
+  is_taken = all.any(other => other != path and (other == short or stem(other) == short))
+  if is_taken or short.is_empty() { path } else { short }
 }
 
 pub proof fn names_tell_layouts_apart(all: [Text], one: Size, other: Size) {
