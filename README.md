@@ -69,10 +69,12 @@ four more such layers add about 2 seconds, and six add about 20. Leave out layer
 One file is in memory at a time. A very long line adds some 30 bytes a character for each layout.
 
 ## What's proved, and what's tested
-The proofs begin with the characters that were read and each layout's ways of typing them. They end
+Most proofs begin with the characters that were read and each layout's ways of typing them. They end
 with each layout's totals and the cells of the ranking table.
 
 Proved:
+- **Whole files.** A file that isn't skipped is read to its end, however large, if nothing changes it
+  meanwhile. Finding and skipping files, and normalizing their text, are only tested.
 - **Holding.** In every way of typing a character, a finger that holds a key neither taps nor holds
   another.
 - **What's ranked.** It's exactly the characters that every layout has a way to type, once each and

@@ -31,16 +31,36 @@ pub fn each_text(path: Path, handle: fn([Char])) -> Summary {
 
 fn is_hidden(name: Str) -> Bool { name.starts_with(".") or name.contains("/.") }
 
+const chunk_size = 64 * 1024
+
 fn read_entry(folder: io.Folder, entry: io.Entry) -> List<Char> {
+  // A file that isn't skipped is read whole, however large it is.
+  claim never uses files except [files.read]
+  claim every contents: Text {
+    if succeeds and io.holds(folder.name_of(entry.name), contents.bytes) {
+      result == as_typed(contents)
+    }
+  }
+
   if is_hidden(entry.name) { fail SkipReason.hidden }
   if entry.stat.kind is not :file { fail SkipReason.not_a_file }
 
   // Stopping at the first zero byte saves reading all of a video or a disk image.
+  file = folder.open(entry.name)
+  size = file.size()
   var bytes = List<u8>()
-  folder.open(entry.name).read_with(chunk => {
+  while bytes.size < size {
+    invariant bytes.size <= size
+    invariant every contents: List<u8> {
+      if io.holds(file.name, contents) { size == contents.size and bytes == contents[..bytes.size] }
+    }
+
+    // There are fewer bytes only if the file has shrunk meanwhile.
+    chunk =
+      file.read_exact(bytes.size, min(chunk_size, size - bytes.size)) else fail file.error(:busy)
     if chunk.has(0) { fail SkipReason.not_text }
     bytes.extend(chunk)
-  })
+  }
 
   as_typed(bytes.utf8() else fail SkipReason.not_text)
 }

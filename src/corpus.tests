@@ -50,3 +50,13 @@ test "each of many files is read once" {
   expect each_text("other", text => texts.push(text)) == Summary { files_read: 1200 }
   expect texts == names.map(name => name.char_list())
 }
+
+test "a read that fails isn't taken for the end of the file" {
+  Disk.read_at.answer_next(:failed(:denied))
+  expect each_text("text", _ => {}) fails io.Error { reason: :denied, path: "text/a.md", .. }
+}
+
+test "a file that shrinks while it's read stops the run" {
+  Disk.read_at.answer_next(:ok(0))
+  expect each_text("text", _ => {}) fails io.Error { reason: :busy, path: "text/a.md", .. }
+}
