@@ -88,7 +88,8 @@ Proved:
   less effort, however long a line is, or ties and does better on travel, then repeats, then
   stretches. That takes the work in each single move as given.
 - **Totals.** Each of a layout's figures is the sum over the moves that it made, and its pairs add up
-  to the same. Per-finger presses add up to total presses.
+  to the same. Each pair is charged for just its own moves. Per-finger presses add up to total
+  presses.
 - **Missing characters.** A layout's list has each character that it has no way to type, once and
   with its exact count, and nothing else.
 - **Places.** Each cell of the ranking is made from that layout's own amount. Its place is one more

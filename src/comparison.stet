@@ -128,7 +128,7 @@ pub fn Comparison.results(self) -> Results {
   }
 }
 
-// Each figure is the total over that layout's moves, and the pairs share out that total.
+// Each figure is the total over that layout's moves, and each pair has its own moves' share of it.
 spec fn Comparison.is_score_of(self, at: Int, score: Score) -> Bool {
   opaque
   entrant = @entrants.get(at) else return false
@@ -138,6 +138,9 @@ spec fn Comparison.is_score_of(self, at: Int, score: Score) -> Bool {
       total = entrant.hands.setup.total(entrant.hands.made, figure)
       score.work.amount(figure) == total
         and score.work_by_pair.values().sum(work => work.amount(figure)) == total
+        and every pair, work in score.work_by_pair {
+          work.amount(figure) == entrant.hands.setup.total_for(pair, entrant.hands.made, figure)
+        }
     }
 }
 

@@ -103,6 +103,10 @@ pub spec fn Setup.total(self, moves: [Move], figure: Figure) -> Int {
   moves.sum(move => @amount(move, figure))
 }
 
+pub spec fn Setup.total_for(self, pair: Pair, moves: [Move], figure: Figure) -> Int {
+  moves.sum(move => if move.pair == pair { @amount(move, figure) } else { 0 })
+}
+
 pub spec fn Setup.is_leg_for(self, pair: Pair, leg: Leg) -> Bool {
   leg.from_count == @choices(pair.first)
     and leg.costs.size == @choices(pair.second)

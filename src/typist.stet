@@ -28,6 +28,13 @@ pub type Typist {
   claim every figure: Figure {
     @links.sum(link => link.amount(@setup, figure)) == @setup.total(@made, figure)
   }
+  // Each move was counted by its own pair's link.
+  claim every move in @made { @link_ids.has(move.pair) }
+  claim every link in @links {
+    every figure: Figure {
+      link.amount(@setup, figure) == @setup.total_for(link.pair, @made, figure)
+    }
+  }
   claim @setup.total(@made, :characters) == @made.count(move => move.pair.second is not none)
 
 // The moves so far are the cheapest way to type their characters, and end at a lone stroke.
@@ -160,6 +167,10 @@ fn Typist.link_id(edit self, pair: Pair) -> Size {
 pub fn Typist.work_by_pair(self) -> Map<Pair, Tally> {
   claim every figure: Figure {
     result.values().sum(work => work.amount(figure)) == @setup.total(@made, figure)
+  }
+
+  claim every pair, work in result {
+    every figure: Figure { work.amount(figure) == @setup.total_for(pair, @made, figure) }
   }
 
   var found = Map<Pair, Tally>()
