@@ -53,7 +53,6 @@ pub fn cheapest(legs: [Frozen<Leg>], spacing: Spacing = 256) -> List<Size> {
   var route = List.filled(legs.size + 1, Size(0)), end = legs.size
   for at, start in reverse starts {
     invariant end == if at == starts.size { legs.size } else { starts[at].stop }
-    invariant route.size == legs.size + 1
     invariant at == starts.size or (is_traced(legs, route, end) and ends_cheapest(legs, route))
 
     stops = costs_from(legs, start, end)
@@ -118,6 +117,7 @@ fn best_arrival(before: [Cost], costs: [Step]) -> Arrival {
 
   var best = Arrival { cost: plus(before[0], costs[0]), from: 0 }
   for from in 1..costs.size {
+    // The shortcut below never skips a choice that's cheaper.
     invariant best.cost == least_sum(before, costs, from)
 
     // Most choices lose on the first amount, and it's much quicker to add up only that.

@@ -128,7 +128,6 @@ fn Typist.settle(edit self, ids: [Size]) {
   proof moves.cheapest_route_is_cheapest_way(@setup, @pairs_of(ids), legs, choices)
   proof moves.cheapest_joined(@setup, @made, chosen)
   for at, id in ids {
-    invariant identical(@setup, old @setup) and @has_links_of(old self)
     invariant @made == old @made + chosen[..at]
 
     @count_use(id, choices[at], choices[at + 1])

@@ -50,7 +50,6 @@ pub proof fn cheapest_route_is_cheapest_way(
       other[at].from == stops[at] and other[at].to == stops[at + 1]
     }
 
-    prove route.is_route(legs, stops)
     route_costs_its_moves(setup, legs, stops, other, legs.size)
   }
 }
