@@ -1,6 +1,20 @@
 # Notes
 
 ## Open questions about the spec
+- **Does a sequence run on from one line to the next?** No, each line starts from home. So enter and
+  then space on the same thumb is never a same-finger repeat, though in indented code it would be
+  the commonest one. The other reading types each file in one go.
+- **May a layer key be held when no character needs it?** Yes, if that's cheaper. With `d[nav]` on
+  QWERTY, `dgd` takes a layer switch to save a stretch, so an unused layer can improve a layout's
+  place. Trying these holds is also why many transparent layers are slow. They could be forbidden.
+- **Is it a stretch if the finger that reached has already moved on?** No, each finger's latest key
+  is what's measured. So G and then the combo of D and F isn't one, though the reverse order is.
+- **Does a layer stay on after the layer that led to it is let go?** No, though it does in QMK. So
+  its characters under the finger that holds the first layer are listed as untypable.
+- **Should ways that are equally good share the load?** They don't. If they tie on all four ranked
+  amounts, the first one found is used, so one of two home space keys gets every press.
+- **Can a key type two code points?** No. That includes a letter that NFC splits in two, such as
+  Bengali U+09DF, so a keymap that has one is refused.
 - **How much text does an untypable character take out of the rankings?** Only itself, so that one
   curly quote doesn't cost a whole paragraph. The hands go home at the gap, and the characters on
   either side of it don't count as a sequence. Dropping the whole line is the other reading.
@@ -27,7 +41,9 @@
 - Text and keymaps are normalized to NFC, and a byte-order mark is dropped. A character is one code point.
 - A file with a zero byte in it isn't text. A file or folder that can't be read stops the run.
 - One finger can press both keys of a combo if they're at most 1.5 key widths apart. It lands between
-  them, and is charged two presses. A keymap that asks for a wider reach is refused.
+  them, and is charged two presses. A keymap that asks for a wider reach is refused. Two such
+  combos that land on the same spot don't make a same-finger repeat.
+- A layout is named after its file, without `.keymap`, or by its path if that's blank or ambiguous.
 - Shift with tab or enter types nothing. Any other character with no shifted form is unchanged.
 - Two keys for the same layer, or two shift keys, are never held at once.
 - A key that was reached through a layer is let go when that layer's key is.

@@ -11,11 +11,12 @@ The arguments are `FOLDER BOARD KEYMAP...`, and `--top N` sets how many of the w
 Hidden files, links and files that aren't UTF-8 text are skipped, and named on standard error.
 
 It exits with 1 if there's no text that every layout can type, 2 if an input is wrong or can't be
-read, and 3 if the report can't be written.
+read, and 3 if the report can't be written. A closed pipe ends it quietly, with 141.
 
 ## The board
 Each line is a key: a name, the x and y of its center in key widths, and its finger. Every finger
-that's used needs one `home` key. In boards and keymaps, `//` begins a comment.
+that's used needs one `home` key. In boards and keymaps, a word that starts with `//` begins a
+comment.
 
     R  1  0  left-index
     D  0  1  left-middle  home
@@ -65,8 +66,9 @@ the one with the fewest repeats, and then the fewest stretches.
 
 The three example layouts get through about 5 MB of text a second. Time and memory grow steeply with
 the number of mostly transparent layers that can be held at once, since every combination is tried:
-four more such layers add about 2 seconds, and six add about 20. Leave out layers that type nothing.
-One file is in memory at a time. A very long line adds some 30 bytes a character for each layout.
+four more such layers add about 2 seconds, and six add about 20. Each one after that makes it about
+four times slower, so leave out layers that type nothing. One file is in memory at a time, and a very
+long line can add some 30 bytes a character for each layout.
 
 ## What's proved, and what's tested
 Most proofs begin with the characters that were read and each layout's ways of typing them. They end
@@ -99,15 +101,16 @@ Proved:
   pair. Whether a pair is stretched is only tested.
 
 Only tested:
-- Finding a layout's ways of typing, which keys can stay down, and the travel, repeats and stretches
-  in one move. These are compared with a slow, separate typist on random keymaps, and on random
-  boards with up to ten fingers. Where several ways tie on all four ranked amounts, each other
+- Finding a layout's ways of typing, which keys can stay down, and the fingers, travel, repeats and
+  stretches of one move. These are compared with a slow, separate typist on random keymaps, and on
+  random boards with up to ten fingers. Where several ways tie on all four ranked amounts, each other
   count only has to lie within their range.
+- The memory that a long line takes.
 - Reading the options, the board, the keymaps and the folder, and passing them on.
 - Rounding, picking the worst pairs, laying out the ranking, and filling in the other tables. The
   printed totals, order and missing characters are compared with the slow typist's on random text.
   test/large.sh checks a whole report on two million characters against figures worked out by hand.
 
-Checked at run time: no total overflows, a passage has only characters that the layout can type, and
-the pieces that are searched fit together. A failure would stop the program. The proofs are about
-runs that finish, and say nothing of time or memory.
+Checked at run time: no cost or total overflows, a passage has only characters that the layout can
+type, and the pieces that are searched fit together. A failure would stop the program. The proofs are
+about runs that finish, and say nothing of time or memory.
