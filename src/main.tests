@@ -119,6 +119,69 @@ test "the order of a keymap's lines doesn't change its places" with scenarios {
   })
 }
 
+// D and then G is a stretch, unless D is held down.
+const row_board = """
+  D 0 0 left-middle home
+  F 1 0 left-index home
+  G 2 0 left-index
+  J 5 0 right-index home
+  T 2 2 left-thumb home
+  U 4 2 right-thumb home
+  """
+
+test "a layer that does nothing doesn't win the ranking" with scenarios {
+  with_tool(() => {
+    write_file("row", row_board)
+    write_file("nav", "layer base\n d[nav] f g j -- space\n layer nav\n __ __ __ __ __ __")
+    write_file("plain", "layer base\n d f g j -- space")
+    write_file("other/a", "dgd")
+    shown = run_command("other row nav plain").stdout
+    expect rows_under("Ranking", shown)[1..3].map(row => row.join(" "))
+      == ["nav 9.0 #1 2.0 #1 0 #1 2 #1", "plain 9.0 #1 2.0 #1 0 #1 2 #1"]
+    expect row_for("nav", "Layers", shown) == ["nav", "0", "0", "0", "0"]
+  })
+}
+
+// The effort, travel, repeats and stretches, and then the layer switches, shifts, holds and combos.
+fn figures(keymap_text: Str, line: Str) -> Text {
+  write_file("row", row_board)
+  write_file("map", keymap_text)
+  write_file("other/a", line)
+  shown = run_command("other row map").stdout
+  amounts = row_for("map", "Ranking", shown)[1..].filter(word => not word.starts_with("#"))
+  "{amounts.join(" ")}, {row_for("map", "Layers", shown)[1..].join(" ")}"
+}
+
+const numbers = "layer base\n d[num] f g j -- space\n layer num\n __ __ __ 1 __ __"
+
+test "a layer key can't go down early, but it can stay down" with scenarios {
+  with_tool(() => {
+    expect figures(numbers, "dg1") == "10.3 2.0 0 2, 1 0 1 0"
+    expect figures(numbers, "1gd") == "8.5 2.0 0 1, 1 0 2 0"
+    expect figures(numbers, "1 1") == "4.8 0.0 0 0, 1 0 3 0"
+  })
+}
+
+test "a layer or shift that leaves a character as it is doesn't go down for it" with scenarios {
+  with_tool(() => {
+    repeating = "layer base\n d[num] f g j -- space\n layer num\n __ f g 1 __ __"
+    expect figures(repeating, "dgd") == "9.0 2.0 0 2, 0 0 0 0"
+    expect figures("layer base\n d[shift] f space j -- --", "d d") == "9.0 2.0 0 2, 0 0 0 0"
+  })
+}
+
+test "a key that leads to a needed layer key or shift is needed too" with scenarios {
+  nested = """
+    layer base
+      d f g j [outer] space
+    layer outer
+      [shift] [inner] __ __ __ __
+    layer inner
+      __ __ __ = __ __
+    """
+  with_tool(() => { expect figures(nested, "j=J") == "7.0 0.0 0 0, 2 1 4 0" })
+}
+
 test "with no shared text there's no ranking, but missing characters are still listed"
     with scenarios {
   with_tool(() => {
