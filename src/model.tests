@@ -8,10 +8,9 @@ pub const finger_names: List<Text> = "pinky ring middle index thumb".words()
 
 const thumbs = [4, 5]
 const key_names = "RDFGJLTUVWXYZ".char_list()
-const hold_names: List<Text> = ["shift", "layer1", "layer2"]
 
 type Spot = (Int, Int)
-type Held = List<(Int, Int)>  // each key, with an index into hold_names
+type Held = List<(Int, Int)>  // each key, with the layer that it holds, or 0 for shift
 type Hands = List<Spot?>
 
 data Button { spot: Spot, finger: Int, is_home: Bool }
@@ -109,6 +108,32 @@ pub fn random_layout(keyboard: Keyboard, edit rng: random.Rng) -> Layout {
   layout
 }
 
+// Adds a layer anywhere after the first, with keys to hold it. It types only `outputs`.
+pub fn Layout.add_layer(edit self, outputs: [Char], edit rng: random.Rng) {
+  added = 1 + rng.below(@layers.size)
+  for edit chord in @chords { chord.layer += Int(chord.layer >= added) }
+  for edit cells in @layers {
+    for edit slot in cells {
+      edit cell = slot else continue
+      if cell.hold is some(hold) {
+        cell.hold = hold + Int(hold >= added)
+      } else if cell.tap is not none and rng.below(3) == 0 {
+        cell.hold = added
+      }
+    }
+  }
+
+  var cells = List<Cell?>()
+  for _ in @keys {
+    cells.push(if rng.below(4) == 0 { Cell { tap: rng.choice(outputs), hold: none } } else { none })
+  }
+
+  @layers.insert(added, cells)
+  if rng.choice(outputs) is some(output) and rng.choice(@chords) is some(chord) {
+    @chords.push(Chord { layer: added, keys: chord.keys, output })
+  }
+}
+
 pub fn Layout.file_text(self) -> Text {
   var text = ""
   for layer, cells in @layers {
@@ -129,13 +154,14 @@ fn word_for(cell: Cell?) -> Text {
   filled = cell else return "__"
   var word = ""
   if filled.tap is some(character) { word += name_of(character) }
-  if filled.hold is some(hold) { word += "[{hold_names[hold]}]" }
+  if filled.hold is some(hold) {
+    word += if hold == 0 { "[shift]" } else { "[layer{hold}]" }
+  }
+
   if word == "" { "--" } else { word }
 }
 
-fn layers_on(held: Held) -> List<Int> {
-  [2, 1, 0].filter(layer => layer == 0 or held.any(hold => hold.1 == layer))
-}
+fn layers_on(held: Held) -> List<Int> { held.map(hold => hold.1).sorted().reversed() + [0] }
 
 fn Layout.cell(self, key: Int, held: Held) -> Cell {
   for layer in layers_on(held) {
@@ -178,6 +204,13 @@ fn Layout.taps_for(self, wanted: Char, held: Held) -> List<List<Int>> {
   })
 
   options.map(option => option.keys).filter(taps => taps.all(key => @is_free(key, held)))
+}
+
+// Whether the same keys would type the character with just the other held keys.
+fn Layout.can_do_without(self, hold: (Int, Int), held: Held, taps: [Int], wanted: Char) -> Bool {
+  others = held.filter(other => other != hold)
+  @taps_for(wanted, others).any(keys => keys.sorted() == taps.sorted())
+    and @pressing_on([]).has(others)
 }
 
 table shifted(plain: Char) -> Char? {
@@ -320,6 +353,10 @@ pub fn Layout.cheapest(self, line: Str, prices: Prices) -> Cheapest? {
     for kept in holdable {
       for held in @pressing_on(kept) {
         for taps in @taps_for(wanted, held) {
+          if held.any(hold => not kept.has(hold) and @can_do_without(hold, held, taps, wanted)) {
+            continue
+          }
+
           hands = @hands_on(held.map(hold => hold.0) + taps)
           pressing = only_way(@pressing(kept, held, taps), prices)
           for (held_before, hands_before), so_far in states {

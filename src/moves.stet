@@ -94,6 +94,18 @@ pub spec fn Setup.choices(self, character: Char?) -> Int {
   if @repertoire.get(wanted) is some(ways) { ways.size } else { 0 }
 }
 
+// No layer key or shift goes down for a character that doesn't need it.
+pub spec fn Setup.presses_only_as_needed(self, move: Move) -> Bool {
+  from = @ways(move.pair.first).get(move.from) else return false
+  to = @ways(move.pair.second).get(move.to) else return false
+  to.presses_only_as_needed(from, @ways(move.pair.second))
+}
+
+spec fn Setup.ways(self, character: Char?) -> [Stroke] {
+  wanted = character else return @resting
+  if @repertoire.get(wanted) is some(ways) { ways } else { [] }
+}
+
 pub spec fn Setup.amount(self, move: Move, figure: Figure) -> Int {
   opaque
   if @known_work(move) is some(work) { work.amount(figure) } else { 0 }

@@ -56,6 +56,24 @@ pub fn Stroke.kept_from(self, previous: Stroke) -> [Hold] {
   kept
 }
 
+// A character needs a held key unless the same taps, with just the other held keys, are also among
+// the ways to type it. The others can't be held without a key that leads to one of them.
+pub spec fn Stroke.needs(self, hold: Hold, ways: [Stroke]) -> Bool {
+  not any other in ways {
+    other.grip.holds == @grip.holds.filter(each => each != hold)
+      and (other.taps == @taps or other.taps == @taps.reversed())
+  }
+}
+
+// Each held key either stays down from the previous stroke, or is needed.
+pub spec fn Stroke.presses_only_as_needed(self, previous: Stroke, ways: [Stroke]) -> Bool {
+  any start in @head_starts {
+    every hold in @grip.holds {
+      if start.holds.has(hold) { previous.grip.holds.has(hold) } else { @needs(hold, ways) }
+    }
+  }
+}
+
 // Every stroke for each character that a layout can type.
 pub type Repertoire = Map<Char, List<Stroke>>
 

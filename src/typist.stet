@@ -20,6 +20,7 @@ pub type Typist {
   // Every move so far, in order. Only proofs keep this.
   pub readonly made: ProofOnly<List<Move>> = proof_only([]),
 }
+  claim every move in @made { @setup.presses_only_as_needed(move) }
   // Each pair has one link, whose costs are the real ones.
   claim every pair, id in @link_ids { id < @links.size and @links[id].pair == pair }
   claim every id, link in @links { @link_ids.get(link.pair) == id }

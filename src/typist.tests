@@ -106,18 +106,25 @@ fn amounts_in(tally: Tally) -> model.Amounts {
   model.amounts_of(measures, tally.presses.by_finger)
 }
 
-fn compare_with_model(slow_board: model.Keyboard, prices: model.Prices, edit rng: random.Rng) {
-  layout = model.random_layout(slow_board, edit rng)
-  costs = Costs {
+fn costs_of(prices: model.Prices) -> Costs {
+  Costs {
     repeat: Widths.units(prices.repeat),
     stretch: Widths.units(prices.stretch),
     press: Widths.units(prices.press),
     hold: Widths.units(prices.hold),
   }
+}
 
+fn typist_for(slow_board: model.Keyboard, layout: model.Layout, costs: Costs) -> Typist {
   keyboard = board.parse(slow_board.file_text())
   repertoire = strokes.repertoire(keyboard, keymap.parse(layout.file_text(), keyboard))
-  var hands = Typist(Setup(keyboard, repertoire, costs))
+  Typist(Setup(keyboard, repertoire, costs))
+}
+
+fn compare_with_model(slow_board: model.Keyboard, prices: model.Prices, edit rng: random.Rng) {
+  layout = model.random_layout(slow_board, edit rng)
+  costs = costs_of(prices)
+  var hands = typist_for(slow_board, layout, costs)
   typable = model.characters.filter(each => layout.cheapest("{each}", prices) is not none)
   expect hands.alphabet() == Set.of(typable)
   if typable.is_empty() { return }
@@ -156,4 +163,27 @@ test "where ways tie for effort, the ranked amounts are still the slow typist's"
   var rng = random.new(seed)
   prices = model.Prices { repeat: each(0, 2000), stretch: each(0, 2000), press: 0, hold: 0 }
   compare_with_model(model.small_keyboard(), prices, edit rng)
+}
+
+fn ranked_amounts(take hands: Typist, line: [Char]) -> (Widths, Widths, Int, Int) {
+  hands.type_passage(line)
+  total = hands.total_work()
+  (total.effort(hands.setup.costs), total.travel, total.repeats, total.stretches)
+}
+
+test "adding layers that the text has no use for changes no ranked amount" (seed: u64) {
+  var rng = random.new(seed)
+  slow_board = if each(true, false) {
+    model.small_keyboard()
+  } else {
+    model.random_keyboard(edit rng)
+  }
+
+  costs = costs_of(model.random_prices(edit rng))
+  var layout = model.random_layout(slow_board, edit rng)
+  plain = typist_for(slow_board, layout, costs)
+  var line = List<Char>()
+  for _ in 0..40 { line.push(rng.choice(plain.alphabet().keys()) else return) }
+  for _ in 0..=rng.below(2) { layout.add_layer("xy".char_list()[..rng.below(3)], edit rng) }
+  expect ranked_amounts(typist_for(slow_board, layout, costs), line) == ranked_amounts(plain, line)
 }
