@@ -1,19 +1,21 @@
 # Notes
 
 ## Open questions about the spec
-- **May a layer key be held when no character needs it?** Yes, if that's cheaper. With `d[nav]` on
-  QWERTY, `dgd` takes a layer switch to save a stretch, so an unused layer can improve a layout's
-  place. Trying these holds is also why many transparent layers are slow. They could be forbidden.
+None.
 
 ## Rules that must always hold
 1. A finger that is holding a layer key, or shift, is never used to press another key.
-2. Each line is typed in the cheapest way that the layout allows. Cheapest means least effort.
+2. Each line is typed in the cheapest way that the layout and rule 8 allow. Cheapest means least
+   effort.
 3. Every character that a layout can't type is counted, and listed once.
 4. Rankings use only text that every layout can type, and all of that text. Each layout types each
    character of it exactly once, and it and the left-out characters are together all of the text.
 5. Per-finger presses add up to total presses exactly.
 6. A layout never ranks behind one that did worse, and layouts that tie share a place.
 7. No ranked amount depends on the order in which keys or combos are written down.
+8. A layer key or shift never goes down for a character that doesn't need it.
+9. Adding a layer that the text has no use for never changes a layout's effort, travel, repeats or
+   stretches.
 
 ## Other rules that a user would notice
 - A line ending, LF or CR LF, is one press of enter. A CR by itself is a character like any other.
@@ -34,6 +36,9 @@
 - Two keys for the same layer, or two shift keys, are never held at once.
 - A key that was reached through a layer is let go when that layer's key is, unlike in QMK. So a
   nested layer's characters can't be typed by the finger that holds the outer one.
+- A held key leads to another if the other can't be held for the same layer, or for shift, without it.
+- Need depends on what else is down. So a layer that repeats a key of the first layer is needed for
+  it while another held layer covers that key.
 - A stretch is measured from each finger's latest key. So G and then the combo of D and F isn't one,
   though the reverse order is.
 - Thumbs never count in a stretch, and staying stretched doesn't count again.

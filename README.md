@@ -59,7 +59,12 @@ uses it. Effort is the sum of these:
 | press | a key goes down: a layer key or shift counts, and a combo is two | `--press-cost 1` |
 | hold | a layer key or shift is down while one character is typed | `--hold-cost 0.25` |
 
-A layer switch is a press of a layer key. The key can stay down for a run of characters.
+A layer switch is a press of a layer key. A layer key or shift goes down only for a character that
+needs it. The character needs it unless the same key or combo, with just the other held keys, would
+type that character too. So a key that leads to a needed one is needed, but a layer that only repeats
+a key isn't, and nor is shift for a character that it leaves unchanged. A key can't go down early,
+but once it's down it can stay down, so `1 1` can take one layer switch. If different keys type a
+character, any of them may be used.
 
 If several ways to type a line take the least effort, the one with the least travel is used, then
 the one with the fewest repeats, and then the fewest stretches.
@@ -79,6 +84,9 @@ Proved:
   meanwhile. Finding and skipping files, and normalizing their text, are only tested.
 - **Holding.** In every way of typing a character, a finger that holds a key neither taps nor holds
   another.
+- **Needed keys.** In every move, each held key is one that was down already, or one that the
+  character needs: no way that was found types it with the same taps and just the other held keys.
+  A key that's needed is never refused for this reason.
 - **What's ranked.** It's exactly the characters that every layout has a way to type, once each and
   in order. Those and the left-out characters are together all of the text.
 - **Where it's cut.** A passage ends with its line, with its file or at a left-out character, and
@@ -86,9 +94,9 @@ Proved:
   type both.
 - **Typed once.** Every layout types each passage once, from home to home, with one stroke for each
   character. Its presses are the ranked characters plus its layer switches, shifts and combos.
-- **The cheapest way.** No other choice among the ways that were found types the same passages with
-  less effort, however long a line is, or ties and does better on travel, then repeats, then
-  stretches. That takes the work in each single move as given.
+- **The cheapest way.** No other choice among the ways that were found keeps that rule and types the
+  same passages with less effort, however long a line is, or ties and does better on travel, then
+  repeats, then stretches. That takes the work in each single move as given.
 - **Totals.** Each of a layout's figures is the sum over the moves that it made, and its pairs add up
   to the same. Each pair is charged for just its own moves. Per-finger presses add up to total
   presses.
@@ -105,6 +113,7 @@ Only tested:
   stretches of one move. These are compared with a slow, separate typist on random keymaps, and on
   random boards with up to ten fingers. Where several ways tie on all four ranked amounts, each other
   count only has to lie within their range.
+- That adding a layer which the text has no use for changes no ranked amount, on random keymaps.
 - The memory that a long line takes.
 - Reading the options, the board, the keymaps and the folder, and passing them on.
 - Rounding, picking the worst pairs, laying out the ranking, and filling in the other tables. The
@@ -112,5 +121,6 @@ Only tested:
   test/large.sh checks a whole report on two million characters against figures worked out by hand.
 
 Checked at run time: no cost or total overflows, a passage has only characters that the layout can
-type, and the pieces that are searched fit together. A failure would stop the program. The proofs are
-about runs that finish, and say nothing of time or memory.
+type, some way to type it presses only needed keys, and the pieces that are searched fit together. A
+failure would stop the program. The proofs are about runs that finish, and say nothing of time or
+memory.

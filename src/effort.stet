@@ -129,13 +129,16 @@ pub fn Tally.effort(self, costs: Costs) -> Widths {
     + costs.hold * @holds
 }
 
-pub fn measure(keyboard: Board, previous: Stroke, next: Stroke) -> Tally {
-  // Each press types the character, or else is counted as a layer switch, a shift or a combo.
-  claim result.amount(:characters) == Int(next.taps.size > 0)
+// It's none if the move would press a key that the next character doesn't need.
+pub fn measure(keyboard: Board, previous: Stroke, next: Stroke) -> Tally? {
+  claim (result is not none) == next.can_follow(previous)
 
+  // Each press types the character, or else is counted as a layer switch, a shift or a combo.
+  claim if result is some(work) { work.amount(:characters) == Int(next.taps.size > 0) }
+
+  new_holds = try holds_to_press(previous, next)
   before = pose(previous)
   after = pose(next)
-  new_holds = holds_to_press(previous, next)
   Tally {
     presses: load_of(new_holds, next.taps),
     travel: Finger.all.sum(finger => travel(keyboard, finger, before, after)),
@@ -148,8 +151,8 @@ pub fn measure(keyboard: Board, previous: Stroke, next: Stroke) -> Tally {
   }
 }
 
-fn holds_to_press(previous: Stroke, next: Stroke) -> List<Hold> {
-  kept = next.kept_from(previous)
+fn holds_to_press(previous: Stroke, next: Stroke) -> List<Hold>? {
+  kept = try next.kept_from(previous)
   next.grip.holds.filter(hold => not kept.has(hold))
 }
 

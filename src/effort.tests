@@ -16,7 +16,7 @@ fn move(from: Char?, to: Char?) -> Tally {
   all = strokes_in(sample)
   previous = if from is some(character) { all[character][0] } else { strokes.rest() }
   next = if to is some(character) { all[character][0] } else { strokes.rest() }
-  measure(small_board(), previous, next)
+  measure(small_board(), previous, next) else panic("a plainest stroke can follow any other")
 }
 
 test "a finger travels from home, straight to its next key, and home again when it's idle" {
@@ -45,7 +45,8 @@ fn stretches(one: Finger, other: Finger, reach: Str, from: Char, to: Char) -> In
   keyboard =
     board.parse("A -2 0 {one.label} home\nB 0 0 {other.label} home\nC {reach} 0 {other.label}")
   all = strokes.repertoire(keyboard, keymap.parse("layer base\n a b c\n combo A C x", keyboard))
-  measure(keyboard, all[from][0], all[to][0]).stretches
+  work = measure(keyboard, all[from][0], all[to][0]) else panic("no key is held")
+  work.stretches
 }
 
 test "any two fingers stretch if they're side by side on a hand, and neither is a thumb" {

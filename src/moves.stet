@@ -33,11 +33,11 @@ pub type Setup {
   pub readonly costs: Costs,
   resting: List<Stroke>,
 }
-  claim strokes.always_taps(@repertoire)
+  claim strokes.always_taps(@repertoire) and strokes.always_starts_as_needed(@repertoire)
   claim @resting is [rest] and rest.taps.is_empty() and rest.grip.holds.is_empty()
 
 pub fn Setup.new(take keyboard: Board, take repertoire: Repertoire, costs: Costs) -> Setup {
-  proved require strokes.always_taps(repertoire)
+  proved require strokes.always_taps(repertoire) and strokes.always_starts_as_needed(repertoire)
   claim identical(result.keyboard, keyboard) and identical(result.repertoire, repertoire)
   claim result.costs == costs
 
@@ -57,8 +57,8 @@ pub fn Setup.leg(self, pair: Pair) -> Leg {
 }
 
 // The limits on positions and costs keep one move's effort below 100,000 key widths, so this fits.
-fn Setup.step(self, move: Move) -> route.Step {
-  work = @work(move)
+fn Setup.step(self, move: Move) -> route.Step? {
+  work = try @known_work(move)
   (i32(work.effort(@costs).units), i32(work.travel.units), u8(work.repeats), u8(work.stretches))
 }
 
@@ -66,10 +66,11 @@ pub fn Setup.work(self, move: Move) -> Tally {
   claim every figure: Figure { result.amount(figure) == @amount(move, figure) }
   claim result.amount(:characters) == Int(move.pair.second is not none)
 
-  @known_work(move) else panic("a move is between strokes that exist")
+  @known_work(move) else panic("only moves that can be made are counted")
 }
 
-// To a proof this is none if a sum overflows, so claims can add it up without ruling that out.
+// This is none if the move can't be made. To a proof it's also none if a sum overflows, so claims
+// can add it up without ruling that out.
 fn Setup.known_work(self, move: Move) -> Tally? {
   claim if result is some(work) {
     work.amount(:characters) == Int(move.pair.second is not none)
@@ -94,7 +95,6 @@ pub spec fn Setup.choices(self, character: Char?) -> Int {
   if @repertoire.get(wanted) is some(ways) { ways.size } else { 0 }
 }
 
-// No layer key or shift goes down for a character that doesn't need it.
 pub spec fn Setup.presses_only_as_needed(self, move: Move) -> Bool {
   from = @ways(move.pair.first).get(move.from) else return false
   to = @ways(move.pair.second).get(move.to) else return false
@@ -123,17 +123,24 @@ pub spec fn Setup.is_leg_for(self, pair: Pair, leg: Leg) -> Bool {
   leg.from_count == @choices(pair.first)
     and leg.costs.size == @choices(pair.second)
     and every to in 0..leg.costs.size {
-      every from in 0..leg.from_count {
-        leg.costs[to][from] == @ranked([Move { pair, from, to }])
-          and @amount(Move { pair, from, to }, :characters) == Int(pair.second is not none)
-      }
+      every from in 0..leg.from_count { @is_step_for(Move { pair, from, to }, leg.costs[to][from]) }
     }
 }
 
-// Each move is between strokes that exist, and starts from the stroke where the last one ended.
+// A move has a cost just if it's allowed.
+spec fn Setup.is_step_for(self, move: Move, step: route.Step?) -> Bool {
+  cost = step else return not @presses_only_as_needed(move)
+  @presses_only_as_needed(move)
+    and cost == @ranked([move])
+    and @amount(move, :characters) == Int(move.pair.second is not none)
+}
+
+// Each move is an allowed one between strokes that exist, and starts where the last one ended.
 pub spec fn Setup.is_way(self, moves: [Move]) -> Bool {
   (every move in moves {
-    move.from < @choices(move.pair.first) and move.to < @choices(move.pair.second)
+    move.from < @choices(move.pair.first)
+      and move.to < @choices(move.pair.second)
+      and @presses_only_as_needed(move)
   }) and every at in 1..moves.size { moves[at].from == moves[at - 1].to }
 }
 
@@ -151,7 +158,7 @@ pub spec fn Setup.ranked(self, moves: [Move]) -> (Int, Int, Int, Int) {
   )
 }
 
-// No other choice of strokes for the same characters takes less effort. A tie goes to the least
+// No other allowed way to type the same characters takes less effort. A tie goes to the least
 // travel, then repeats, then stretches, so no ranked amount depends on which way was found first.
 pub spec fn Setup.is_cheapest(self, moves: [Move]) -> Bool {
   opaque

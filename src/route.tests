@@ -1,14 +1,18 @@
-fn leg_of(take costs: List<List<Step>>) -> Frozen<Leg> {
+fn leg_of(take costs: List<List<Step?>>) -> Frozen<Leg> {
   Frozen.of(Leg { from_count: costs[0].size, costs })
 }
 
 // A leg whose costs have only a first amount.
-fn leg(amounts: List<List<i32>>) -> Frozen<Leg> {
-  leg_of(amounts.map(row => row.map(amount => (amount, i32(0), u8(0), u8(0)))))
+fn leg(amounts: List<List<i32?>>) -> Frozen<Leg> {
+  leg_of(amounts.map(row => row.map(amount => amount.map(first => (first, i32(0), u8(0), u8(0))))))
 }
 
 test "a dearer start is chosen when it pays off later" {
   expect cheapest([leg([[1], [2]]), leg([[1, 9], [9, 1]]), leg([[5, 1]])]) == [0, 1, 1, 0]
+}
+
+test "a step that isn't allowed is never taken, nor one from a choice that no route gets to" {
+  expect cheapest([leg([[none], [9]]), leg([[1, 9], [1, none]])]) == [0, 1, 0]
 }
 
 test "each amount outweighs all those after it" {

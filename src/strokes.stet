@@ -15,6 +15,8 @@ fn Grip.occupies(self, finger: Finger) -> Bool { @holds.any(hold => hold.key.fin
 
 fn Grip.effects(self) -> List<Effect> { @holds.map(hold => hold.effect) }
 
+fn Grip.is_within(self, other: Grip) -> Bool { @holds.all(hold => other.holds.has(hold)) }
+
 // The grip with one more key held, or none if that key's finger is busy.
 fn Grip.plus(self, added: Hold) -> Grip? {
   if @occupies(added.key.finger) { return none }
@@ -27,8 +29,9 @@ fn Grip.plus(self, added: Hold) -> Grip? {
 pub type Stroke {
   pub readonly grip: Grip,
   pub readonly taps: List<Key>,
-  // The parts of the grip from which the rest of it can be pressed, from no keys to all of them.
-  // Not every part will do, since a layer can cover the shift key or another layer's key.
+  // The parts of the grip from which the rest of it can be pressed. Not every part will do, since a
+  // layer can cover the shift key or another layer's key, and a key that the character doesn't need
+  // has to be down already.
   head_starts: Frozen<Set<Grip>>,
 }
   // A finger that's holding a key never taps one.
@@ -44,16 +47,25 @@ pub fn rest() -> Stroke {
   Stroke { grip: Grip {}, taps: [], head_starts: Frozen.of(Set.of([Grip {}])) }
 }
 
-// The keys that stay down from the previous stroke. The rest of the grip has to be pressed.
-pub fn Stroke.kept_from(self, previous: Stroke) -> [Hold] {
-  var kept: [Hold] = []
+// The keys that stay down from the previous stroke. The rest of the grip has to be pressed. It's
+// none if that would take pressing a key that the character doesn't need.
+pub fn Stroke.kept_from(self, previous: Stroke) -> [Hold]? {
+  claim (result is not none) == @can_follow(previous)
+  claim if result is some(kept) {
+    any start in @head_starts { start.holds == kept and start.is_within(previous.grip) }
+  }
+
+  var kept: [Hold]? = none
   for start in @head_starts {
-    if start.holds.size > kept.size and start.holds.all(hold => previous.grip.holds.has(hold)) {
-      kept = start.holds
-    }
+    if kept is some(most) and start.holds.size <= most.size { continue }
+    if start.is_within(previous.grip) { kept = start.holds }
   }
 
   kept
+}
+
+pub spec fn Stroke.can_follow(self, previous: Stroke) -> Bool {
+  any start in @head_starts { start.is_within(previous.grip) }
 }
 
 // A character needs a held key unless the same taps, with just the other held keys, are also among
@@ -65,13 +77,20 @@ pub spec fn Stroke.needs(self, hold: Hold, ways: [Stroke]) -> Bool {
   }
 }
 
+spec fn Stroke.needs_all_but(self, start: Grip, ways: [Stroke]) -> Bool {
+  every hold in @grip.holds { start.holds.has(hold) or @needs(hold, ways) }
+}
+
 // Each held key either stays down from the previous stroke, or is needed.
 pub spec fn Stroke.presses_only_as_needed(self, previous: Stroke, ways: [Stroke]) -> Bool {
   any start in @head_starts {
-    every hold in @grip.holds {
-      if start.holds.has(hold) { previous.grip.holds.has(hold) } else { @needs(hold, ways) }
-    }
+    start.is_within(previous.grip) and @needs_all_but(start, ways)
   }
+}
+
+// Whichever head start it's made from, the stroke presses only keys that its character needs.
+pub spec fn Stroke.starts_as_needed(self, ways: [Stroke]) -> Bool {
+  every start in @head_starts { @needs_all_but(start, ways) }
 }
 
 // Every stroke for each character that a layout can type.
@@ -84,8 +103,14 @@ pub spec fn always_taps(all: Repertoire) -> Bool {
   }
 }
 
+pub spec fn always_starts_as_needed(all: Repertoire) -> Bool {
+  every _, ways in all {
+    every stroke in ways { stroke.starts_as_needed(ways) }
+  }
+}
+
 pub fn repertoire(keyboard: Board, layout: Keymap) -> Repertoire {
-  claim always_taps(result)
+  claim always_taps(result) and always_starts_as_needed(result)
 
   var found: Repertoire = Map()
   for grip, starts in reachable_grips(keyboard, layout) {
@@ -98,7 +123,51 @@ pub fn repertoire(keyboard: Board, layout: Keymap) -> Repertoire {
     }
   }
 
+  for _, edit ways in found { ways = without_needless_presses(ways) }
+
   found
+}
+
+// Takes away the head starts that leave a key to be pressed which the character doesn't need.
+fn without_needless_presses(ways: [Stroke]) -> List<Stroke> {
+  claim result.size == ways.size and every at, stroke in ways {
+    result[at].grip == stroke.grip and result[at].taps == stroke.taps
+  }
+
+  // No other head start is lost, so a key that's needed can still go down.
+  claim every at, stroke in ways {
+    every start: Grip {
+      result[at].head_starts.has(start)
+        == (stroke.head_starts.has(start) and stroke.needs_all_but(start, ways))
+    }
+  }
+
+  claim every stroke in result { stroke.starts_as_needed(result) }
+
+  known = Set.of(ways.map(stroke => (stroke.grip.holds, stroke.taps)))
+  ways.map(stroke => {
+    needless = stroke.grip.holds.filter(hold => {
+      others = stroke.grip.holds.filter(each => each != hold)
+
+      // Two layers can write the same combo's keys in different orders.
+      known.has((others, stroke.taps)) or known.has((others, stroke.taps.reversed()))
+    })
+
+    prove every hold in stroke.grip.holds { needless.has(hold) == not stroke.needs(hold, ways) }
+    stroke.starting_with(needless)
+  })
+}
+
+// The same stroke, for when these keys have to be down already.
+fn Stroke.starting_with(self, down: [Hold]) -> Stroke {
+  claim result.grip == @grip and result.taps == @taps
+  claim every start: Grip {
+    result.head_starts.has(start)
+      == (@head_starts.has(start) and down.all(hold => start.holds.has(hold)))
+  }
+
+  starts = @head_starts.filter(start => down.all(hold => start.holds.has(hold)))
+  Stroke { ..self, head_starts: Frozen.of(starts) }
 }
 
 fn stroke_of(grip: Grip, taps: [Key], head_starts: Frozen<Set<Grip>>) -> Stroke? {

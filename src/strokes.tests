@@ -1,15 +1,18 @@
 import ./samples { name_of, strokes_in }
 
-// Lists the ways to type a character, with the held keys in brackets.
 fn ways(keymap_text: Str, character: Char) -> Text {
   all = strokes_in(keymap_text)
-  found = all.get(character) else return ""
-  described = found.map(stroke => {
+  described(all.get(character) else return "")
+}
+
+// Lists ways to type a character, with the held keys in brackets.
+fn described(found: [Stroke]) -> Text {
+  words = found.map(stroke => {
     held = stroke.grip.holds.map(hold => "[{name_of(hold.key)}]").join("")
     held + stroke.taps.map(tap => name_of(tap)).join("+")
   })
 
-  described.sorted().join(" ")
+  words.sorted().join(" ")
 }
 
 test "a character under the finger that holds its layer can't be typed" {
@@ -54,11 +57,41 @@ test "a layer can be reached through another, but not with the same finger" {
 
 test "a layer that covers the shift key has to be let go before shift is added" {
   all = strokes_in("layer base\n -- -- a -- -- [shift] [num]\n layer num\n -- -- 1 -- -- -- __")
-  expect all['!'][0].kept_from(all['1'][0]).is_empty()
+  expect all['!'][0].kept_from(all['1'][0])?.size == 0
   expect all['!'][0].kept_from(all['A'][0]) == all['A'][0].grip.holds
   expect all['1'][0].kept_from(all['!'][0]) == all['1'][0].grip.holds
-  expect all['!'][0].kept_from(all['!'][0]).size == 2
-  expect all['!'][0].kept_from(rest()).is_empty()
+  expect all['!'][0].kept_from(all['!'][0])?.size == 2
+  expect all['!'][0].kept_from(rest())?.size == 0
+}
+
+// The ways that can follow a stroke with no keys held.
+fn fresh_ways(keymap_text: Str, character: Char) -> Text {
+  described(
+    strokes_in(keymap_text)[character].filter(stroke => stroke.kept_from(rest()) is not none)
+  )
+}
+
+test "a layer is needed for its own key, even if the first layer has the character elsewhere" {
+  text = "layer base\n r d f g j -- [more]\n layer more\n __ __ __ __ g __ __"
+  expect ways(text, 'g') == "G [T]G [T]J" and fresh_ways(text, 'g') == "G [T]J"
+}
+
+test "a layer isn't needed for a combo that it repeats, whichever key is written first" {
+  repeated = "layer more\n __ __ __ __ __ __ __\n combo {each("D F", "F D")} x"
+  expect fresh_ways("layer base\n r d f g j -- [more]\n combo D F x\n {repeated}", 'x') == "D+F"
+}
+
+test "a layer isn't needed to reach a shift key that works without it" {
+  text =
+    "layer base\n r d f g j [shift] [more]\n layer more\n __ __ __ __ __ {each("__", "[shift]")} __"
+  expect fresh_ways(text, 'J') == "[L]J"
+}
+
+test "a key that's let go can't be pressed again unless it's needed again" {
+  all = strokes_in("layer base\n -- a -- -- b [shift] [num]\n layer num\n -- __ -- -- 1 -- __")
+  with_both = all['A'].first_where(stroke => stroke.grip.holds.size == 2) else panic("no such way")
+  expect with_both.kept_from(all['!'][0])?.size == 2
+  expect with_both.kept_from(all['1'][0]) is none
 }
 
 // Each layer has the key to the next, under the next finger. The last has a character on every key.

@@ -20,6 +20,7 @@ pub type Typist {
   // Every move so far, in order. Only proofs keep this.
   pub readonly made: ProofOnly<List<Move>> = proof_only([]),
 }
+  // No layer key or shift has gone down for a character that didn't need it.
   claim every move in @made { @setup.presses_only_as_needed(move) }
   // Each pair has one link, whose costs are the real ones.
   claim every pair, id in @link_ids { id < @links.size and @links[id].pair == pair }
@@ -139,6 +140,7 @@ fn Typist.count_use(edit self, id: Size, from: Size, to: Size) {
   proved require id < @links.size
     and from < @links[id].leg.from_count
     and to < @links[id].leg.costs.size
+    and @links[id].leg.costs[to][from] is not none
   claim identical(@setup, old @setup) and @has_links_of(old self)
   claim @made == old @made + [Move { pair: (old @links)[id].pair, from, to }]
 
