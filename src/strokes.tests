@@ -1,3 +1,5 @@
+import random
+import ./model
 import ./samples { name_of, strokes_in }
 
 fn ways(keymap_text: Str, character: Char) -> Text {
@@ -108,4 +110,27 @@ test "nine fingers can hold nested layers, and then only the tenth can type" {
   all = repertoire(keyboard, keymap.parse(text + "layer layer9\n0 1 2 3 4 5 6 7 8 9", keyboard))
   expect all.keys() == ['9']
   expect all['9'].map(stroke => stroke.grip.holds.map(hold => hold.key)) == [keyboard.keys[..9]]
+}
+
+// For each character, the keys that are held and tapped in each way to type it.
+fn keys_used(keyboard: Board, layout: model.Layout) -> Map<Char, List<(List<Key>, List<Key>)>> {
+  all = repertoire(keyboard, keymap.parse(layout.file_text(), keyboard))
+  Map.of(
+    all.keys(),
+    character => (
+      character,
+      all[character].map(stroke => (stroke.grip.holds.map(hold => hold.key), stroke.taps)),
+    ),
+  )
+}
+
+// The time and memory that text takes depend on a keymap only through these ways.
+test "on any keymap, layers that type nothing add no ways to search" (seed: u64) {
+  var rng = random.new(seed)
+  slow_board = model.random_keyboard(edit rng)
+  keyboard = board.parse(slow_board.file_text())
+  var layout = model.random_layout(slow_board, edit rng)
+  plain = keys_used(keyboard, layout)
+  for _ in 0..=rng.below(8) { layout.add_layer([], edit rng) }
+  expect keys_used(keyboard, layout) == plain
 }
