@@ -69,11 +69,20 @@ character, any of them may be used.
 If several ways to type a line take the least effort, the one with the least travel is used, then
 the one with the fewest repeats, and then the fewest stretches.
 
-The three example layouts get through about 5 MB of text a second. Time and memory grow steeply with
-the number of mostly transparent layers that can be held at once, since every combination is tried:
-four more such layers add about 2 seconds, and six add about 20. Each one after that makes it about
-four times slower, so leave out layers that type nothing. One file is in memory at a time, and a very
-long line can add some 30 bytes a character for each layout.
+The three example layouts get through 4.7 MB of code in under a second. A layer that has only `__`
+and `--`, and no combos, adds next to no time or memory. Other mostly transparent layers are slow if
+many can be held at once, since every combination of them is tried. On that same 4.7 MB, the example
+QWERTY was timed with more layers on its home row, each of which types one symbol:
+
+| Layers added | Time | Memory |
+|-|-|-|
+| none | 0.4 s | under 15 MB |
+| four | 5 s | 36 MB |
+| six | 23 s | 200 MB |
+| eight | 130 s | 1.9 GB |
+
+One file is in memory at a time, and a very long line can add some 30 bytes a character for each
+layout.
 
 ## What's proved, and what's tested
 Most proofs begin with the characters that were read and each layout's ways of typing them. They end
@@ -114,7 +123,7 @@ Only tested:
   random boards with up to ten fingers. Where several ways tie on all four ranked amounts, each other
   count only has to lie within their range.
 - That adding a layer which the text has no use for changes no ranked amount, on random keymaps.
-- The memory that a long line takes.
+- The memory that a long line takes, and that layers with only `__` and `--` don't slow the search.
 - Reading the options, the board, the keymaps and the folder, and passing them on.
 - Rounding, picking the worst pairs, laying out the ranking, and filling in the other tables. The
   printed totals, order and missing characters are compared with the slow typist's on random text.

@@ -42,6 +42,12 @@ pub fn Keymap.combos(self, effects: [Effect]) -> [Combo] {
   panic("the first layer is always active")
 }
 
+// Whether the layer has only `__` and `--`, and no combos.
+pub fn Keymap.is_blank(self, layer: Size) -> Bool {
+  @layers[layer].combos.is_empty()
+    and @layers[layer].bindings.all(binding => binding is none or binding == Binding {})
+}
+
 // What a key that types `plain` gives with shift held. Shift makes tab and enter into commands.
 pub fn Keymap.shifted(self, plain: Char) -> Char? {
   if @shift_pairs.get(plain) is some(chosen) { return chosen }

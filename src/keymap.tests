@@ -40,6 +40,16 @@ test "a combo belongs to its layer" {
   expect keymap.combos([:layer(1), :layer(2)]).is_empty()
 }
 
+fn is_blank(last_key: Str) -> Bool {
+  parse("layer base\n a b c d e f g\n layer more\n __ -- __ -- __ __ {last_key}", small_board())
+    .is_blank(1)
+}
+
+test "a layer is blank unless it types something or leads somewhere" {
+  expect is_blank(each("__", "--"))
+  expect not is_blank(each("a", "[shift]", "[more]", "--\n combo D F x"))
+}
+
 test "shift gives capitals and US symbols, unless the keymap says otherwise" {
   keymap = parse(sample, small_board())
   shifted = "aé`10-=[]\\;'./,! \t\n".char_list().filter_map(plain => keymap.shifted(plain))

@@ -219,6 +219,9 @@ fn larger_grips(grip: Grip, keyboard: Board, layout: Keymap) -> List<Grip> {
   for index, key in keyboard.keys {
     effect = layout.binding(index, effects).hold else continue
     if effects.has(effect) { continue }
+
+    // No character needs a blank layer, and each one that's tried would double the grips.
+    if effect is :layer(layer) and layout.is_blank(layer) { continue }
     if grip.plus(Hold { key, effect }) is some(larger) { found.push(larger) }
   }
 
