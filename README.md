@@ -95,7 +95,7 @@ Proved:
   another.
 - **Needed keys.** In every move, each held key is one that was down already, or one that the
   character needs: no way that was found types it with the same taps and just the other held keys.
-  A key that's needed is never refused for this reason.
+  That no other move is ruled out, and that just the new keys count as presses, is only tested.
 - **What's ranked.** It's exactly the characters that every layout has a way to type, once each and
   in order. Those and the left-out characters are together all of the text.
 - **Where it's cut.** A passage ends with its line, with its file or at a left-out character, and
@@ -103,9 +103,9 @@ Proved:
   type both.
 - **Typed once.** Every layout types each passage once, from home to home, with one stroke for each
   character. Its presses are the ranked characters plus its layer switches, shifts and combos.
-- **The cheapest way.** No other choice among the ways that were found keeps that rule and types the
-  same passages with less effort, however long a line is, or ties and does better on travel, then
-  repeats, then stretches. That takes the work in each single move as given.
+- **The cheapest way.** No other choice among the ways that were found, by moves that aren't ruled
+  out, types the same passages with less effort, however long a line is, or ties and does better on
+  travel, then repeats, then stretches. That takes the work in each single move as given.
 - **Totals.** Each of a layout's figures is the sum over the moves that it made, and its pairs add up
   to the same. Each pair is charged for just its own moves. Per-finger presses add up to total
   presses.
