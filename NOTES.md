@@ -4,18 +4,23 @@
 None.
 
 ## Rules that must always hold
-1. A finger that is holding a layer key, or shift, is never used to press another key.
-2. Each line is typed in the cheapest way that the layout and rule 8 allow. Cheapest means least
-   effort.
+1. A finger that is holding a layer key, or shift, presses nothing else in any stroke.
+2. Each line is typed in the cheapest way that the layout and rules 8 and 11 allow. Cheapest means
+   least effort.
 3. Every character that a layout can't type is counted, and listed once.
 4. Rankings use only text that every layout can type, and all of that text. Each layout types each
    character of it exactly once, and it and the left-out characters are together all of the text.
-5. Per-finger presses add up to total presses exactly.
+5. Per-finger presses add up to total presses exactly, and that's the ranked characters plus the
+   layer switches, shifts, combos and dead keys.
 6. A layout never ranks behind one that did worse, and layouts that tie share a place.
 7. No ranked amount depends on the order in which keys or combos are written down.
-8. A layer key or shift never goes down for a character that doesn't need it.
+8. A layer key or shift never goes down for a stroke that doesn't need it, with the same things
+   waiting. A one-shot key is tapped only if some stroke made while it waits needs it.
 9. Adding a layer that the text has no use for never changes a layout's effort, travel, repeats or
    stretches.
+10. The strokes counted, played in order, type exactly the ranked text. Nothing waits beyond its own
+    character.
+11. No one-shot key is tapped for something that's held or waiting, and nothing waiting is also held.
 
 ## Other rules that a user would notice
 - A line ending, LF or CR LF, is one press of enter. A CR by itself is a character like any other.
@@ -39,6 +44,12 @@ None.
 - A held key leads to another if the other can't be held for the same layer, or for shift, without it.
 - Need depends on what else is down. So a layer that repeats a key of the first layer is needed for
   it while another held layer covers that key.
+- The stroke after a dead key is judged by the pair's first character. So with `dead acute e é E é`,
+  shift may go down for the E, though e would type é too.
+- A key that's let go just before a stroke isn't held in it. So `{shift}` can follow a held shift.
+- A pair's first character has to be on the layout itself: dead keys don't chain.
+- A `dead` line needs no key that uses it, and still adds the `dead keys` column. Dead keys and
+  layers may share a name. A dead key without a `dead` line is refused where it's first used.
 - A stretch is measured from each finger's latest key. So G and then the combo of D and F isn't one,
   though the reverse order is.
 - Thumbs never count in a stretch, and staying stretched doesn't count again.
