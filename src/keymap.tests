@@ -15,28 +15,30 @@ const sample = """
 test "a key can be tapped, held or both" {
   keymap = parse(sample, small_board())
   expect List.filled_by(7, index => keymap.binding(index, [])) == [
-    Binding { tap: 'r' },
-    Binding { tap: '[', hold: :shift },
-    Binding { tap: '#' },
-    Binding { tap: ']' },
-    Binding { tap: '\n' },
+    Binding { tap: :character('r') },
+    Binding { tap: :character('['), hold: :shift },
+    Binding { tap: :character('#') },
+    Binding { tap: :character(']') },
+    Binding { tap: :character('\n') },
     Binding { hold: :layer(1) },
-    Binding { tap: ' ', hold: :layer(2) },
+    Binding { tap: :character(' '), hold: :layer(2) },
   ]
 }
 
 test "the last active layer decides, and a transparent key shows the next active one" {
   keymap = parse(sample, small_board())
-  expect keymap.binding(0, [:layer(2), :layer(1)]).tap == '!'
-  expect keymap.binding(2, [:layer(2), :layer(1)]).tap == '3'
-  expect keymap.binding(2, [:layer(2)]).tap == '#'
+  expect keymap.binding(0, [:layer(2), :layer(1)]).tap == :character('!')
+  expect keymap.binding(2, [:layer(2), :layer(1)]).tap == :character('3')
+  expect keymap.binding(2, [:layer(2)]).tap == :character('#')
   expect keymap.binding(3, [:layer(1)]) == Binding {}
 }
 
 test "a combo belongs to its layer" {
   keymap = parse(sample, small_board())
-  expect keymap.combos([:shift]) == [Combo { first: key("D"), second: key("F"), output: 'é' }]
-  expect keymap.combos([:layer(1)]) == [Combo { first: key("R"), second: key("F"), output: '\t' }]
+  expect keymap.combos([:shift])
+    == [Combo { first: key("D"), second: key("F"), output: :character('é') }]
+  expect keymap.combos([:layer(1)])
+    == [Combo { first: key("R"), second: key("F"), output: :character('\t') }]
   expect keymap.combos([:layer(1), :layer(2)]).is_empty()
 }
 
@@ -47,19 +49,64 @@ fn is_blank(last_key: Str) -> Bool {
 
 test "a layer is blank unless it types something or leads somewhere" {
   expect is_blank(each("__", "--"))
-  expect not is_blank(each("a", "[shift]", "[more]", "--\n combo D F x"))
+  expect not is_blank(each("a", `{shift}`, "[shift]", "[more]", "--\n combo D F x"))
+}
+
+fn outputs(characters: Str) -> List<Output> {
+  characters.char_list().map(each => Output.character(each))
 }
 
 test "shift gives capitals and US symbols, unless the keymap says otherwise" {
   keymap = parse(sample, small_board())
-  shifted = "aé`10-=[]\\;'./,! \t\n".char_list().filter_map(plain => keymap.shifted(plain))
-  expect shifted == `AÉ~!)_+{}|:">?;! `.char_list()
+  shifted = outputs("aé`10-=[]\\;'./,! \t\n").filter_map(plain => keymap.shifted(plain))
+  expect shifted == outputs(`AÉ~!)_+{}|:">?;! `)
 }
 
 test "shift gives every digit its US symbol" {
   keymap = parse(sample, small_board())
-  expect "0123456789".char_list().filter_map(digit => keymap.shifted(digit))
-    == ")!@#$%^&*(".char_list()
+  expect outputs("0123456789").filter_map(digit => keymap.shifted(digit)) == outputs(")!@#$%^&*(")
+}
+
+const accents = """
+  dead acute e é
+  layer base
+    \{shift}[shift] \{low} <acute>[low]
+  dead acute E É space '
+    \{[low] } < >
+    combo D F <low>
+    combo R F \{shift}
+  layer low
+    __ __ __ __ __ __ __
+  shifted <acute> x
+  shifted > <low>
+  dead low c ç
+  """
+
+test "a one-shot key or a dead key can stand for any key's or combo's character" {
+  keymap = parse(accents, small_board())
+  expect List.filled_by(7, index => keymap.binding(index, [])) == [
+    Binding { tap: :one_shot(:shift), hold: :shift },
+    Binding { tap: :one_shot(:layer(1)) },
+    Binding { tap: :dead("acute"), hold: :layer(1) },
+    Binding { tap: :character('{'), hold: :layer(1) },
+    Binding { tap: :character('}') },
+    Binding { tap: :character('<') },
+    Binding { tap: :character('>') },
+  ]
+  expect keymap.combos([]).map(combo => combo.output) == [:dead("low"), :one_shot(:shift)]
+}
+
+test "dead lines can stand anywhere, and add up" {
+  expect parse(accents, small_board()).dead_pairs.map((pair, typed) => "{pair.0} {pair.1}{typed}")
+    == ["acute eé", "acute EÉ", "acute  '", "low cç"]
+}
+
+test "shift leaves one-shot keys and dead keys unchanged, unless a shifted line has the dead key" {
+  keymap = parse(accents, small_board())
+  unchanged = each(Output.one_shot(:layer(1)), Output.dead("low"))
+  expect keymap.shifted(unchanged) == unchanged
+  expect keymap.shifted(:dead("acute")) == :character('x')
+  expect keymap.shifted(:character('>')) == :dead("low")
 }
 
 fn refusal(text: Str) -> Text {
@@ -87,6 +134,23 @@ test refusal {
   "layer a\ncombo Z D x"              => "2: the board has no key named Z"
   "layer a\ncombo D D x"              => "2: a combo needs two different keys"
   "layer a\ncombo D F x\ncombo F D y" => "3: F and D already make a combo on this layer"
+  "layer a\n\{b}"                     => "2: \{b} names no layer"
+  "layer a\ncombo D F \{}"            => "2: \{} names no layer"
+  "layer a\n\{a}[shift]"              => "2: a is the first layer, which is always on"
+  "shifted \{shift} a"                => "1: a shifted line can't have a one-shot key"
+  "shifted a \{shift}"                => "1: a shifted line can't have a one-shot key"
+  "layer a\n<x>\ndead y a b"          => "2: <x> has no dead line"
+  "layer a\ncombo D F <>"             => "2: <> has no dead line"
+  "shifted <x> a"                     => "1: <x> has no dead line"
+  "shifted a <x>"                     => "1: <x> has no dead line"
+  "dead x[ a b"                       => "1: a dead key's name can't have [ in it"
+  "dead"                              => "1: expected dead NAME, and then pairs of characters"
+  "dead x"                            => "1: expected dead NAME, and then pairs of characters"
+  "dead x a b c"                      => "1: c is only half a pair"
+  "dead x <x> b"                      => "1: <x> isn't one character, space, tab or enter"
+  "dead x a --"                       => "1: -- isn't one character, space, tab or enter"
+  "dead x a b a b"                    => "1: <x> already has a pair for a"
+  "dead x a b\ndead x a c"            => "2: <x> already has a pair for a"
 }
 
 test "one finger can't press two keys that are far apart" {

@@ -1,6 +1,6 @@
 // Finds every way in which a pair of hands can get each character out of a keymap.
 import ./board { Board, Finger, Key }
-import ./keymap { Effect, Keymap }
+import ./keymap { Effect, Keymap, Output }
 
 pub data Hold { key: Key, effect: Effect }
 
@@ -119,7 +119,7 @@ pub fn repertoire(keyboard: Board, layout: Keymap) -> Repertoire {
     for (taps, plain) in unshifted_taps(keyboard, layout, effects) {
       stroke = stroke_of(grip, taps, head_starts) else continue
       output = (if effects.has(:shift) { layout.shifted(plain) } else { plain }) else continue
-      found.get_or_insert(output, []).push(stroke)
+      if output is :character(typed) { found.get_or_insert(typed, []).push(stroke) }
     }
   }
 
@@ -180,11 +180,11 @@ fn stroke_of(grip: Grip, taps: [Key], head_starts: Frozen<Set<Grip>>) -> Stroke?
   Stroke { grip, taps, head_starts }
 }
 
-// What each key and each combo types on the active layers, before shift is applied.
-fn unshifted_taps(keyboard: Board, layout: Keymap, effects: [Effect]) -> List<(List<Key>, Char)> {
+// What each key and each combo gives on the active layers, before shift is applied.
+fn unshifted_taps(keyboard: Board, layout: Keymap, effects: [Effect]) -> List<(List<Key>, Output)> {
   claim every each in result { 1 <= each.0.size <= 2 }
 
-  var found = List<(List<Key>, Char)>()
+  var found = List<(List<Key>, Output)>()
   for index, key in keyboard.keys {
     if layout.binding(index, effects).tap is some(output) { found.push(([key], output)) }
   }
