@@ -6,8 +6,8 @@ import ./coverage { Alphabet, Census, Count, is_in_all, lists_missing, passages_
 import ./effort { Costs, Figure, Tally }
 import ./keymap { Keymap }
 import ./moves { Pair, Setup, pairs_in }
-import ./strokes
 import ./typist { Typist }
+import ./ways
 
 pub data Layout { name: Text, keymap: Keymap }
 
@@ -18,10 +18,10 @@ type Entrant { name: Text, hands: Typist }
 fn Entrant.new(keyboard: Board, layout: Layout, costs: Costs) -> Entrant {
   claim result.name == layout.name and result.hands.made.is_empty()
   claim identical(result.hands.setup.keyboard, keyboard) and result.hands.setup.costs == costs
-  claim identical(result.hands.setup.repertoire, strokes.repertoire(keyboard, layout.keymap))
+  claim identical(result.hands.setup.layout, layout.keymap)
+  claim identical(result.hands.setup.endings, ways.endings(keyboard, layout.keymap, costs))
 
-  repertoire = strokes.repertoire(keyboard, layout.keymap)
-  Entrant { name: layout.name, hands: Typist(Setup(keyboard, repertoire, costs)) }
+  Entrant { name: layout.name, hands: Typist(Setup(keyboard, layout.keymap, costs)) }
 }
 
 fn Entrant.type_all(edit self, passages: [List<Char>]) {
@@ -51,7 +51,7 @@ pub type Comparison {
   // Each alphabet is what that layout can type.
   claim @alphabets.size == @entrants.size and every at, entrant in @entrants {
     every character: Char {
-      @alphabets[at].has(character) == entrant.hands.setup.repertoire.has(character)
+      @alphabets[at].has(character) == entrant.hands.setup.endings.has(character)
     }
   }
   // The passages are all the text that every layout can type, and only that.
@@ -92,7 +92,8 @@ pub data Results {
   costs: Costs,
   characters: Int,
   ranked_characters: Int,
-  scores: List<Score>,  // the least effort first
+  scores: List<Score>,          // the least effort first
+  has_dead_keys: Bool = false,  // whether any keymap has a dead line
 }
 
 pub fn Comparison.results(self) -> Results {
@@ -102,8 +103,8 @@ pub fn Comparison.results(self) -> Results {
       + @census.text.count(character => not is_in_all(character, @alphabets))
     == result.characters
 
-  // On every layout, each ranked character is one press. The rest are layer keys, shifts and
-  // combos.
+  // On every layout, each ranked character is one press. The rest are layer keys, shifts, combos
+  // and dead keys.
   claim every score in result.scores { score.work.amount(:characters) == result.ranked_characters }
 
   // Each layout has a score, and each score is a layout's.
@@ -125,6 +126,7 @@ pub fn Comparison.results(self) -> Results {
     characters: @census.total(),
     ranked_characters: @ranked_characters,
     scores: in_order(scores, @costs),
+    has_dead_keys: @entrants.any(entrant => entrant.hands.setup.layout.dead_pairs.size > 0),
   }
 }
 

@@ -61,7 +61,8 @@ pub data Tally {
   layer_switches: Int = 0,
   shifts: Int = 0,
   combos: Int = 0,
-  holds: Int = 0,  // a held key counts once for each character that's typed while it's down
+  dead_keys: Int = 0,
+  holds: Int = 0,  // a held key counts once for each stroke that's made while it's down
 }
 
 // Each figure that can be read from a tally, so that one claim can cover them all.
@@ -76,13 +77,14 @@ pub type Figure =
   | layer_switches
   | shifts
   | combos
+  | dead_keys
   | holds
 
 pub spec fn Tally.amount(self, figure: Figure) -> Int {
   match figure {
     :effort(costs) => @weighed(costs)
     // A character is one press, and every other press is counted under one of these.
-    :characters => @presses.total - @layer_switches - @shifts - @combos
+    :characters => @presses.total - @layer_switches - @shifts - @combos - @dead_keys
     :presses => @presses.total
     :presses_by(finger) => @presses.by_finger[Int(finger)]
     :travel => @travel.units
@@ -91,6 +93,7 @@ pub spec fn Tally.amount(self, figure: Figure) -> Int {
     :layer_switches => @layer_switches
     :shifts => @shifts
     :combos => @combos
+    :dead_keys => @dead_keys
     :holds => @holds
   }
 }
@@ -107,6 +110,7 @@ pub fn Tally.add(edit self, other: Tally, times: Int) {
   @layer_switches += other.layer_switches * times
   @shifts += other.shifts * times
   @combos += other.combos * times
+  @dead_keys += other.dead_keys * times
   @holds += other.holds * times
 }
 
@@ -129,12 +133,19 @@ pub fn Tally.effort(self, costs: Costs) -> Widths {
     + costs.hold * @holds
 }
 
-// It's none if the move would press a key that the next character doesn't need.
+// What ways to type are compared by. Each amount settles a tie in those before it.
+pub fn Tally.ranked(self, costs: Costs) -> (Int, Int, Int, Int) {
+  (@effort(costs).units, @travel.units, @repeats, @stretches)
+}
+
+// It's none if the move would press a key that the next stroke doesn't need.
 pub fn measure(keyboard: Board, previous: Stroke, next: Stroke) -> Tally? {
   claim (result is not none) == next.can_follow(previous)
 
-  // Each press types the character, or else is counted as a layer switch, a shift or a combo.
-  claim if result is some(work) { work.amount(:characters) == Int(next.taps.size > 0) }
+  // Each press types a character, or else counts as a layer switch, shift, combo or dead key.
+  claim if result is some(work) {
+    work.amount(:characters) == Int(next.gives is some(:character(_)))
+  }
 
   new_holds = try holds_to_press(previous, next)
   before = pose(previous)
@@ -147,6 +158,7 @@ pub fn measure(keyboard: Board, previous: Stroke, next: Stroke) -> Tally? {
     layer_switches: new_holds.count(hold => hold.effect is :layer(_)),
     shifts: new_holds.count(hold => hold.effect is :shift),
     combos: Int(next.taps.size == 2),
+    dead_keys: Int(next.gives is some(:dead(_))),
     holds: next.grip.holds.size,
   }
 }

@@ -1,6 +1,5 @@
 import ./board
-import ./keymap
-import ./samples { small_board, strokes_in }
+import ./samples { character_strokes, small_board, strokes_in }
 
 const sample = """
   layer base
@@ -44,7 +43,7 @@ test "a stretch is neighbors a key farther apart than at home, in turn or togeth
 fn stretches(one: Finger, other: Finger, reach: Str, from: Char, to: Char) -> Int {
   keyboard =
     board.parse("A -2 0 {one.label} home\nB 0 0 {other.label} home\nC {reach} 0 {other.label}")
-  all = strokes.repertoire(keyboard, keymap.parse("layer base\n a b c\n combo A C x", keyboard))
+  all = character_strokes(keyboard, "layer base\n a b c\n combo A C x")
   work = measure(keyboard, all[from][0], all[to][0]) else panic("no key is held")
   work.stretches
 }

@@ -23,7 +23,7 @@ data Options {
   repeat_cost: Cost = 3,   // cost of a same-finger repeat, in key widths of travel
   stretch_cost: Cost = 2,  // cost of a stretch
   press_cost: Cost = 1,    // cost of a press
-  hold_cost: Cost = 0.25,  // cost of holding a key through one character
+  hold_cost: Cost = 0.25,  // cost of holding a key through one stroke
 }
 
 Options is cli.Cli { folder as "FOLDER", board as "BOARD", keymaps as "KEYMAP" }

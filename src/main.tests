@@ -363,3 +363,127 @@ test "on any board, keymaps and text, the report agrees with a slow typist" (see
     compare_with_model(edit rng)
   })
 }
+
+// Checks the whole report for some named keymaps on `row_board`.
+fn expect_report(text: Str, keymaps: [(Str, Str)], expected: Str) {
+  with_tool(() => {
+    write_file("row", row_board)
+    write_file("other/a", text)
+    for (name, contents) in keymaps { write_file("{name}.keymap", contents) }
+    paths = keymaps.map(((name, _)) => "{name}.keymap").join(" ")
+    expect run_command("other row {paths}") == CommandResult { stdout: expected }
+  })
+}
+
+test "a dead key is a stroke of its own, which its character's pair is charged for" with scenarios {
+  keymaps: [(Str, Str)] = [
+    ("dead", "layer base\n d e <acute> j [shift] space\n dead acute e é E É"),
+    ("direct", "layer base\n d e é j [shift] space"),
+  ]
+  expected = """
+    Text
+      files read  1
+      characters  3
+      ranked      3  every layout can type these
+      left out    0
+
+    Ranking (#1 is the least)
+      layout   effort  travel  same-finger repeats  stretches
+      direct   8.3 #1  2.0 #1                 0 #1       1 #1
+      dead    21.3 #2  4.0 #2                 3 #2       1 #1
+      effort = travel in key widths + 3 a repeat + 2 a stretch + 1 a press + 0.25 a hold
+
+    Layers and combos
+      layout  layer switches  shifts  holds  combos  dead keys
+      direct               0       1      1       0          0
+      dead                 0       1      1       0          2
+
+    Presses by finger
+      finger          direct      dead
+      left-pinky    0   0.0%  0   0.0%
+      left-ring     0   0.0%  0   0.0%
+      left-middle   1  25.0%  1  16.7%
+      left-index    2  50.0%  4  66.7%
+      left-thumb    1  25.0%  1  16.7%
+      right-thumb   0   0.0%  0   0.0%
+      right-index   0   0.0%  0   0.0%
+      right-middle  0   0.0%  0   0.0%
+      right-ring    0   0.0%  0   0.0%
+      right-pinky   0   0.0%  0   0.0%
+      total         4 100.0%  6 100.0%
+
+    Worst sequences on direct
+      travel    |  same-finger repeats  |  stretches
+      1.0  d é  |  none                 |  1  d é
+
+    Worst sequences on dead
+      travel    |  same-finger repeats  |  stretches
+      2.0  d é  |  2  é É               |  1  d é
+      2.0  é É  |  1  d é               |
+
+    Characters that direct can't type: 0
+    Characters that dead can't type: 0
+
+    """
+  expect_report("déÉ", keymaps, expected)
+}
+
+test "a dead key competes with a key for the same character" with scenarios {
+  keymaps: [(Str, Str)] = [("mixed", "layer base\n d e é <acute> -- space\n dead acute e é")]
+  expected = """
+    Text
+      files read  1
+      characters  6
+      ranked      6  every layout can type these
+      left out    0
+
+    Ranking (#1 is the least)
+      layout  effort  travel  same-finger repeats  stretches
+      mixed   9.0 #1  2.0 #1                 0 #1       0 #1
+      effort = travel in key widths + 3 a repeat + 2 a stretch + 1 a press + 0.25 a hold
+
+    Layers and combos
+      layout  layer switches  shifts  holds  combos  dead keys
+      mixed                0       0      0       0          1
+
+    Presses by finger
+      finger           mixed
+      left-pinky    0   0.0%
+      left-ring     0   0.0%
+      left-middle   0   0.0%
+      left-index    5  71.4%
+      left-thumb    0   0.0%
+      right-thumb   1  14.3%
+      right-index   1  14.3%
+      right-middle  0   0.0%
+      right-ring    0   0.0%
+      right-pinky   0   0.0%
+      total         7 100.0%
+
+    Worst sequences on mixed
+      travel        |  same-finger repeats  |  stretches
+      1.0  é space  |  none                 |  none
+
+    Characters that mixed can't type: 0
+
+    """
+  expect_report("ééé eé", keymaps, expected)
+}
+
+test "a second pair for a dead key and a character is refused, with its line" with scenarios {
+  with_tool(() => {
+    write_file("row", row_board)
+    write_file(
+      "bad.keymap",
+      "layer base\nd e g <acute> \{shift} space\ndead acute e é\ndead acute e è\n",
+    )
+    expect run_command("text row bad.keymap")
+      == refused("bad.keymap:4: <acute> already has a pair for e")
+  })
+}
+
+test "a dead line adds its column even if no key uses it" with scenarios {
+  with_tool(() => {
+    expect figures("layer base\n d f g j -- --\n dead acute e é", "d") == "1.0 0.0 0 0, 0 0 0 0 0"
+  })
+}

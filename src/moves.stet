@@ -3,13 +3,14 @@ part proofs/moves
 
 import ./board { Board }
 import ./effort { Costs, Figure, Tally }
+import ./keymap { Keymap }
 import ./route { Leg }
-import ./strokes { Repertoire, Stroke }
+import ./ways { Ending, Endings }
 
 // Two characters in a row. None stands for the hands at rest, before or after a passage.
 pub data Pair { first: Char?, second: Char? }
 
-// Going from one of the first character's strokes to one of the second's.
+// Going from one of the first character's endings to one of the second's, in the cheapest way.
 pub data Move { pair: Pair, from: Size, to: Size }
 
 // The pairs that a passage is typed in, from rest to rest.
@@ -18,7 +19,7 @@ pub spec fn pairs_in(passage: [Char]) -> [Pair] {
     .map(at => Pair { first: passage.get(at - 1), second: passage.get(at) })
 }
 
-// The moves through these pairs, given a stroke for each stop.
+// The moves through these pairs, given an ending for each stop.
 pub spec fn along(pairs: [Pair], choices: [Size]) -> [Move] {
   require choices.size == pairs.size + 1
 
@@ -29,27 +30,27 @@ pub spec fn along(pairs: [Pair], choices: [Size]) -> [Move] {
 // All that decides what a move costs. It never changes while text is typed.
 pub type Setup {
   pub readonly keyboard: Board,
-  pub readonly repertoire: Repertoire,
+  pub readonly layout: Keymap,
   pub readonly costs: Costs,
-  resting: List<Stroke>,
+  pub readonly endings: Endings,
+  resting: List<Ending>,
 }
-  claim strokes.always_taps(@repertoire) and strokes.always_starts_as_needed(@repertoire)
-  claim @resting is [rest] and rest.taps.is_empty() and rest.grip.holds.is_empty()
+  claim @resting is [rest] and rest.stroke().taps.is_empty() and rest.stroke().grip.holds.is_empty()
 
-pub fn Setup.new(take keyboard: Board, take repertoire: Repertoire, costs: Costs) -> Setup {
-  proved require strokes.always_taps(repertoire) and strokes.always_starts_as_needed(repertoire)
-  claim identical(result.keyboard, keyboard) and identical(result.repertoire, repertoire)
-  claim result.costs == costs
+pub fn Setup.new(take keyboard: Board, take layout: Keymap, costs: Costs) -> Setup {
+  claim identical(result.keyboard, keyboard) and identical(result.layout, layout)
+  claim result.costs == costs and identical(result.endings, ways.endings(keyboard, layout, costs))
 
-  Setup { keyboard, repertoire, costs, resting: [strokes.rest()] }
+  endings = ways.endings(keyboard, layout, costs)
+  Setup { keyboard, layout, costs, endings, resting: [ways.rest()] }
 }
 
 // The costs of all the moves for a pair.
 pub fn Setup.leg(self, pair: Pair) -> Leg {
   claim @is_leg_for(pair, result)
 
-  from_count = @strokes_for(pair.first).size
-  costs = List.filled_by(@strokes_for(pair.second).size, to => {
+  from_count = @endings_for(pair.first).size
+  costs = List.filled_by(@endings_for(pair.second).size, to => {
     List.filled_by(from_count, from => @step(Move { pair, from, to }))
   })
 
@@ -76,34 +77,36 @@ fn Setup.known_work(self, move: Move) -> Tally? {
     work.amount(:characters) == Int(move.pair.second is not none)
   }
 
-  from = try @strokes_for(move.pair.first).get(move.from)
-  to = try @strokes_for(move.pair.second).get(move.to)
-  effort.measure(@keyboard, from, to)
+  from = try @endings_for(move.pair.first).get(move.from)
+  to = try @endings_for(move.pair.second).get(move.to)
+  to.work_after(from.stroke(), @keyboard, @costs)
 }
 
-fn Setup.strokes_for(self, character: Char?) -> [Stroke] {
+fn Setup.endings_for(self, character: Char?) -> [Ending] {
   claim result.size == @choices(character)
-  claim every stroke in result { (stroke.taps.size > 0) == (character is not none) }
+  claim every ending in result { (ending.stroke().taps.size > 0) == (character is not none) }
 
   wanted = character else return @resting
-  @repertoire.get(wanted) else panic("a passage has only characters that the layout can type")
+  @endings.get(wanted) else panic("a passage has only characters that the layout can type")
 }
 
-// How many strokes there are for a character.
+// How many endings there are for a character.
 pub spec fn Setup.choices(self, character: Char?) -> Int {
   wanted = character else return 1
-  if @repertoire.get(wanted) is some(ways) { ways.size } else { 0 }
+  if @endings.get(wanted) is some(found) { found.size } else { 0 }
 }
 
 pub spec fn Setup.presses_only_as_needed(self, move: Move) -> Bool {
-  from = @ways(move.pair.first).get(move.from) else return false
-  to = @ways(move.pair.second).get(move.to) else return false
-  to.presses_only_as_needed(from, @ways(move.pair.second))
+  from = @options(move.pair.first).get(move.from) else return false
+  to = @options(move.pair.second).get(move.to) else return false
+  any way in to.ways {
+    way.presses_only_as_needed(from.stroke(), @keyboard, @layout)
+  }
 }
 
-spec fn Setup.ways(self, character: Char?) -> [Stroke] {
+spec fn Setup.options(self, character: Char?) -> [Ending] {
   wanted = character else return @resting
-  if @repertoire.get(wanted) is some(ways) { ways } else { [] }
+  if @endings.get(wanted) is some(found) { found } else { [] }
 }
 
 pub spec fn Setup.amount(self, move: Move, figure: Figure) -> Int {
@@ -135,7 +138,7 @@ spec fn Setup.is_step_for(self, move: Move, step: route.Step?) -> Bool {
     and @amount(move, :characters) == Int(move.pair.second is not none)
 }
 
-// Each move is an allowed one between strokes that exist, and starts where the last one ended.
+// Each move is an allowed one between endings that exist, and starts where the last one ended.
 pub spec fn Setup.is_way(self, moves: [Move]) -> Bool {
   (every move in moves {
     move.from < @choices(move.pair.first)

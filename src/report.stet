@@ -10,7 +10,7 @@ pub fn render(results: Results, files_read: Int, top: Int) -> Text {
   var sections: List<Text> = [overview(results, files_read)]
   if results.ranked_characters > 0 {
     sections.push(ranking(results))
-    sections.push(layers_and_combos(results.scores))
+    sections.push(layers_and_combos(results))
     sections.push(finger_load(results.scores))
     for score in results.scores { sections.push(worst_sequences(score, top)) }
   }
@@ -98,17 +98,17 @@ fn placed_counts(counts: [Int]) -> List<Text> {
   List.filled_by(counts.size, at => "{counts[at].with_commas()} #{places[at]}")
 }
 
-fn layers_and_combos(scores: [Score]) -> Text {
-  rows = scores.map(score => {
+fn layers_and_combos(results: Results) -> Text {
+  var headings: List<Text> = ["layout", "layer switches", "shifts", "holds", "combos"]
+  if results.has_dead_keys { headings.push("dead keys") }
+  rows = results.scores.map(score => {
     work = score.work
-    counts = [work.layer_switches, work.shifts, work.holds, work.combos]
+    var counts: List<Int> = [work.layer_switches, work.shifts, work.holds, work.combos]
+    if results.has_dead_keys { counts.push(work.dead_keys) }
     labeled(score.name, counts.map(count => count.with_commas()))
   })
 
-  section(
-    "Layers and combos",
-    number_table(["layout", "layer switches", "shifts", "holds", "combos"], rows),
-  )
+  section("Layers and combos", number_table(headings, rows))
 }
 
 fn finger_load(scores: [Score]) -> Text {

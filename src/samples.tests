@@ -30,6 +30,18 @@ pub fn name_of(wanted: Key) -> Text {
   "R D F G J L T".words().first_where(name => key(name) == wanted) else panic("no such key")
 }
 
-pub fn strokes_in(keymap_text: Str) -> strokes.Repertoire {
-  strokes.repertoire(small_board(), keymap.parse(keymap_text, small_board()))
+pub fn small_keymap(text: Str) -> keymap.Keymap { keymap.parse(text, small_board()) }
+
+// The strokes that type each character by themselves.
+pub fn character_strokes(keyboard: Board, keymap_text: Str) -> Map<Char, List<strokes.Stroke>> {
+  var found = Map<Char, List<strokes.Stroke>>()
+  for output, options in strokes.repertoire(keyboard, keymap.parse(keymap_text, keyboard)) {
+    if output is :character(typed) { found[typed] = options }
+  }
+
+  found
+}
+
+pub fn strokes_in(keymap_text: Str) -> Map<Char, List<strokes.Stroke>> {
+  character_strokes(small_board(), keymap_text)
 }

@@ -1,4 +1,4 @@
-// Finds every way in which a pair of hands can get each character out of a keymap.
+// Finds every stroke that a pair of hands can make on a keymap, and what each one gives.
 import ./board { Board, Finger, Key }
 import ./keymap { Effect, Keymap, Output }
 
@@ -25,12 +25,13 @@ fn Grip.plus(self, added: Hold) -> Grip? {
   Grip { holds }
 }
 
-// One way to type a character: tap one key, or the two of a combo, while the grip is held.
+// A tap of one key, or of the two of a combo, while the grip is held.
 pub type Stroke {
   pub readonly grip: Grip,
   pub readonly taps: List<Key>,
+  pub readonly gives: Output?,  // none for the hands at rest
   // The parts of the grip from which the rest of it can be pressed. Not every part will do, since a
-  // layer can cover the shift key or another layer's key, and a key that the character doesn't need
+  // layer can cover the shift key or another layer's key, and a key that the stroke doesn't need
   // has to be down already.
   head_starts: Frozen<Set<Grip>>,
 }
@@ -39,16 +40,18 @@ pub type Stroke {
     every tap in @taps { tap.finger != hold.key.finger }
   }
   claim @taps.size <= 2
+  // Nothing is given without tapping a key.
+  claim (@gives is none) == @taps.is_empty()
 
 // The hands at home, with nothing held. Each line begins and ends like this.
 pub fn rest() -> Stroke {
   claim result.taps.is_empty() and result.grip.holds.is_empty()
 
-  Stroke { grip: Grip {}, taps: [], head_starts: Frozen.of(Set.of([Grip {}])) }
+  Stroke { grip: Grip {}, taps: [], gives: none, head_starts: Frozen.of(Set.of([Grip {}])) }
 }
 
 // The keys that stay down from the previous stroke. The rest of the grip has to be pressed. It's
-// none if that would take pressing a key that the character doesn't need.
+// none if that would take pressing a key that the stroke doesn't need.
 pub fn Stroke.kept_from(self, previous: Stroke) -> [Hold]? {
   claim (result is not none) == @can_follow(previous)
   claim if result is some(kept) {
@@ -68,8 +71,8 @@ pub spec fn Stroke.can_follow(self, previous: Stroke) -> Bool {
   any start in @head_starts { start.is_within(previous.grip) }
 }
 
-// A character needs a held key unless the same taps, with just the other held keys, are also among
-// the ways to type it. The others can't be held without a key that leads to one of them.
+// A stroke needs a held key unless the same taps, with just the other held keys, are also among the
+// ways to give what it does. The others can't be held without a key that leads to one of them.
 pub spec fn Stroke.needs(self, hold: Hold, ways: [Stroke]) -> Bool {
   not any other in ways {
     other.grip.holds == @grip.holds.filter(each => each != hold)
@@ -88,19 +91,18 @@ pub spec fn Stroke.presses_only_as_needed(self, previous: Stroke, ways: [Stroke]
   }
 }
 
-// Whichever head start it's made from, the stroke presses only keys that its character needs.
+// Whichever head start it's made from, the stroke presses only keys that it needs.
 pub spec fn Stroke.starts_as_needed(self, ways: [Stroke]) -> Bool {
   every start in @head_starts { @needs_all_but(start, ways) }
 }
 
-// Every stroke for each character that a layout can type.
-pub type Repertoire = Map<Char, List<Stroke>>
+// Every stroke for each thing that a layout can give.
+pub type Repertoire = Map<Output, List<Stroke>>
 
-// No character is typed without tapping a key.
-pub spec fn always_taps(all: Repertoire) -> Bool {
-  every _, ways in all {
-    every stroke in ways { stroke.taps.size > 0 }
-  }
+// The strokes that were found to give the same as this one.
+pub spec fn Stroke.peers(self, keyboard: Board, layout: Keymap) -> [Stroke] {
+  output = @gives else return []
+  if repertoire(keyboard, layout).get(output) is some(found) { found } else { [] }
 }
 
 pub spec fn always_starts_as_needed(all: Repertoire) -> Bool {
@@ -110,16 +112,16 @@ pub spec fn always_starts_as_needed(all: Repertoire) -> Bool {
 }
 
 pub fn repertoire(keyboard: Board, layout: Keymap) -> Repertoire {
-  claim always_taps(result) and always_starts_as_needed(result)
+  claim always_starts_as_needed(result)
 
   var found: Repertoire = Map()
   for grip, starts in reachable_grips(keyboard, layout) {
     effects = grip.effects()
     head_starts = Frozen.of(starts)
     for (taps, plain) in unshifted_taps(keyboard, layout, effects) {
-      stroke = stroke_of(grip, taps, head_starts) else continue
       output = (if effects.has(:shift) { layout.shifted(plain) } else { plain }) else continue
-      if output is :character(typed) { found.get_or_insert(typed, []).push(stroke) }
+      stroke = stroke_of(grip, taps, output, head_starts) else continue
+      found.get_or_insert(output, []).push(stroke)
     }
   }
 
@@ -128,7 +130,7 @@ pub fn repertoire(keyboard: Board, layout: Keymap) -> Repertoire {
   found
 }
 
-// Takes away the head starts that leave a key to be pressed which the character doesn't need.
+// Takes away the head starts that leave a key to be pressed which the stroke doesn't need.
 fn without_needless_presses(ways: [Stroke]) -> List<Stroke> {
   claim result.size == ways.size and every at, stroke in ways {
     result[at].grip == stroke.grip and result[at].taps == stroke.taps
@@ -170,14 +172,14 @@ fn Stroke.starting_with(self, down: [Hold]) -> Stroke {
   Stroke { ..self, head_starts: Frozen.of(starts) }
 }
 
-fn stroke_of(grip: Grip, taps: [Key], head_starts: Frozen<Set<Grip>>) -> Stroke? {
-  proved require taps.size <= 2
+fn stroke_of(grip: Grip, taps: [Key], gives: Output, head_starts: Frozen<Set<Grip>>) -> Stroke? {
+  proved require 1 <= taps.size <= 2
 
   // A stroke is ruled out only when it needs a finger that's holding a key.
   claim (result is none) == grip.holds.any(hold => taps.any(tap => tap.finger == hold.key.finger))
 
   if taps.any(tap => grip.occupies(tap.finger)) { return none }
-  Stroke { grip, taps, head_starts }
+  Stroke { grip, taps, gives, head_starts }
 }
 
 // What each key and each combo gives on the active layers, before shift is applied.

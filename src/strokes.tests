@@ -1,6 +1,6 @@
 import random
 import ./model
-import ./samples { name_of, strokes_in }
+import ./samples { character_strokes, name_of, strokes_in }
 
 fn ways(keymap_text: Str, character: Char) -> Text {
   all = strokes_in(keymap_text)
@@ -107,14 +107,14 @@ test "nine fingers can hold nested layers, and then only the tenth can type" {
     text += "layer layer{layer}\n{words.join(" ")}\n"
   }
 
-  all = repertoire(keyboard, keymap.parse(text + "layer layer9\n0 1 2 3 4 5 6 7 8 9", keyboard))
+  all = character_strokes(keyboard, text + "layer layer9\n0 1 2 3 4 5 6 7 8 9")
   expect all.keys() == ['9']
   expect all['9'].map(stroke => stroke.grip.holds.map(hold => hold.key)) == [keyboard.keys[..9]]
 }
 
 // For each character, the keys that are held and tapped in each way to type it.
 fn keys_used(keyboard: Board, layout: model.Layout) -> Map<Char, List<(List<Key>, List<Key>)>> {
-  all = repertoire(keyboard, keymap.parse(layout.file_text(), keyboard))
+  all = character_strokes(keyboard, layout.file_text())
   Map.of(
     all.keys(),
     character => (

@@ -4,7 +4,7 @@ import ./effort { Figure, Tally }
 import ./moves { Move, Pair, Setup, pairs_in }
 import ./route { Leg }
 
-// The costs between a pair's strokes, and how often each (from, to) of them has been chosen.
+// The costs between a pair's endings, and how often each (from, to) of them has been chosen.
 data Link { pair: Pair, leg: Frozen<Leg>, uses: Map<(Size, Size), Int> = Map() }
 
 spec fn Link.amount(self, setup: Setup, figure: Figure) -> Int {
@@ -20,7 +20,7 @@ pub type Typist {
   // Every move so far, in order. Only proofs keep this.
   pub readonly made: ProofOnly<List<Move>> = proof_only([]),
 }
-  // No layer key or shift has gone down for a character that didn't need it.
+  // No layer key or shift has gone down for a stroke that didn't need it.
   claim every move in @made { @setup.presses_only_as_needed(move) }
   // Each pair has one link, whose costs are the real ones.
   claim every pair, id in @link_ids { id < @links.size and @links[id].pair == pair }
@@ -39,7 +39,7 @@ pub type Typist {
   }
   claim @setup.total(@made, :characters) == @made.count(move => move.pair.second is not none)
 
-// The moves so far are the cheapest way to type their characters, and end at a lone stroke.
+// The moves so far are the cheapest way to type their characters, and stop at a lone ending.
 pub spec fn Typist.has_typed_cheaply(self) -> Bool {
   @setup.is_cheapest(@made) and (@made.is_empty() or @made[@made.size - 1].to == 0)
 }
@@ -51,16 +51,16 @@ pub fn Typist.new(take setup: Setup) -> Typist {
 }
 
 pub fn Typist.alphabet(self) -> Alphabet {
-  claim every character: Char { result.has(character) == @setup.repertoire.has(character) }
+  claim every character: Char { result.has(character) == @setup.endings.has(character) }
 
-  Set.of(@setup.repertoire.keys())
+  Set.of(@setup.endings.keys())
 }
 
 pub spec fn Typist.pairs(self) -> [Pair] { @made.map(move => move.pair) }
 
 // The hands start and finish at home.
 pub fn Typist.type_passage(edit self, passage: [Char]) {
-  require passage.all(character => @setup.repertoire.has(character))
+  require passage.all(character => @setup.endings.has(character))
   proved require @has_typed_cheaply()
   claim identical(@setup, old @setup)
 
@@ -92,14 +92,14 @@ spec fn Typist.pairs_of(self, ids: [Size]) -> [Pair] {
   ids.map(id => @links[id].pair)
 }
 
-// The undecided links exist, and start from a single stroke.
+// The undecided links exist, and start from a single ending.
 spec fn Typist.can_wait(self, undecided: [Size], latest: Char?) -> Bool {
   (every id in undecided { id < @links.size })
     and @setup.choices(if undecided.is_empty() { latest } else { @links[undecided[0]].pair.first })
       == 1
 }
 
-// Every route passes through a character that has just one stroke, so nothing after it can change
+// Every route passes through a character that has just one ending, so nothing after it can change
 // the choices before it. Settling them there keeps most searches short.
 fn Typist.advance(edit self, pair: Pair, edit undecided: List<Size>) {
   proved require @can_wait(undecided, pair.first) and @has_typed_cheaply()

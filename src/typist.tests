@@ -4,11 +4,10 @@ import ./board { Finger, Widths }
 import ./effort { Costs }
 import ./keymap
 import ./model
-import ./samples { small_board, strokes_in, usual_costs }
-import ./strokes
+import ./samples { small_board, small_keymap, usual_costs }
 
 fn work(keymap_text: Str, passages: [Str], costs: Costs = usual_costs) -> Tally {
-  var hands = Typist(Setup(small_board(), strokes_in(keymap_text), costs))
+  var hands = Typist(Setup(small_board(), small_keymap(keymap_text), costs))
   for passage in passages { hands.type_passage(passage.char_list()) }
   hands.total_work()
 }
@@ -46,6 +45,27 @@ test "nothing carries over from one passage to the next" {
   expect work(two_ways, [""]) == Tally {}
 }
 
+test "shift can stay down through a dead key, but can't go down at one" {
+  text = "layer base\n -- e [shift] -- <acute> -- --\n dead acute e é E É"
+  expect work(text, ["EÉ"]) is Tally { shifts: 1, holds: 3, dead_keys: 1, .. }
+
+  // Going down early would save a stretch, between the dead key on D and shift on G.
+  early = "layer base\n -- <acute> -- g[shift] e -- --\n dead acute E É"
+  expect work(early, ["gÉ"]) is Tally { holds: 1, stretches: 2, .. }
+}
+
+test "a combo counts as a combo when it gives a dead key" {
+  total = work("layer base\n -- -- -- -- e -- --\n combo D F <acute>\n dead acute e é", ["é"])
+  expect total is Tally { combos: 1, dead_keys: 1, .. } and total.presses.total == 3
+}
+
+test "a dead key types only its listed pairs, and never leads to another" {
+  text =
+    "layer base\n a e <acute> <hat> -- [shift] --\n dead hat e ê\n dead acute ê ế\n dead dots a ä"
+  hands = Typist(Setup(small_board(), small_keymap(text), usual_costs))
+  expect hands.alphabet() == Set.of("aeAEê".char_list())
+}
+
 // Nine fingers hold layers in the far corner of the board, and the tenth taps there.
 test "the longest reaches can be typed at the highest costs" {
   var board_text = "", keymap_text = ""
@@ -58,8 +78,7 @@ test "the longest reaches can be typed at the highest costs" {
 
   keyboard = board.parse(board_text)
   costs = Costs { repeat: 1000, stretch: 1000, press: 1000, hold: 1000 }
-  repertoire = strokes.repertoire(keyboard, keymap.parse(keymap_text, keyboard))
-  var hands = Typist(Setup(keyboard, repertoire, costs))
+  var hands = Typist(Setup(keyboard, keymap.parse(keymap_text, keyboard), costs))
   hands.type_passage(['x'])
 
   // That's 20 trips of 2,822.070, 10 presses and 9 holds.
@@ -77,7 +96,7 @@ fn work_in_little_memory(setup: Setup, line: [Char]) -> Tally {
 
 test "a long line of spaces, which can be typed on any layer, doesn't fill memory" {
   text = "layer base\n r d[shift] f g j[shift] [num] space\n layer num\n 1 __ 3 4 __ __ __"
-  setup = Setup(small_board(), strokes_in(text), usual_costs)
+  setup = Setup(small_board(), small_keymap(text), usual_costs)
   expect work_in_little_memory(setup, List.filled(50_000, ' ')).presses.total == 50_000
 }
 
@@ -85,9 +104,9 @@ test "on any keymap, a long line takes little memory, however many ways there ar
   seed: u64,
 ) {
   var rng = random.new(seed)
-  repertoire = strokes_in(model.random_layout(model.small_keyboard(), edit rng).file_text())
-  character = rng.choice(repertoire.keys()) else return
-  setup = Setup(small_board(), repertoire, usual_costs)
+  layout = small_keymap(model.random_layout(model.small_keyboard(), edit rng).file_text())
+  setup = Setup(small_board(), layout, usual_costs)
+  character = rng.choice(setup.endings.keys()) else return
   total = work_in_little_memory(setup, List.filled(10_000, character))
   expect total.presses.total == 10_000 + total.combos + total.shifts + total.layer_switches
 }
@@ -117,8 +136,7 @@ fn costs_of(prices: model.Prices) -> Costs {
 
 fn typist_for(slow_board: model.Keyboard, layout: model.Layout, costs: Costs) -> Typist {
   keyboard = board.parse(slow_board.file_text())
-  repertoire = strokes.repertoire(keyboard, keymap.parse(layout.file_text(), keyboard))
-  Typist(Setup(keyboard, repertoire, costs))
+  Typist(Setup(keyboard, keymap.parse(layout.file_text(), keyboard), costs))
 }
 
 fn compare_with_model(slow_board: model.Keyboard, prices: model.Prices, edit rng: random.Rng) {
