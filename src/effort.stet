@@ -155,8 +155,10 @@ pub fn measure(keyboard: Board, previous: Stroke, next: Stroke) -> Tally? {
     travel: Finger.all.sum(finger => travel(keyboard, finger, before, after)),
     repeats: Finger.all.count(finger => is_repeat(finger, before, after)),
     stretches: count_stretches(keyboard, before, after),
-    layer_switches: new_holds.count(hold => hold.effect is :layer(_)),
-    shifts: new_holds.count(hold => hold.effect is :shift),
+    layer_switches: new_holds.count(hold => hold.effect is :layer(_))
+      + Int(next.gives is some(:one_shot(:layer(_)))),
+    shifts: new_holds.count(hold => hold.effect is :shift)
+      + Int(next.gives is some(:one_shot(:shift))),
     combos: Int(next.taps.size == 2),
     dead_keys: Int(next.gives is some(:dead(_))),
     holds: next.grip.holds.size,

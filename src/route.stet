@@ -1,5 +1,5 @@
 // Finds the cheapest route through a row of stops, each of which offers a few choices, by the
-// Viterbi algorithm. A stop is a character, and its choices are the strokes that type it.
+// Viterbi algorithm. A stop is a character, and its choices are the strokes that it can end on.
 
 // Costs are compared like words in a dictionary, so each amount settles a tie in those before it.
 pub type Cost = (Int, Int, Int, Int)

@@ -29,7 +29,8 @@ fn Grip.plus(self, added: Hold) -> Grip? {
 pub type Stroke {
   pub readonly grip: Grip,
   pub readonly taps: List<Key>,
-  pub readonly gives: Output?,  // none for the hands at rest
+  pub readonly waiting: List<Effect>,  // what one-shot keys have turned on for it
+  pub readonly gives: Output?,         // none for the hands at rest
   // The parts of the grip from which the rest of it can be pressed. Not every part will do, since a
   // layer can cover the shift key or another layer's key, and a key that the stroke doesn't need
   // has to be down already.
@@ -42,12 +43,23 @@ pub type Stroke {
   claim @taps.size <= 2
   // Nothing is given without tapping a key.
   claim (@gives is none) == @taps.is_empty()
+  // Nothing waiting is also held, and no one-shot key is tapped for something that's either.
+  claim every hold in @grip.holds { not @waiting.has(hold.effect) }
+  claim if @gives is some(:one_shot(effect)) {
+    not @waiting.has(effect) and every hold in @grip.holds { hold.effect != effect }
+  }
 
 // The hands at home, with nothing held. Each line begins and ends like this.
 pub fn rest() -> Stroke {
   claim result.taps.is_empty() and result.grip.holds.is_empty()
 
-  Stroke { grip: Grip {}, taps: [], gives: none, head_starts: Frozen.of(Set.of([Grip {}])) }
+  Stroke {
+    grip: Grip {},
+    taps: [],
+    waiting: [],
+    gives: none,
+    head_starts: Frozen.of(Set.of([Grip {}])),
+  }
 }
 
 // The keys that stay down from the previous stroke. The rest of the grip has to be pressed. It's
@@ -96,13 +108,13 @@ pub spec fn Stroke.starts_as_needed(self, ways: [Stroke]) -> Bool {
   every start in @head_starts { @needs_all_but(start, ways) }
 }
 
-// Every stroke for each thing that a layout can give.
+// Every stroke for each thing that a layout can give, while the same things are waiting.
 pub type Repertoire = Map<Output, List<Stroke>>
 
-// The strokes that were found to give the same as this one.
+// The strokes that were found to give the same as this one, with the same things waiting.
 pub spec fn Stroke.peers(self, keyboard: Board, layout: Keymap) -> [Stroke] {
   output = @gives else return []
-  if repertoire(keyboard, layout).get(output) is some(found) { found } else { [] }
+  if repertoire(keyboard, layout, @waiting).get(output) is some(found) { found } else { [] }
 }
 
 pub spec fn always_starts_as_needed(all: Repertoire) -> Bool {
@@ -111,16 +123,18 @@ pub spec fn always_starts_as_needed(all: Repertoire) -> Bool {
   }
 }
 
-pub fn repertoire(keyboard: Board, layout: Keymap) -> Repertoire {
+pub fn repertoire(keyboard: Board, layout: Keymap, waiting: [Effect] = []) -> Repertoire {
   claim always_starts_as_needed(result)
 
   var found: Repertoire = Map()
   for grip, starts in reachable_grips(keyboard, layout) {
-    effects = grip.effects()
+    if grip.holds.any(hold => waiting.has(hold.effect)) { continue }
+    effects = grip.effects() + waiting
     head_starts = Frozen.of(starts)
-    for (taps, plain) in unshifted_taps(keyboard, layout, effects) {
-      output = (if effects.has(:shift) { layout.shifted(plain) } else { plain }) else continue
-      stroke = stroke_of(grip, taps, output, head_starts) else continue
+    for taps in keys_and_combos(keyboard, layout, effects) {
+      output = output_of(keyboard, layout, taps, effects) else continue
+      if output is :one_shot(effect) and not is_worth_adding(effect, effects, layout) { continue }
+      stroke = stroke_of(grip, taps, waiting, output, head_starts) else continue
       found.get_or_insert(output, []).push(stroke)
     }
   }
@@ -172,28 +186,52 @@ fn Stroke.starting_with(self, down: [Hold]) -> Stroke {
   Stroke { ..self, head_starts: Frozen.of(starts) }
 }
 
-fn stroke_of(grip: Grip, taps: [Key], gives: Output, head_starts: Frozen<Set<Grip>>) -> Stroke? {
+fn stroke_of(
+  grip: Grip,
+  taps: [Key],
+  waiting: [Effect],
+  gives: Output,
+  head_starts: Frozen<Set<Grip>>,
+) -> Stroke? {
   proved require 1 <= taps.size <= 2
+  proved require every hold in grip.holds { not waiting.has(hold.effect) }
+  proved require if gives is :one_shot(effect) {
+    not waiting.has(effect) and every hold in grip.holds { hold.effect != effect }
+  }
 
   // A stroke is ruled out only when it needs a finger that's holding a key.
   claim (result is none) == grip.holds.any(hold => taps.any(tap => tap.finger == hold.key.finger))
 
   if taps.any(tap => grip.occupies(tap.finger)) { return none }
-  Stroke { grip, taps, gives, head_starts }
+  Stroke { grip, taps, waiting, gives, head_starts }
 }
 
-// What each key and each combo gives on the active layers, before shift is applied.
-fn unshifted_taps(keyboard: Board, layout: Keymap, effects: [Effect]) -> List<(List<Key>, Output)> {
-  claim every each in result { 1 <= each.0.size <= 2 }
+// Each key, and each combo that works on the active layers.
+fn keys_and_combos(keyboard: Board, layout: Keymap, effects: [Effect]) -> List<List<Key>> {
+  claim every taps in result { 1 <= taps.size <= 2 }
 
-  var found = List<(List<Key>, Output)>()
-  for index, key in keyboard.keys {
-    if layout.binding(index, effects).tap is some(output) { found.push(([key], output)) }
+  var found = List<List<Key>>()
+  for key in keyboard.keys { found.push([key]) }
+  for combo in layout.combos(effects) { found.push([combo.first, combo.second]) }
+  found
+}
+
+// What a key or a combo gives. It makes no difference whether the effects are held or waiting.
+fn output_of(keyboard: Board, layout: Keymap, taps: [Key], effects: [Effect]) -> Output? {
+  plain = if taps is [key] {
+    try layout.binding(try keyboard.keys.find(key), effects).tap
+  } else {
+    try layout.combos(effects)
+      .first_where(combo => taps.has(combo.first) and taps.has(combo.second))?.output
   }
 
-  for combo in layout.combos(effects) { found.push(([combo.first, combo.second], combo.output)) }
+  if effects.has(:shift) { layout.shifted(plain) } else { plain }
+}
 
-  found
+// Whether the stroke would no longer give what it does, if just this one thing weren't waiting.
+pub fn Stroke.relies_on(self, effect: Effect, keyboard: Board, layout: Keymap) -> Bool {
+  others = @grip.effects() + @waiting.filter(each => each != effect)
+  output_of(keyboard, layout, @taps, others) != @gives
 }
 
 // Every grip that can be reached by pressing one key after another, with its head starts.
@@ -214,18 +252,21 @@ fn reachable_grips(keyboard: Board, layout: Keymap) -> Map<Grip, Set<Grip>> {
   reached
 }
 
-// The grips that one more press leads to. Nobody holds a second key for an effect that's on.
+// The grips that one more press leads to.
 fn larger_grips(grip: Grip, keyboard: Board, layout: Keymap) -> List<Grip> {
   effects = grip.effects()
   var found = List<Grip>()
   for index, key in keyboard.keys {
     effect = layout.binding(index, effects).hold else continue
-    if effects.has(effect) { continue }
-
-    // No character needs a blank layer, and each one that's tried would double the grips.
-    if effect is :layer(layer) and layout.is_blank(layer) { continue }
+    if not is_worth_adding(effect, effects, layout) { continue }
     if grip.plus(Hold { key, effect }) is some(larger) { found.push(larger) }
   }
 
   found
+}
+
+// Nobody holds or taps a key for an effect that's on. Nor does any stroke need a blank layer, and
+// each one that's tried would multiply the ways to search.
+fn is_worth_adding(effect: Effect, on: [Effect], layout: Keymap) -> Bool {
+  not on.has(effect) and not (effect is :layer(layer) and layout.is_blank(layer))
 }

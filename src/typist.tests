@@ -62,8 +62,44 @@ test "a combo counts as a combo when it gives a dead key" {
 test "a dead key types only its listed pairs, and never leads to another" {
   text =
     "layer base\n a e <acute> <hat> -- [shift] --\n dead hat e ê\n dead acute ê ế\n dead dots a ä"
-  hands = Typist(Setup(small_board(), small_keymap(text), usual_costs))
-  expect hands.alphabet() == Set.of("aeAEê".char_list())
+  expect alphabet_of(text) == "AEaeê"
+}
+
+fn alphabet_of(keymap_text: Str) -> Text {
+  hands = Typist(Setup(small_board(), small_keymap(keymap_text), usual_costs))
+  hands.alphabet().keys().sorted().map(each => "{each}").join("")
+}
+
+test "a one-shot key leaves its finger free" {
+  layer = "layer num\n 1 -- -- -- 2 -- --"
+  expect alphabet_of("layer base\n -- -- [num] -- -- -- --\n {layer}") == "2"
+  expect alphabet_of("layer base\n -- -- \{num} -- -- -- --\n {layer}") == "12"
+}
+
+test "a waiting layer neither offers a key to hold nor covers one" {
+  expect alphabet_of("layer base\n -- -- -- -- -- -- \{up}\n layer up\n a -- -- -- -- [shift] --")
+    == "a"
+  expect alphabet_of("layer base\n -- -- -- -- -- [shift] \{up}\n layer up\n a -- -- -- -- -- --")
+    == "Aa"
+}
+
+// Until shift is tapped, no stroke has had a use for either layer.
+test "a layer can wait unused while another is tapped to reach shift" {
+  text = """
+    layer base
+      -- -- -- -- -- \{mods} \{top}
+    layer mods
+      -- \{shift} -- -- -- -- --
+    layer top
+      __ __ __ __ a __ __
+    """
+  expect work(text, ["A"]) is Tally { layer_switches: 2, shifts: 1, holds: 0, .. }
+}
+
+test "a dead key uses up what's waiting" {
+  text =
+    "layer base\n -- -- -- -- -- -- \{up}\n layer up\n -- <acute> e -- -- -- --\n dead acute e é"
+  expect work(text, ["é"]) is Tally { layer_switches: 2, dead_keys: 1, .. }
 }
 
 // Nine fingers hold layers in the far corner of the board, and the tenth taps there.

@@ -1,7 +1,7 @@
 // Puts strokes together into the ways to type each character.
 import ./board { Board, Key }
 import ./effort { Costs, Tally }
-import ./keymap { Keymap, Output }
+import ./keymap { Effect, Keymap, Output }
 import ./strokes { Hold, Stroke }
 
 // Strokes that are made one after another.
@@ -95,7 +95,7 @@ pub fn endings(keyboard: Board, layout: Keymap, costs: Costs) -> Endings {
 }
 
 fn ways_to_type(keyboard: Board, layout: Keymap, costs: Costs) -> Map<Char, List<Way>> {
-  giving = ways_to_give(keyboard, layout)
+  giving = ways_to_give(keyboard, layout, costs)
   var found = Map<Char, List<Way>>()
   for output, ways in giving {
     if output is :character(typed) { found[typed] = ways }
@@ -110,12 +110,54 @@ fn ways_to_type(keyboard: Board, layout: Keymap, costs: Costs) -> Map<Char, List
   found
 }
 
-// The ways to get each character or dead key out of the layout, with no dead key before it.
-fn ways_to_give(keyboard: Board, layout: Keymap) -> Map<Output, List<Way>> {
+// What some one-shot strokes have left waiting, and which of that no stroke has relied on yet.
+data Pending { waiting: List<Effect> = [], unused: List<Effect> = [] }
+
+// The effects are kept in order, so that ways which leave the same things waiting meet.
+fn with_effect(effects: [Effect], added: Effect) -> List<Effect> {
+  (effects + [added]).sorted_by(effect => if effect is :layer(layer) { layer } else { 0 })
+}
+
+// A stroke relies on one layer at most, which is the one that its key or combo is on, and only the
+// last stroke can rely on shift. So a one-shot stroke never lowers the number of unused effects,
+// and the last stroke can use just two. Stopping there saves trying every set of one-shot keys.
+const max_unused = 2
+
+// The ways to get each character or dead key out of the layout, with no dead key before it. Each is
+// any number of one-shot strokes, all of them needed, and then the stroke that uses them up.
+fn ways_to_give(keyboard: Board, layout: Keymap, costs: Costs) -> Map<Output, List<Way>> {
   var found = Map<Output, List<Way>>()
-  for output, options in strokes.repertoire(keyboard, layout) {
-    found[output] = options.map(stroke => Way.of(stroke))
+  var unfinished = Map.of_pairs([(Pending {}, List<Way>())])
+  while unfinished.size > 0 {
+    var longer = Map<Pending, List<Way>>()
+    for pending, so_far in unfinished {
+      lead_ins = shortlist(so_far, costs)
+      for output, options in strokes.repertoire(keyboard, layout, pending.waiting) {
+        for stroke in options {
+          unused = pending.unused.filter(effect => not stroke.relies_on(effect, keyboard, layout))
+          if output is :one_shot(effect) {
+            if unused.size >= max_unused { continue }
+            next = Pending {
+              waiting: with_effect(pending.waiting, effect),
+              unused: with_effect(unused, effect),
+            }
+
+            longer.get_or_insert(next, []).append(ending_with(stroke, lead_ins, keyboard))
+          } else if unused.is_empty() {
+            found.get_or_insert(output, []).append(ending_with(stroke, lead_ins, keyboard))
+          }
+        }
+      }
+    }
+
+    unfinished = longer
   }
 
   found
+}
+
+// A stroke that has nothing waiting is a way by itself.
+fn ending_with(stroke: Stroke, lead_ins: [Way], keyboard: Board) -> List<Way> {
+  alone: List<Way> = [Way.of(stroke)]
+  if stroke.waiting.is_empty() { alone } else { joined(lead_ins, alone, keyboard) }
 }
