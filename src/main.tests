@@ -270,7 +270,7 @@ fn expect_missing(report: Str, name: Str, missing: [Char]) {
   expect report.lines().has(title) and rows_under(title, report).flat_map(row => row) == listed
 }
 
-fn expect_work(report: Str, name: Str, expected: Cheapest, typed: Int) {
+fn expect_work(report: Str, name: Str, expected: Cheapest, typed: Int, has_dead_keys: Bool) {
   ranks = row_for(name, "Ranking", report)
   expect ranks[1] == printed.length(expected.effort)
 
@@ -281,8 +281,9 @@ fn expect_work(report: Str, name: Str, expected: Cheapest, typed: Int) {
     else panic("no column")
   presses =
     model.finger_names.map(finger => number(row_for(finger, "Presses", report)[2 * column - 1]))
-  [switches, shifts, holds, combos] = row_for(name, "Layers", report)[1..].map(word => number(word))
-    else panic("a layout has four counts")
+  var cells = row_for(name, "Layers", report)[1..].map(word => number(word))
+  if not has_dead_keys { cells.push(0) }
+  [switches, shifts, holds, combos, dead_keys] = cells else panic("a layout has five counts")
   counts = [
     expected.low[travel],
     number(ranks[5]),
@@ -291,17 +292,20 @@ fn expect_work(report: Str, name: Str, expected: Cheapest, typed: Int) {
     shifts,
     holds,
     combos,
+    dead_keys,
   ]
   expect expected.allows(model.amounts_of(counts, presses))
   expect number(row_for("total", "Presses", report)[2 * column - 1]) == presses.sum()
-  expect presses.sum() == typed + switches + shifts + combos
+  expect presses.sum() == typed + switches + shifts + combos + dead_keys
 }
 
-fn compare_with_model(edit rng: random.Rng) {
+// With `has_dead_keys`, the first layout has those, and one-shot keys.
+fn compare_with_model(has_dead_keys: Bool, edit rng: random.Rng) {
   keyboard = model.random_keyboard(edit rng)
   prices = model.random_prices(edit rng)
   var layouts = List<model.Layout>(), files = List<List<Char>>()
   for _ in 0..=rng.below(3) { layouts.push(model.random_layout(keyboard, edit rng)) }
+  if has_dead_keys { layouts[0].add_one_shot_and_dead_keys(edit rng) }
   for _ in 0..=rng.below(3) {
     var file = List<Char>()
     for _ in 0..rng.below(16) { file.push(rng.choice(model.characters + ['?']) else '?') }
@@ -344,7 +348,7 @@ fn compare_with_model(edit rng: random.Rng) {
 
   efforts = totals.map(total => total.effort)
   for at, name in names {
-    expect_work(report, name, totals[at], shared.size)
+    expect_work(report, name, totals[at], shared.size, has_dead_keys)
     for column, amount in totals[at].ranked() {
       expect row_for(name, "Ranking", report)[2 + 2 * column]
         == printed.place(amount, totals.map(total => total.ranked()[column]))
@@ -358,9 +362,10 @@ fn compare_with_model(edit rng: random.Rng) {
 
 test "on any board, keymaps and text, the report agrees with a slow typist" (seed: u64)
     with scenarios {
+  has_dead_keys = each(false, true)
   with_tool(() => {
     var rng = random.new(seed)
-    compare_with_model(edit rng)
+    compare_with_model(has_dead_keys, edit rng)
   })
 }
 

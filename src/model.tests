@@ -12,13 +12,21 @@ const key_names = "RDFGJLTUVWXYZ".char_list()
 type Spot = (Int, Int)
 type Held = List<(Int, Int)>  // each key, with the layer that it holds, or 0 for shift
 type Hands = List<Spot?>
+type Sign = letter(Char) | once(Int) | accent(Int)  // a one-shot key has a layer, or 0 for shift
 
 data Button { spot: Spot, finger: Int, is_home: Bool }
 pub data Keyboard { keys: List<Button> }
-data Cell { tap: Char?, hold: Int? }
-data Chord { layer: Int, keys: List<Int>, output: Char }
-pub data Layout { keys: List<Button>, layers: List<List<Cell?>>, chords: List<Chord> }
+data Cell { tap: Sign?, hold: Int? }
+data Chord { layer: Int, keys: List<Int>, output: Sign }
 pub data Prices { repeat: Int, stretch: Int, press: Int, hold: Int }
+
+pub data Layout {
+  keys: List<Button>,
+  layers: List<List<Cell?>>,
+  chords: List<Chord>,
+  shifts: Map<Sign, Sign> = Map(),
+  accented: Map<(Int, Char), Char> = Map(),
+}
 
 // The board in samples.tests.
 pub fn small_keyboard() -> Keyboard {
@@ -86,12 +94,12 @@ pub const characters = "abc1!ABC\n".char_list()
 // There are few characters, so that most can be typed in several ways.
 pub fn random_layout(keyboard: Keyboard, edit rng: random.Rng) -> Layout {
   keys = keyboard.keys
-  letters = "abc1!\n".char_list()
+  letters = "abc1!\n".char_list().map(letter => Sign.letter(letter))
   var layout = Layout { keys, layers: [], chords: [] }
   for layer in 0..3 {
     var cells = List<Cell?>()
     for _ in keys {
-      tap: Char? = if rng.below(4) == 0 { none } else { letters[rng.below(6)] }
+      tap: Sign? = if rng.below(4) == 0 { none } else { letters[rng.below(6)] }
       hold: Int? = if rng.below(3 * keys.size) < 7 { rng.below(3) } else { none }
       cells.push(if rng.below(3) == 0 { none } else { Cell { tap, hold } })
     }
@@ -108,13 +116,47 @@ pub fn random_layout(keyboard: Keyboard, edit rng: random.Rng) -> Layout {
   layout
 }
 
-// Adds a layer anywhere after the first, with keys to hold it. It types only `outputs`.
-pub fn Layout.add_layer(edit self, outputs: [Char], edit rng: random.Rng) {
-  added = 1 + rng.below(@layers.size)
-  for edit chord in @chords { chord.layer += Int(chord.layer >= added) }
+fn any_character(edit rng: random.Rng) -> Char { characters[rng.below(characters.size)] }
+
+// Turns some keys and combos into one-shot keys and dead keys. The pairs type the usual characters,
+// so that they compete with the other ways.
+pub fn Layout.add_one_shot_and_dead_keys(edit self, edit rng: random.Rng) {
+  signs = List.filled_by(@layers.size, layer => Sign.once(layer)) + [:accent(0), :accent(1)]
   for edit cells in @layers {
     for edit slot in cells {
       edit cell = slot else continue
+      if rng.below(3) == 0 { cell.tap = signs[rng.below(signs.size)] }
+    }
+  }
+
+  for edit chord in @chords {
+    if rng.below(3) == 0 { chord.output = signs[rng.below(signs.size)] }
+  }
+
+  for accent in [0, 0, 1, 1] {
+    first = any_character(edit rng)
+    @accented[(accent, first)] = any_character(edit rng)
+  }
+
+  shiftable: List<Sign> = [:accent(0), :accent(1), :letter('a'), :letter('1')]
+  for from in shiftable {
+    if rng.below(4) == 0 { @shifts[from] = shiftable[rng.below(4)] }
+  }
+}
+
+// Adds a layer anywhere after the first, with keys to hold it. It types only `outputs`.
+// Returns its position.
+pub fn Layout.add_layer(edit self, outputs: [Char], edit rng: random.Rng) -> Int {
+  added = 1 + rng.below(@layers.size)
+  for edit chord in @chords {
+    chord.layer += Int(chord.layer >= added)
+    chord.output = renumbered(chord.output, added)
+  }
+
+  for edit cells in @layers {
+    for edit slot in cells {
+      edit cell = slot else continue
+      cell.tap = cell.tap.map(sign => renumbered(sign, added))
       if cell.hold is some(hold) {
         cell.hold = hold + Int(hold >= added)
       } else if cell.tap is not none and rng.below(3) == 0 {
@@ -123,14 +165,31 @@ pub fn Layout.add_layer(edit self, outputs: [Char], edit rng: random.Rng) {
     }
   }
 
+  signs = outputs.map(output => Sign.letter(output))
   var cells = List<Cell?>()
   for _ in @keys {
-    cells.push(if rng.below(4) == 0 { Cell { tap: rng.choice(outputs), hold: none } } else { none })
+    cells.push(if rng.below(4) == 0 { Cell { tap: rng.choice(signs), hold: none } } else { none })
   }
 
   @layers.insert(added, cells)
-  if rng.choice(outputs) is some(output) and rng.choice(@chords) is some(chord) {
+  if rng.choice(signs) is some(output) and rng.choice(@chords) is some(chord) {
     @chords.push(Chord { layer: added, keys: chord.keys, output })
+  }
+
+  added
+}
+
+fn renumbered(sign: Sign, added: Int) -> Sign {
+  if sign is :once(layer) and layer >= added { :once(layer + 1) } else { sign }
+}
+
+// Makes each key that gives nothing into a one-shot key for the layer.
+pub fn Layout.offer_on_spare_keys(edit self, layer: Int) {
+  for edit cells in @layers {
+    for edit slot in cells {
+      edit cell = slot else continue
+      if cell.tap is none { cell.tap = :once(layer) }
+    }
   }
 }
 
@@ -139,8 +198,13 @@ pub fn Layout.file_text(self) -> Text {
   for layer, cells in @layers {
     text += "layer layer{layer}\n{cells.map(cell => word_for(cell)).join(" ")}\n"
     for chord in @chords.filter(chord => chord.layer == layer) {
-      text += "combo {key_names[chord.keys[0]]} {key_names[chord.keys[1]]} {name_of(chord.output)}\n"
+      text += "combo {key_names[chord.keys[0]]} {key_names[chord.keys[1]]} {spelled(chord.output)}\n"
     }
+  }
+
+  for from, to in @shifts { text += "shifted {spelled(from)} {spelled(to)}\n" }
+  for (accent, first), typed in @accented {
+    text += "dead accent{accent} {name_of(first)} {name_of(typed)}\n"
   }
 
   text
@@ -150,21 +214,32 @@ pub fn name_of(character: Char) -> Text {
   if character == '\n' { "enter" } else { "{character}" }
 }
 
+fn effect_name(layer: Int) -> Text {
+  if layer == 0 { "shift" } else { "layer{layer}" }
+}
+
+fn spelled(sign: Sign) -> Text {
+  match sign {
+    :letter(character) => name_of(character)
+    :once(layer) => "\{{effect_name(layer)}}"
+    :accent(accent) => "<accent{accent}>"
+  }
+}
+
 fn word_for(cell: Cell?) -> Text {
   filled = cell else return "__"
   var word = ""
-  if filled.tap is some(character) { word += name_of(character) }
-  if filled.hold is some(hold) {
-    word += if hold == 0 { "[shift]" } else { "[layer{hold}]" }
-  }
-
+  if filled.tap is some(sign) { word += spelled(sign) }
+  if filled.hold is some(hold) { word += "[{effect_name(hold)}]" }
   if word == "" { "--" } else { word }
 }
 
-fn layers_on(held: Held) -> List<Int> { held.map(hold => hold.1).sorted().reversed() + [0] }
+fn turned_on(held: Held, waiting: [Int]) -> List<Int> { held.map(hold => hold.1) + waiting }
 
-fn Layout.cell(self, key: Int, held: Held) -> Cell {
-  for layer in layers_on(held) {
+fn layers_on(on: [Int]) -> List<Int> { on.sorted().reversed() + [0] }
+
+fn Layout.cell(self, key: Int, on: [Int]) -> Cell {
+  for layer in layers_on(on) {
     if @layers[layer][key] is some(cell) { return cell }
   }
 
@@ -179,7 +254,7 @@ fn Layout.is_free(self, key: Int, held: Held) -> Bool {
 fn Layout.pressing_on(self, held: Held) -> Set<Held> {
   var found = Set.of([held.sorted()])
   for key in 0..@keys.size {
-    hold = @cell(key, held).hold else continue
+    hold = @cell(key, turned_on(held, [])).hold else continue
     if @is_free(key, held) and held.all(other => other.1 != hold) {
       found.add_all(@pressing_on(held + [(key, hold)]))
     }
@@ -188,29 +263,25 @@ fn Layout.pressing_on(self, held: Held) -> Set<Held> {
   found
 }
 
-fn Layout.taps_for(self, wanted: Char, held: Held) -> List<List<Int>> {
-  var options = @chords.filter(chord => chord.layer == layers_on(held)[0])
+// What each key and combo gives, by its keys in order.
+fn Layout.signs(self, on: [Int]) -> Map<List<Int>, Sign> {
+  var options = @chords.filter(chord => chord.layer == layers_on(on)[0])
   for key in 0..@keys.size {
-    if @cell(key, held).tap is some(output) {
-      options.push(Chord { layer: 0, keys: [key], output })
-    }
+    if @cell(key, on).tap is some(output) { options.push(Chord { layer: 0, keys: [key], output }) }
   }
 
-  is_shifted = held.any(hold => hold.1 == 0)
-  options.retain(option => if is_shifted {
-    shifted(option.output) == wanted
-  } else {
-    option.output == wanted
-  })
+  var found = Map<List<Int>, Sign>()
+  for option in options {
+    sign = (if on.has(0) { @with_shift(option.output) } else { option.output }) else continue
+    found[option.keys.sorted()] = sign
+  }
 
-  options.map(option => option.keys).filter(taps => taps.all(key => @is_free(key, held)))
+  found
 }
 
-// Whether the same keys would type the character with just the other held keys.
-fn Layout.can_do_without(self, hold: (Int, Int), held: Held, taps: [Int], wanted: Char) -> Bool {
-  others = held.filter(other => other != hold)
-  @taps_for(wanted, others).any(keys => keys.sorted() == taps.sorted())
-    and @pressing_on([]).has(others)
+fn Layout.with_shift(self, sign: Sign) -> Sign? {
+  if @shifts.get(sign) is some(chosen) { return chosen }
+  if sign is :letter(plain) { :letter(try shifted(plain)) } else { sign }
 }
 
 table shifted(plain: Char) -> Char? {
@@ -240,21 +311,29 @@ fn gap(a: Spot, b: Spot) -> Int {
 }
 
 // What the report counts, besides each finger's presses.
-pub type Measure = travel | repeats | stretches | layer_switches | shifts | holds | combos
+pub type Measure =
+  | travel
+  | repeats
+  | stretches
+  | layer_switches
+  | shifts
+  | holds
+  | combos
+  | dead_keys
 
 // An amount for each measure, and then the presses of each finger.
-pub type Amounts = [Int; 17]
+pub type Amounts = [Int; 18]
 
-pub const first_finger_amount = 7
+pub const first_finger_amount = 8
 
 pub fn amounts_of(measures: [Int], presses: [Int]) -> Amounts {
-  var amounts: Amounts = [0; 17]
+  var amounts: Amounts = [0; 18]
   for at, amount in measures + presses { amounts[at] = amount }
   amounts
 }
 
 fn strain(homes: Hands, before: Hands, after: Hands) -> Amounts {
-  var amounts: Amounts = [0; 17]
+  var amounts: Amounts = [0; 18]
   for finger, rest in homes {
     home = rest else continue
     amounts[Int(Measure.travel)] += gap(before[finger] else home, after[finger] else home)
@@ -285,14 +364,19 @@ fn is_stretched_from_the_left(finger: Int, homes: Hands, before: Hands, after: H
     and gap(a, b) - gap(left, right) >= 1000
 }
 
-fn Layout.pressing(self, kept: Held, held: Held, taps: [Int]) -> Amounts {
-  var amounts: Amounts = [0; 17]
+fn Layout.pressing(self, kept: Held, held: Held, taps: [Int], sign: Sign) -> Amounts {
+  var amounts: Amounts = [0; 18]
   for key in taps { amounts[first_finger_amount + @keys[key].finger] += 1 }
   for (key, hold) in held.filter(each => not kept.has(each)) {
     amounts[first_finger_amount + @keys[key].finger] += 1
     amounts[Int(if hold == 0 { Measure.shifts } else { Measure.layer_switches })] += 1
   }
 
+  if sign is :once(layer) {
+    amounts[Int(if layer == 0 { Measure.shifts } else { Measure.layer_switches })] += 1
+  }
+
+  amounts[Int(Measure.dead_keys)] = Int(sign is :accent(_))
   amounts[Int(Measure.holds)] = held.size
   amounts[Int(Measure.combos)] = taps.size - 1
   amounts
@@ -308,7 +392,7 @@ pub fn Prices.effort(self, amounts: Amounts) -> Int {
 
 // The least effort, and then the least travel, repeats and stretches, so those are exact. Ways can
 // tie on all four, so this has the lowest and highest of each amount among them.
-pub data Cheapest { effort: Int = 0, low: Amounts = [0; 17], high: Amounts = [0; 17] }
+pub data Cheapest { effort: Int = 0, low: Amounts = [0; 18], high: Amounts = [0; 18] }
 
 fn only_way(amounts: Amounts, prices: Prices) -> Cheapest {
   Cheapest { effort: prices.effort(amounts), low: amounts, high: amounts }
@@ -342,34 +426,112 @@ pub fn Cheapest.allows(self, amounts: Amounts) -> Bool {
   every at in 0..amounts.size { @low[at] <= amounts[at] <= @high[at] }
 }
 
-// The cheapest ways to type the line, or none if it can't be typed.
-pub fn Layout.cheapest(self, line: Str, prices: Prices) -> Cheapest? {
-  holdable = @pressing_on([])
-  homes = @homes()
-  var states = Map<(Held, Hands), Cheapest>()
-  states[([], @hands_on([]))] = Cheapest {}
-  for wanted in line.chars {
-    var next = Map<(Held, Hands), Cheapest>()
-    for kept in holdable {
-      for held in @pressing_on(kept) {
-        for taps in @taps_for(wanted, held) {
-          if held.any(hold => not kept.has(hold) and @can_do_without(hold, held, taps, wanted)) {
-            continue
-          }
+// A stroke, with the keys that have to be down before it.
+data Action { kept: Held, held: Held, hands: Hands, sign: Sign, needs: List<Int>, amounts: Amounts }
 
-          hands = @hands_on(held.map(hold => hold.0) + taps)
-          pressing = only_way(@pressing(kept, held, taps), prices)
-          for (held_before, hands_before), so_far in states {
-            if not kept.all(hold => held_before.has(hold)) { continue }
-            way = so_far.then(pressing).then(only_way(strain(homes, hands_before, hands), prices))
-            next.get_or_insert((held, hands), way).consider(way)
-          }
+// Every stroke that's allowed while these things wait.
+fn Layout.actions(self, waiting: [Int]) -> List<Action> {
+  holdable = @pressing_on([])
+  var found = List<Action>()
+  for kept in holdable {
+    for held in @pressing_on(kept) {
+      if held.any(hold => waiting.has(hold.1)) { continue }
+      on = turned_on(held, waiting)
+      with_one_press_less = held
+        .filter(hold => not kept.has(hold))
+        .map(hold => held.filter(other => other != hold))
+        .filter(others => holdable.has(others))
+        .map(others => @signs(turned_on(others, waiting)))
+      without = Map.of(waiting, one => (one, @signs(on.filter(other => other != one))))
+      for taps, sign in @signs(on) {
+        if not taps.all(key => @is_free(key, held)) { continue }
+        if sign is :once(layer) and on.has(layer) { continue }
+        if with_one_press_less.any(signs => signs.get(taps) == sign) { continue }
+        found.push(Action {
+          kept,
+          held,
+          hands: @hands_on(held.map(hold => hold.0) + taps),
+          sign,
+          needs: waiting.filter(one => without[one].get(taps) != sign),
+          amounts: @pressing(kept, held, taps, sign),
+        })
+      }
+    }
+  }
+
+  found
+}
+
+// What the keyboard remembers between strokes, and which waiting things a stroke has needed.
+data Memory { waiting: List<Int> = [], needed: List<Int> = [], accent: Int? = none }
+
+// It's none if the stroke can't be part of typing the wanted character.
+fn Layout.after(self, memory: Memory, action: Action, wanted: Char) -> Memory? {
+  needed = memory.waiting.filter(one => memory.needed.has(one) or action.needs.has(one))
+  match action.sign {
+    :once(layer) => Memory { ..memory, waiting: (memory.waiting + [layer]).sorted(), needed }
+    _ if needed != memory.waiting => none
+    :accent(accent) => if memory.accent is none { Memory { accent } } else { none }
+    :letter(letter) => {
+      typed = if memory.accent is some(accent) {
+        try @accented.get((accent, letter))
+      } else {
+        letter
+      }
+
+      if typed == wanted { Memory {} } else { none }
+    }
+  }
+}
+
+type States = Map<(Held, Hands), Cheapest>
+type KnownActions = Map<List<Int>, List<Action>>
+
+// Plays every stroke after every other, until the character comes out.
+fn Layout.typing(
+  self,
+  wanted: Char,
+  from: States,
+  prices: Prices,
+  edit known: KnownActions,
+) -> States {
+  homes = @homes()
+  var done: States = Map(), going = Map.of_pairs([(Memory {}, from)])
+  while going.size > 0 {
+    var next = Map<Memory, States>()
+    for memory, states in going {
+      if not known.has(memory.waiting) { known[memory.waiting] = @actions(memory.waiting) }
+      for action in known[memory.waiting] {
+        later = @after(memory, action, wanted) else continue
+        pressing = only_way(action.amounts, prices)
+        edit reached = if action.sign is :letter(_) {
+          done
+        } else {
+          next.get_or_insert(later, Map())
+        }
+
+        for (held_before, hands_before), so_far in states {
+          if not action.kept.all(hold => held_before.has(hold)) { continue }
+          way = so_far
+            .then(pressing)
+            .then(only_way(strain(homes, hands_before, action.hands), prices))
+          reached.get_or_insert((action.held, action.hands), way).consider(way)
         }
       }
     }
 
-    states = next
+    going = next
   }
+
+  done
+}
+
+// The cheapest ways to type the line, or none if it can't be typed.
+pub fn Layout.cheapest(self, line: Str, prices: Prices) -> Cheapest? {
+  homes = @homes()
+  var states: States = Map(), known: KnownActions = Map()
+  states[([], @hands_on([]))] = Cheapest {}
+  for wanted in line.chars { states = @typing(wanted, states, prices, edit known) }
 
   finished = states.map((state, so_far) => {
     so_far.then(only_way(strain(homes, state.1, @hands_on([])), prices))
@@ -381,5 +543,5 @@ pub fn Layout.cheapest(self, line: Str, prices: Prices) -> Cheapest? {
 }
 
 pub fn Layout.can_type(self, character: Char) -> Bool {
-  @pressing_on([]).any(held => not @taps_for(character, held).is_empty())
+  @cheapest("{character}", Prices { repeat: 0, stretch: 0, press: 0, hold: 0 }) is not none
 }

@@ -131,6 +131,6 @@ test "on any keymap, layers that type nothing add no ways to search" (seed: u64)
   keyboard = board.parse(slow_board.file_text())
   var layout = model.random_layout(slow_board, edit rng)
   plain = keys_used(keyboard, layout)
-  for _ in 0..=rng.below(8) { layout.add_layer([], edit rng) }
+  for _ in 0..=rng.below(8) { _ = layout.add_layer([], edit rng) }
   expect keys_used(keyboard, layout) == plain
 }

@@ -156,6 +156,7 @@ fn amounts_in(tally: Tally) -> model.Amounts {
     :shifts => tally.shifts
     :holds => tally.holds
     :combos => tally.combos
+    :dead_keys => tally.dead_keys
   })
 
   model.amounts_of(measures, tally.presses.by_finger)
@@ -176,7 +177,15 @@ fn typist_for(slow_board: model.Keyboard, layout: model.Layout, costs: Costs) ->
 }
 
 fn compare_with_model(slow_board: model.Keyboard, prices: model.Prices, edit rng: random.Rng) {
-  layout = model.random_layout(slow_board, edit rng)
+  compare_on(model.random_layout(slow_board, edit rng), slow_board, prices, edit rng)
+}
+
+fn compare_on(
+  layout: model.Layout,
+  slow_board: model.Keyboard,
+  prices: model.Prices,
+  edit rng: random.Rng,
+) {
   costs = costs_of(prices)
   var hands = typist_for(slow_board, layout, costs)
   typable = model.characters.filter(each => layout.cheapest("{each}", prices) is not none)
@@ -196,7 +205,8 @@ fn compare_with_model(slow_board: model.Keyboard, prices: model.Prices, edit rng
   total = hands.total_work()
   expect total.effort(costs).units == expected.effort
   expect expected.allows(amounts_in(total))
-  expect total.presses.by_finger.sum() == typed + total.combos + total.shifts + total.layer_switches
+  expect total.presses.by_finger.sum()
+    == typed + total.combos + total.shifts + total.layer_switches + total.dead_keys
 }
 
 test "on any keymap, the effort is the least that a slow typist can find" (seed: u64) {
@@ -219,6 +229,22 @@ test "where ways tie for effort, the ranked amounts are still the slow typist's"
   compare_with_model(model.small_keyboard(), prices, edit rng)
 }
 
+test "with one-shot keys and dead keys, the effort is the least that a slow typist can find" (
+  seed: u64,
+) {
+  var rng = random.new(seed)
+  slow_board = if each(true, false) {
+    model.small_keyboard()
+  } else {
+    model.random_keyboard(edit rng)
+  }
+
+  var layout = model.random_layout(slow_board, edit rng)
+  if rng.below(2) == 0 { _ = layout.add_layer("abc".char_list(), edit rng) }
+  layout.add_one_shot_and_dead_keys(edit rng)
+  compare_on(layout, slow_board, model.random_prices(edit rng), edit rng)
+}
+
 fn ranked_amounts(take hands: Typist, line: [Char]) -> (Widths, Widths, Int, Int) {
   hands.type_passage(line)
   total = hands.total_work()
@@ -238,6 +264,23 @@ test "adding layers that the text has no use for changes no ranked amount" (seed
   plain = typist_for(slow_board, layout, costs)
   var line = List<Char>()
   for _ in 0..40 { line.push(rng.choice(plain.alphabet().keys()) else return) }
-  for _ in 0..=rng.below(2) { layout.add_layer("xy".char_list()[..rng.below(3)], edit rng) }
+  for _ in 0..=rng.below(2) {
+    _ = layout.add_layer("xy".char_list()[..rng.below(3)], edit rng)
+  }
+
+  expect ranked_amounts(typist_for(slow_board, layout, costs), line) == ranked_amounts(plain, line)
+}
+
+test "adding a one-shot layer that the text has no use for changes no ranked amount" (seed: u64) {
+  var rng = random.new(seed)
+  slow_board = model.random_keyboard(edit rng)
+  costs = costs_of(model.random_prices(edit rng))
+  var layout = model.random_layout(slow_board, edit rng)
+  layout.add_one_shot_and_dead_keys(edit rng)
+  plain = typist_for(slow_board, layout, costs)
+  var line = List<Char>()
+  for _ in 0..40 { line.push(rng.choice(plain.alphabet().keys()) else return) }
+  added = layout.add_layer("xy".char_list()[..rng.below(3)], edit rng)
+  layout.offer_on_spare_keys(added)
   expect ranked_amounts(typist_for(slow_board, layout, costs), line) == ranked_amounts(plain, line)
 }
