@@ -57,10 +57,9 @@ pub fn Setup.leg(self, pair: Pair) -> Leg {
   Leg { from_count, costs }
 }
 
-// The limits on positions and costs keep one move's effort below 100,000 key widths, so this fits.
 fn Setup.step(self, move: Move) -> route.Step? {
   work = try @known_work(move)
-  (i32(work.effort(@costs).units), i32(work.travel.units), u8(work.repeats), u8(work.stretches))
+  Frozen.of(work.ranked(@costs))
 }
 
 pub fn Setup.work(self, move: Move) -> Tally {
@@ -134,7 +133,7 @@ pub spec fn Setup.is_leg_for(self, pair: Pair, leg: Leg) -> Bool {
 spec fn Setup.is_step_for(self, move: Move, step: route.Step?) -> Bool {
   cost = step else return not @presses_only_as_needed(move)
   @presses_only_as_needed(move)
-    and cost == @ranked([move])
+    and cost.value == @ranked([move])
     and @amount(move, :characters) == Int(move.pair.second is not none)
 }
 

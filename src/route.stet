@@ -4,8 +4,9 @@
 // Costs are compared like words in a dictionary, so each amount settles a tie in those before it.
 pub type Cost = (Int, Int, Int, Int)
 
-// The cost of one step. A layout with many layers has millions of these, so they're kept small.
-pub type Step = (i32, i32, u8, u8)
+// The cost of one step. A layout with many layers has millions of steps, and most aren't allowed.
+// With the cost behind a pointer, those take little room.
+pub type Step = Frozen<Cost>
 
 const free: Cost = (0, 0, 0, 0)
 

@@ -1,10 +1,11 @@
-fn leg_of(take costs: List<List<Step?>>) -> Frozen<Leg> {
+fn leg_of(rows: List<List<Cost?>>) -> Frozen<Leg> {
+  costs = rows.map(row => row.map(cost => cost.map(allowed => Frozen.of(allowed))))
   Frozen.of(Leg { from_count: costs[0].size, costs })
 }
 
 // A leg whose costs have only a first amount.
-fn leg(amounts: List<List<i32?>>) -> Frozen<Leg> {
-  leg_of(amounts.map(row => row.map(amount => amount.map(first => (first, i32(0), u8(0), u8(0))))))
+fn leg(amounts: List<List<Int?>>) -> Frozen<Leg> {
+  leg_of(amounts.map(row => row.map(amount => amount.map(first => (first, 0, 0, 0)))))
 }
 
 test "a dearer start is chosen when it pays off later" {
@@ -16,7 +17,7 @@ test "a step that isn't allowed is never taken, nor one from a choice that no ro
 }
 
 test "each amount outweighs all those after it" {
-  ties: [(Step, Step)] = [
+  ties: [(Cost, Cost)] = [
     ((2, 0, 0, 0), (1, 9, 9, 9)),
     ((1, 2, 0, 0), (1, 1, 9, 9)),
     ((1, 1, 2, 0), (1, 1, 1, 9)),
@@ -31,7 +32,7 @@ test "a tie goes to the first choice" {
   expect cheapest([leg([[1], [1]]), leg([[1, 1]])]) == [0, 0, 0]
 }
 
-type Amount = i32 where 0 <= it <= 3
+type Amount = Int where 0 <= it <= 3
 
 test "the route is the same wherever the checkpoints are" (
   first: [Amount; 4],

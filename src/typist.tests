@@ -121,6 +121,27 @@ test "the longest reaches can be typed at the highest costs" {
   expect hands.total_work().effort(costs) == 75_441.4
 }
 
+// Each layer has the one-shot key to the next, in the opposite corner of the board.
+test "one character can take hundreds of strokes at the highest costs" {
+  keyboard = board.parse("A -600 -800 left-index home\nB 600 800 left-index")
+  var text = ""
+  for at in 0..600 {
+    word = "\{layer{at + 1}}"
+    text += if at % 2 == 0 {
+      "layer layer{at}\n{word} --\n"
+    } else {
+      "layer layer{at}\n-- {word}\n"
+    }
+  }
+
+  costs = Costs { repeat: 1000, stretch: 1000, press: 1000, hold: 1000 }
+  var hands = Typist(Setup(keyboard, keymap.parse(text + "layer layer600\nx --", keyboard), costs))
+  hands.type_passage(['x'])
+
+  // That's 600 trips of 2,000, 600 repeats and 601 presses.
+  expect hands.total_work().effort(costs) == 2_401_000
+}
+
 // Stops the typist if it needs more than 100 bytes for each character of the line.
 fn work_in_little_memory(setup: Setup, line: [Char]) -> Tally {
   tasks.isolated(limits: tasks.Limits { memory: 100 * line.size }, () => {
