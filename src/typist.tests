@@ -142,6 +142,20 @@ test "one character can take hundreds of strokes at the highest costs" {
   expect hands.total_work().effort(costs) == 2_401_000
 }
 
+// There are 2^40 sets of these to leave waiting.
+test "many one-shot layers don't multiply the search" {
+  var board_text = "X -1 0 left-index home\n", base = "layer base\n--", layers = ""
+  for at in 0..40 {
+    board_text += "key{at} {at} 0 left-index\n"
+    base += " \{layer{at}}"
+    layers += "\nlayer layer{at}\nx{" __".repeat(40)}"
+  }
+
+  keyboard = board.parse(board_text)
+  setup = Setup(keyboard, keymap.parse(base + layers, keyboard), usual_costs)
+  expect setup.endings['x'].map(ending => ending.ways.size) == [40]
+}
+
 // Stops the typist if it needs more than 100 bytes for each character of the line.
 fn work_in_little_memory(setup: Setup, line: [Char]) -> Tally {
   tasks.isolated(limits: tasks.Limits { memory: 100 * line.size }, () => {

@@ -19,8 +19,8 @@ tr -d , < report | awk -v typable="$typable" '
     checks++
   }
   $1 == "ranked" { check("ranked characters", $2, typable + 0) }
-  /^Characters that/ { check("missing characters", $NF, 3) }
-  $1 ~ /^(left|right)-/ { for (column = 2; column <= 6; column += 2) sum[column] += $column }
-  $1 == "total" { for (column = 2; column <= 6; column += 2) check("presses", $column, sum[column]) }
-  END { check("checks made", checks, 7); exit failed }
+  /^Characters that/ { check("missing characters", $NF, $3 == "french" ? 0 : 3) }
+  $1 ~ /^(left|right)-/ { for (column = 2; column <= 8; column += 2) sum[column] += $column }
+  $1 == "total" { for (column = 2; column <= 8; column += 2) check("presses", $column, sum[column]) }
+  END { check("checks made", checks, 9); exit failed }
 '
