@@ -135,7 +135,14 @@ pub fn Tally.effort(self, costs: Costs) -> Widths {
 
 // What ways to type are compared by. Each amount settles a tie in those before it.
 pub fn Tally.ranked(self, costs: Costs) -> (Int, Int, Int, Int) {
+  claim result == @rank(costs)
+
   (@effort(costs).units, @travel.units, @repeats, @stretches)
+}
+
+// The same for claims, whose sums can't overflow.
+pub spec fn Tally.rank(self, costs: Costs) -> (Int, Int, Int, Int) {
+  (@amount(:effort(costs)), @amount(:travel), @amount(:repeats), @amount(:stretches))
 }
 
 // It's none if the move would press a key that the next stroke doesn't need.

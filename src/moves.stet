@@ -35,6 +35,9 @@ pub type Setup {
   pub readonly endings: Endings,
   resting: List<Ending>,
 }
+  // Each way for a character types just that character, and leaves nothing waiting.
+  claim ways.type_their_characters(@endings, @keyboard, @layout)
+  claim every ending in @resting { ending.types(none, @keyboard, @layout) }
   claim @resting is [rest] and rest.stroke().taps.is_empty() and rest.stroke().grip.holds.is_empty()
 
 pub fn Setup.new(take keyboard: Board, take layout: Keymap, costs: Costs) -> Setup {
@@ -76,14 +79,27 @@ fn Setup.known_work(self, move: Move) -> Tally? {
     work.amount(:characters) == Int(move.pair.second is not none)
   }
 
+  claim (result is not none) == @presses_only_as_needed(move)
+  claim if result is some(work) { @is_least_work_for(move, work) }
+
   from = try @endings_for(move.pair.first).get(move.from)
   to = try @endings_for(move.pair.second).get(move.to)
+  prove every way in to.ways {
+    way.is_measured(@keyboard)
+      and way.presses_only_as_needed(from.stroke(), @keyboard, @layout)
+        == way.first().can_follow(from.stroke())
+      and way.character_count() == Int(move.pair.second is not none)
+  } by {
+    ways.allowed_if_it_can_start(way, move.pair.second, from.stroke(), @keyboard, @layout)
+  }
+
   to.work_after(from.stroke(), @keyboard, @costs)
 }
 
 fn Setup.endings_for(self, character: Char?) -> [Ending] {
   claim result.size == @choices(character)
-  claim every ending in result { (ending.stroke().taps.size > 0) == (character is not none) }
+  claim identical(result, @options(character))
+  claim every ending in result { ending.types(character, @keyboard, @layout) }
 
   wanted = character else return @resting
   @endings.get(wanted) else panic("a passage has only characters that the layout can type")
@@ -96,11 +112,37 @@ pub spec fn Setup.choices(self, character: Char?) -> Int {
 }
 
 pub spec fn Setup.presses_only_as_needed(self, move: Move) -> Bool {
+  opaque
   from = @options(move.pair.first).get(move.from) else return false
   to = @options(move.pair.second).get(move.to) else return false
   any way in to.ways {
     way.presses_only_as_needed(from.stroke(), @keyboard, @layout)
   }
+}
+
+// The work is that of allowed strokes which type the move's character, and no other way to the same
+// ending is cheaper.
+spec fn Setup.is_least_work_for(self, move: Move, work: Tally) -> Bool {
+  opaque
+  from = @options(move.pair.first).get(move.from) else return false
+  to = @options(move.pair.second).get(move.to) else return false
+  previous = from.stroke()
+  (any way in to.ways {
+    way.takes(work, previous, @keyboard)
+      and way.types(move.pair.second, @keyboard, @layout)
+      and way.presses_only_as_needed(previous, @keyboard, @layout)
+  })
+    and every way in to.ways {
+      if way.presses_only_as_needed(previous, @keyboard, @layout) {
+        work.rank(@costs) <= way.rank_after(previous, @keyboard, @costs)
+      }
+    }
+}
+
+// What's counted for the move is the cheapest of its ways.
+pub spec fn Setup.counts_cheapest_strokes(self, move: Move) -> Bool {
+  opaque
+  @known_work(move) is some(work) and @is_least_work_for(move, work)
 }
 
 spec fn Setup.options(self, character: Char?) -> [Ending] {
@@ -133,6 +175,7 @@ pub spec fn Setup.is_leg_for(self, pair: Pair, leg: Leg) -> Bool {
 spec fn Setup.is_step_for(self, move: Move, step: route.Step?) -> Bool {
   cost = step else return not @presses_only_as_needed(move)
   @presses_only_as_needed(move)
+    and @counts_cheapest_strokes(move)
     and cost.value == @ranked([move])
     and @amount(move, :characters) == Int(move.pair.second is not none)
 }

@@ -51,7 +51,7 @@ pub type Stroke {
 
 // The hands at home, with nothing held. Each line begins and ends like this.
 pub fn rest() -> Stroke {
-  claim result.taps.is_empty() and result.grip.holds.is_empty()
+  claim result.taps.is_empty() and result.grip.holds.is_empty() and result.waiting.is_empty()
 
   Stroke {
     grip: Grip {},
@@ -117,6 +117,22 @@ pub spec fn Stroke.peers(self, keyboard: Board, layout: Keymap) -> [Stroke] {
   if repertoire(keyboard, layout, @waiting).get(output) is some(found) { found } else { [] }
 }
 
+// It gives what the keymap says, and presses only keys that it needs.
+pub spec fn Stroke.is_allowed(self, keyboard: Board, layout: Keymap) -> Bool {
+  opaque
+  @gives_as_mapped(keyboard, layout) and @starts_as_needed(@peers(keyboard, layout))
+}
+
+pub spec fn Stroke.gives_as_mapped(self, keyboard: Board, layout: Keymap) -> Bool {
+  @taps.is_empty() or @gives == output_of(keyboard, layout, @grip, @taps, @waiting)
+}
+
+// Whether just these things wait after it. A character or a dead key uses everything up.
+pub spec fn Stroke.leaves(self, waiting: [Effect]) -> Bool {
+  some(:one_shot(added)) = @gives else return waiting.is_empty()
+  is_permutation(waiting, @waiting + [added])
+}
+
 pub spec fn always_starts_as_needed(all: Repertoire) -> Bool {
   every _, ways in all {
     every stroke in ways { stroke.starts_as_needed(ways) }
@@ -125,6 +141,13 @@ pub spec fn always_starts_as_needed(all: Repertoire) -> Bool {
 
 pub fn repertoire(keyboard: Board, layout: Keymap, waiting: [Effect] = []) -> Repertoire {
   claim always_starts_as_needed(result)
+  claim every output, ways in result {
+    every stroke in ways {
+      stroke.gives == output
+        and stroke.waiting == waiting
+        and stroke.gives_as_mapped(keyboard, layout)
+    }
+  }
 
   var found: Repertoire = Map()
   for grip, starts in reachable_grips(keyboard, layout) {
@@ -132,7 +155,7 @@ pub fn repertoire(keyboard: Board, layout: Keymap, waiting: [Effect] = []) -> Re
     effects = grip.effects() + waiting
     head_starts = Frozen.of(starts)
     for taps in keys_and_combos(keyboard, layout, effects) {
-      output = output_of(keyboard, layout, taps, effects) else continue
+      output = output_of(keyboard, layout, grip, taps, waiting) else continue
       if output is :one_shot(effect) and not is_worth_adding(effect, effects, layout) { continue }
       stroke = stroke_of(grip, taps, waiting, output, head_starts) else continue
       found.get_or_insert(output, []).push(stroke)
@@ -146,9 +169,7 @@ pub fn repertoire(keyboard: Board, layout: Keymap, waiting: [Effect] = []) -> Re
 
 // Takes away the head starts that leave a key to be pressed which the stroke doesn't need.
 fn without_needless_presses(ways: [Stroke]) -> List<Stroke> {
-  claim result.size == ways.size and every at, stroke in ways {
-    result[at].grip == stroke.grip and result[at].taps == stroke.taps
-  }
+  claim result.size == ways.size and every at, stroke in ways { result[at].is_same_as(stroke) }
 
   // No other head start is lost, so a key that's needed can still go down.
   claim every at, stroke in ways {
@@ -174,9 +195,17 @@ fn without_needless_presses(ways: [Stroke]) -> List<Stroke> {
   })
 }
 
+// They differ at most in their head starts.
+spec fn Stroke.is_same_as(self, other: Stroke) -> Bool {
+  @grip == other.grip
+    and @taps == other.taps
+    and @waiting == other.waiting
+    and @gives == other.gives
+}
+
 // The same stroke, for when these keys have to be down already.
 fn Stroke.starting_with(self, down: [Hold]) -> Stroke {
-  claim result.grip == @grip and result.taps == @taps
+  claim result.is_same_as(self)
   claim every start: Grip {
     result.head_starts.has(start)
       == (@head_starts.has(start) and down.all(hold => start.holds.has(hold)))
@@ -216,8 +245,15 @@ fn keys_and_combos(keyboard: Board, layout: Keymap, effects: [Effect]) -> List<L
   found
 }
 
-// What a key or a combo gives. It makes no difference whether the effects are held or waiting.
-fn output_of(keyboard: Board, layout: Keymap, taps: [Key], effects: [Effect]) -> Output? {
+// What a key or a combo gives. What's waiting acts as if it were held.
+fn output_of(
+  keyboard: Board,
+  layout: Keymap,
+  grip: Grip,
+  taps: [Key],
+  waiting: [Effect],
+) -> Output? {
+  effects = grip.effects() + waiting
   plain = if taps is [key] {
     try layout.binding(try keyboard.keys.find(key), effects).tap
   } else {
@@ -230,8 +266,8 @@ fn output_of(keyboard: Board, layout: Keymap, taps: [Key], effects: [Effect]) ->
 
 // Whether the stroke would no longer give what it does, if just this one thing weren't waiting.
 pub fn Stroke.relies_on(self, effect: Effect, keyboard: Board, layout: Keymap) -> Bool {
-  others = @grip.effects() + @waiting.filter(each => each != effect)
-  output_of(keyboard, layout, @taps, others) != @gives
+  others = @waiting.filter(each => each != effect)
+  output_of(keyboard, layout, @grip, @taps, others) != @gives
 }
 
 // Every grip that can be reached by pressing one key after another, with its head starts.

@@ -22,6 +22,8 @@ pub type Typist {
 }
   // No layer key or shift has gone down for a stroke that didn't need it.
   claim every move in @made { @setup.presses_only_as_needed(move) }
+  // The strokes that are counted for each move type its character, and leave nothing waiting.
+  claim every move in @made { @setup.counts_cheapest_strokes(move) }
   // Each pair has one link, whose costs are the real ones.
   claim every pair, id in @link_ids { id < @links.size and @links[id].pair == pair }
   claim every id, link in @links { @link_ids.get(link.pair) == id }

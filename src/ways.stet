@@ -1,6 +1,8 @@
 // Puts strokes together into the ways to type each character.
+part proofs/ways
+
 import ./board { Board, Key }
-import ./effort { Costs, Tally }
+import ./effort { Costs, Figure, Tally }
 import ./keymap { Effect, Keymap, Output }
 import ./strokes { Hold, Stroke }
 
@@ -9,34 +11,42 @@ pub type Way {
   pub readonly strokes: List<Frozen<Stroke>>,
   onward: Tally,  // the work from the first stroke on, which doesn't depend on what came before
 } where strokes.size > 0
+  // Each stroke can follow the one before it, and has just what that one left waiting.
+  claim every at in 1..@strokes.size {
+    @strokes[at].can_follow(@strokes[at - 1].value)
+      and @strokes[at - 1].leaves(@strokes[at].waiting)
+  }
+  claim @onward.amount(:characters) + Int(@strokes[0].gives is some(:character(_)))
+    == given_by(@strokes).count(output => output is :character(_))
 
 fn Way.of(take stroke: Stroke) -> Way { Way { strokes: [Frozen.of(stroke)], onward: Tally {} } }
 
-fn Way.first(self) -> read Stroke { @strokes[0].value }
+pub fn Way.first(self) -> read Stroke { @strokes[0].value }
 
 fn Way.last(self) -> read Stroke { @strokes[@strokes.size - 1].value }
 
-// In each stroke, each held key either stays down from the stroke before, or is needed.
-pub spec fn Way.presses_only_as_needed(
-  self,
-  previous: Stroke,
-  keyboard: Board,
-  layout: Keymap,
-) -> Bool {
-  every at, stroke in @strokes {
-    before = if at == 0 { previous } else { @strokes[at - 1].value }
-    stroke.presses_only_as_needed(before, stroke.peers(keyboard, layout))
-  }
-}
-
 // The work in the moves to all of the strokes. It's none if the first can't follow `previous`.
 fn Way.work_after(self, previous: Stroke, keyboard: Board) -> Tally? {
+  proved require @is_measured(keyboard)
+  claim (result is not none) == @first().can_follow(previous)
+  claim if result is some(work) {
+    work.amount(:characters) == @character_count() and every figure: Figure {
+      work.amount(figure) == @amount_after(previous, keyboard, figure)
+    }
+  }
+
   var work = try effort.measure(keyboard, previous, @first())
   work.add(@onward, 1)
   work
 }
 
 fn Way.then(self, next: Way, keyboard: Board) -> Way? {
+  proved require @is_measured(keyboard) and next.is_measured(keyboard)
+  proved require @last().leaves(next.first().waiting)
+  claim (result is not none) == next.first().can_follow(@last())
+  claim if result is some(way) { way.is_join_of(self, next, keyboard) }
+
+  proof amounts_add_up(@strokes, next.strokes, keyboard)
   var onward = try next.work_after(@last(), keyboard)
   onward.add(@onward, 1)
   Way { strokes: @strokes + next.strokes, onward }
@@ -44,6 +54,20 @@ fn Way.then(self, next: Way, keyboard: Board) -> Way? {
 
 // Each of `before` followed by each of `after`, where that's allowed.
 fn joined(before: [Way], after: [Way], keyboard: Board) -> List<Way> {
+  proved require every start in before {
+    every rest in after {
+      start.is_measured(keyboard)
+        and rest.is_measured(keyboard)
+        and start.last().leaves(rest.first().waiting)
+    }
+  }
+
+  claim every way in result {
+    any start in before {
+      any rest in after { way.is_join_of(start, rest, keyboard) }
+    }
+  }
+
   before.flat_map(start => after.filter_map(rest => start.then(rest, keyboard)))
 }
 
@@ -55,6 +79,8 @@ fn keys_of(stroke: Stroke) -> Keys { (stroke.grip.holds, stroke.taps) }
 // Only a way's first and last strokes affect its neighbors. So of the ways that share both, only
 // the cheapest is worth keeping. That stops them from multiplying with each stroke.
 fn shortlist(ways: [Way], costs: Costs) -> List<Way> {
+  claim are_among(result, ways)
+
   ways
     .group_by(way => (keys_of(way.first()), keys_of(way.last())))
     .filter_map((_, rivals) => copy rivals.min_by(way => way.onward.ranked(costs)))
@@ -63,14 +89,33 @@ fn shortlist(ways: [Way], costs: Costs) -> List<Way> {
 // The ways to type a character that end on the same keys. What follows can't tell them apart, so
 // the search of a line has one choice for each ending, however many ways lead to it.
 pub type Ending { pub readonly ways: List<Way> } where ways.size > 0
+  claim every way in @ways { keys_of(way.last()) == keys_of(@ways[0].last()) }
 
 // The hands at home, before or after a passage.
-pub fn rest() -> Ending { Ending { ways: [Way.of(strokes.rest())] } }
+pub fn rest() -> Ending {
+  claim result.stroke().taps.is_empty() and result.stroke().grip.holds.is_empty()
+  claim every keyboard: Board {
+    every layout: Keymap { result.types(none, keyboard, layout) }
+  }
+
+  Ending { ways: [Way.of(strokes.rest())] }
+}
 
 pub fn Ending.stroke(self) -> read Stroke { @ways[0].last() }
 
 // The work of the cheapest way that can follow `previous`, if any can. A tie goes to the first.
 pub fn Ending.work_after(self, previous: Stroke, keyboard: Board, costs: Costs) -> Tally? {
+  proved require every way in @ways { way.is_measured(keyboard) }
+  claim if result is some(work) {
+    any way in @ways { way.takes(work, previous, keyboard) }
+  }
+
+  claim every way in @ways {
+    if way.first().can_follow(previous) {
+      result is some(work) and work.rank(costs) <= way.rank_after(previous, keyboard, costs)
+    }
+  }
+
   var best: Tally? = none
   for way in @ways {
     work = way.work_after(previous, keyboard) else continue
@@ -85,26 +130,54 @@ pub fn Ending.work_after(self, previous: Stroke, keyboard: Board, costs: Costs) 
 pub type Endings = Map<Char, List<Ending>>
 
 pub fn endings(keyboard: Board, layout: Keymap, costs: Costs) -> Endings {
+  claim type_their_characters(result, keyboard, layout)
+
   var found: Endings = Map()
   for character, ways in ways_to_type(keyboard, layout, costs) {
-    groups = shortlist(ways, costs).group_by(way => keys_of(way.last()))
-    found[character] = groups.map((_, group) => Ending { ways: group })
+    invariant type_their_characters(found, keyboard, layout)
+
+    found[character] = by_ending(shortlist(ways, costs))
+  }
+
+  found
+}
+
+fn by_ending(ways: [Way]) -> List<Ending> {
+  claim every ending in result { are_among(ending.ways, ways) }
+
+  var found = List<Ending>()
+  for _, group in ways.group_by(way => keys_of(way.last())) {
+    invariant every ending in found { are_among(ending.ways, ways) }
+
+    prove are_among(group, ways)
+    found.push(Ending { ways: group })
   }
 
   found
 }
 
 fn ways_to_type(keyboard: Board, layout: Keymap, costs: Costs) -> Map<Char, List<Way>> {
+  claim every character, ways in result { all_type(ways, character, keyboard, layout) }
+
   giving = ways_to_give(keyboard, layout, costs)
   var found = Map<Char, List<Way>>()
   for output, ways in giving {
+    invariant every character, each in found { all_type(each, character, keyboard, layout) }
+
     if output is :character(typed) { found[typed] = ways }
   }
 
   for (name, first), typed in layout.dead_pairs {
+    invariant every character, each in found { all_type(each, character, keyboard, layout) }
+
     accents = giving.get(:dead(name)) else continue
     letters = giving.get(:character(first)) else continue
-    found.get_or_insert(typed, []).append(shortlist(joined(accents, letters, keyboard), costs))
+    prove all_play(accents, [:dead(name)], [], keyboard, layout)
+    prove all_play(letters, [:character(first)], [], keyboard, layout)
+    both = joined(accents, letters, keyboard)
+    prove all_play(both, [:dead(name), :character(first)], [], keyboard, layout)
+    prove all_type(both, typed, keyboard, layout)
+    found.get_or_insert(typed, []).append(shortlist(both, costs))
   }
 
   found
@@ -115,6 +188,8 @@ data Pending { waiting: List<Effect> = [], unused: List<Effect> = [] }
 
 // The effects are kept in order, so that ways which leave the same things waiting meet.
 fn with_effect(effects: [Effect], added: Effect) -> List<Effect> {
+  claim is_permutation(result, effects + [added])
+
   (effects + [added]).sorted_by(effect => if effect is :layer(layer) { layer } else { 0 })
 }
 
@@ -126,14 +201,26 @@ const max_unused = 2
 // The ways to get each character or dead key out of the layout, with no dead key before it. Each is
 // any number of one-shot strokes, all of them needed, and then the stroke that uses them up.
 fn ways_to_give(keyboard: Board, layout: Keymap, costs: Costs) -> Map<Output, List<Way>> {
+  claim give_their_outputs(result, keyboard, layout)
+
   var found = Map<Output, List<Way>>()
   var unfinished = Map.of_pairs([(Pending {}, List<Way>())])
   while unfinished.size > 0 {
+    invariant give_their_outputs(found, keyboard, layout) and lead_in(unfinished, keyboard, layout)
+
     var longer = Map<Pending, List<Way>>()
     for pending, so_far in unfinished {
+      invariant give_their_outputs(found, keyboard, layout) and lead_in(longer, keyboard, layout)
+
       lead_ins = shortlist(so_far, costs)
       for output, options in strokes.repertoire(keyboard, layout, pending.waiting) {
+        invariant give_their_outputs(found, keyboard, layout) and lead_in(longer, keyboard, layout)
+
         for stroke in options {
+          invariant give_their_outputs(found, keyboard, layout)
+            and lead_in(longer, keyboard, layout)
+
+          prove stroke.is_allowed(keyboard, layout)
           unused = pending.unused.filter(effect => not stroke.relies_on(effect, keyboard, layout))
           if output is :one_shot(effect) {
             if unused.size >= max_unused { continue }
@@ -142,9 +229,9 @@ fn ways_to_give(keyboard: Board, layout: Keymap, costs: Costs) -> Map<Output, Li
               unused: with_effect(unused, effect),
             }
 
-            longer.get_or_insert(next, []).append(ending_with(stroke, lead_ins, keyboard))
+            longer.get_or_insert(next, []).append(ending_with(stroke, lead_ins, keyboard, layout))
           } else if unused.is_empty() {
-            found.get_or_insert(output, []).append(ending_with(stroke, lead_ins, keyboard))
+            found.get_or_insert(output, []).append(ending_with(stroke, lead_ins, keyboard, layout))
           }
         }
       }
@@ -157,7 +244,15 @@ fn ways_to_give(keyboard: Board, layout: Keymap, costs: Costs) -> Map<Output, Li
 }
 
 // A stroke that has nothing waiting is a way by itself.
-fn ending_with(stroke: Stroke, lead_ins: [Way], keyboard: Board) -> List<Way> {
+fn ending_with(stroke: Stroke, lead_ins: [Way], keyboard: Board, layout: Keymap) -> List<Way> {
+  proved require stroke.is_allowed(keyboard, layout)
+    and all_play(lead_ins, [], stroke.waiting, keyboard, layout)
+  claim every waiting: List<Effect> {
+    if stroke.leaves(waiting) {
+      all_play(result, given_by_one(stroke), waiting, keyboard, layout)
+    }
+  }
+
   alone: List<Way> = [Way.of(stroke)]
   if stroke.waiting.is_empty() { alone } else { joined(lead_ins, alone, keyboard) }
 }
