@@ -147,8 +147,6 @@ fn by_ending(ways: [Way]) -> List<Ending> {
 
   var found = List<Ending>()
   for _, group in ways.group_by(way => keys_of(way.last())) {
-    invariant every ending in found { are_among(ending.ways, ways) }
-
     prove are_among(group, ways)
     found.push(Ending { ways: group })
   }

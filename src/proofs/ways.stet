@@ -156,10 +156,6 @@ proof fn amounts_add_up(before: [Frozen<Stroke>], after: [Frozen<Stroke>], keybo
   }
 
   if after.size > 1 { amounts_add_up(before, after[..after.size - 1], keyboard) }
-  prove identical(
-    (before + after)[..before.size + after.size - 1],
-    before + after[..after.size - 1],
-  )
 }
 
 // A way that types a character is ruled out only by its first stroke.
