@@ -80,6 +80,9 @@ fn keys_of(stroke: Stroke) -> Keys { (stroke.grip.holds, stroke.taps) }
 // the cheapest is worth keeping. That stops them from multiplying with each stroke.
 fn shortlist(ways: [Way], costs: Costs) -> List<Way> {
   claim are_among(result, ways)
+  claim every way in ways {
+    any kept in result { kept.is_as_good_as(way, costs) }
+  }
 
   ways
     .group_by(way => (keys_of(way.first()), keys_of(way.last())))

@@ -142,6 +142,12 @@ spec fn are_among(kept: [Way], all: [Way]) -> Bool {
   }
 }
 
+spec fn Way.is_as_good_as(self, other: Way, costs: Costs) -> Bool {
+  keys_of(@first()) == keys_of(other.first())
+    and keys_of(@last()) == keys_of(other.last())
+    and @onward.rank(costs) <= other.onward.rank(costs)
+}
+
 spec fn Way.is_join_of(self, start: Way, rest: Way, keyboard: Board) -> Bool {
   identical(@strokes[..], start.strokes + rest.strokes) and @is_measured(keyboard)
 }
