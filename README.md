@@ -39,47 +39,84 @@ Each layer has one word for each key, in the board's order, on as many lines as 
 | one character, `space`, `tab` or `enter` | types that |
 | `[symbols]` or `[shift]` | turns that on while it's held |
 | `f[shift]` | types `f` when it's tapped, and is shift while it's held |
+| `{symbols}` or `{shift}` | is a one-shot key, which turns that on for the next character or dead key |
+| `<acute>` | is a dead key, with any name that has a `dead` line |
 | `__` | does what it does on the active layers before this one |
 | `--` | types nothing |
 
 The first layer is always on. If several are on, the last in the file wins, and only its combos
 work. A layer may hold the key to another. Shift works on every layer and combo, and gives capitals
-and a US keyboard's symbols unless a `shifted` line says otherwise. There are no dead keys, one-shot
-keys or locked layers.
+and a US keyboard's symbols unless a `shifted` line says otherwise. There are no locked layers.
+
+### One-shot keys and dead keys
+Either can replace a key's or a combo's character. Only square brackets let a key be held.
+
+    layer base
+      e  d  {shift}[shift]  ,  space  // shift can be tapped or held
+      combo D F <acute>
+    dead acute e é E É space '        // <acute> and then e types é; capitals aren't implied
+    dead dots e ë
+    shifted <acute> <dots>
+
+`dead` lines can stand anywhere, and add up. After a dead key, the pair's first character is typed
+in any way that uses no dead key. Unlisted pairs are never typed. Shift leaves both kinds of key
+unchanged, except that either side of a `shifted` line may be a dead key.
+
+A one-shot key types nothing, and leaves its finger free. Its layer or shift then waits, and acts on
+taps and combos as if it were held. The next character or dead key uses up everything that's
+waiting. Several things can wait together, and a waiting layer can offer another one-shot key. No
+one-shot key is tapped for something that's held or waiting, and nothing waiting is also held.
+
+One limit: **waiting layers don't change which keys can be held.** So a `[shift]` or a layer key
+that's only on some layer can be held while that layer is held, but not while it waits. Nor does a
+waiting layer stop a key that it covers from being held.
 
 ## What's measured
-A line starts and ends with the hands at home, and a finger goes home unless the next character
-uses it. Effort is the sum of these:
+A stroke is one tap or combo, with the keys that are held meanwhile. With one-shot keys or dead keys,
+a character can take several. A line starts and ends with the hands at home, and a finger goes home
+unless the next stroke uses it. Effort is the sum of these:
 
 | Measure | Meaning | Cost |
 |-|-|-|
 | travel | the key widths that fingers move, there and back | 1 |
-| same-finger repeat | a finger is on different keys for two characters in a row | `--repeat-cost 3` |
+| same-finger repeat | a finger is on different keys for two strokes in a row | `--repeat-cost 3` |
 | stretch | neighboring fingers press keys, together or in turn, at least a key width farther apart than their home keys | `--stretch-cost 2` |
 | press | a key goes down: a layer key or shift counts, and a combo is two | `--press-cost 1` |
-| hold | a layer key or shift is down while one character is typed | `--hold-cost 0.25` |
+| hold | a layer key or shift is down during one stroke; waiting isn't a hold | `--hold-cost 0.25` |
 
-A layer switch is a press of a layer key. A layer key or shift goes down only for a character that
-needs it. The character needs it unless the same key or combo, with just the other held keys, would
-type that character too. So a key that leads to a needed one is needed, but a layer that only repeats
-a key isn't, and nor is shift for a character that it leaves unchanged. A key can't go down early,
-but once it's down it can stay down, so `1 1` can take one layer switch. If different keys type a
-character, any of them may be used.
+A layer switch is a press of a layer key. A one-shot stroke counts as one layer switch or shift, and
+a combo counts as a combo whatever it gives. If any keymap has a `dead` line, the report also counts
+the strokes that give a dead key. The worst sequences are pairs of the text's characters, and a pair
+is charged for the moves to all of its second character's strokes.
+
+A layer key or shift goes down only for a stroke that needs it. The stroke needs it unless the same
+key or combo, with just the other held keys and the same things waiting, would give the same. So a
+key that leads to a needed one is needed, but a layer that only repeats a key isn't, and nor is shift
+for a character that it leaves unchanged. A key can't go down early, even at a dead key for the
+capital that follows. But once it's down it can stay down, so `1 1` can take one layer switch. A
+one-shot key is tapped only if, without it, some stroke made while it waits wouldn't give what it
+does. If different keys type a character, any of them may be used.
 
 If several ways to type a line take the least effort, the one with the least travel is used, then
 the one with the fewest repeats, and then the fewest stretches.
 
-The three example layouts get through 4.7 MB of code in under a second. A layer that has only `__`
-and `--`, and no combos, adds next to no time or memory. Other mostly transparent layers are slow if
-many can be held at once, since every combination of them is tried. On that same 4.7 MB, the example
-QWERTY was timed with more layers on its home row, each of which types one symbol:
+examples/french.keymap has five dead keys, and shift and two layers that can each be tapped or held.
+It was measured at 0.4 s for 5 MB of French, 0.6 s for 5 MB of code, and 1.5 s for 5 MB of random
+characters on one line.
+
+The other three examples together get through 4.7 MB of code in under a second. A layer that has
+only `__` and `--`, and no combos, adds next to no time or memory. Other mostly transparent layers
+are slow if many can be held at once, since every combination of them is tried. On that same 4.7 MB,
+the example QWERTY was timed with more layers on its home row, each of which types one symbol:
 
 | Layers added | Time | Memory |
 |-|-|-|
-| none | 0.4 s | under 15 MB |
-| four | 5 s | 36 MB |
-| six | 23 s | 200 MB |
-| eight | 130 s | 1.9 GB |
+| none | 0.4 s | under 20 MB |
+| four | 4 s | 37 MB |
+| six | 25 s | 240 MB |
+| eight | 140 s | 1.4 GB |
+| six, with one-shot keys for them and for shift too | 36 s | 380 MB |
+| eight, with only one-shot keys for them | 0.4 s | under 20 MB |
 
 One file is in memory at a time, and a very long line can add some 30 bytes a character for each
 layout.
@@ -91,21 +128,25 @@ with each layout's totals and the cells of the ranking table.
 Proved:
 - **Whole files.** A file that isn't skipped is read to its end, however large, if nothing changes it
   meanwhile. Finding and skipping files, and normalizing their text, are only tested.
-- **Holding.** In every way of typing a character, a finger that holds a key neither taps nor holds
-  another.
-- **Needed keys.** In every move, each held key is one that was down already, or one that the
-  character needs: no way that was found types it with the same taps and just the other held keys.
-  That no other move is ruled out, and that just the new keys count as presses, is only tested.
+- **Holding.** In every stroke, a finger that holds a key neither taps nor holds another. Nothing
+  waiting is also held, and no one-shot key is tapped for something that's held or waiting.
+- **Needed keys.** In every stroke that's counted, each held key is one that was down already, or one
+  that the stroke needs: no stroke that was found gives the same with the same taps, the same things
+  waiting and just the other held keys. That no other move is ruled out, that just the new keys count
+  as presses, and that each one-shot key is needed, is only tested.
 - **What's ranked.** It's exactly the characters that every layout has a way to type, once each and
   in order. Those and the left-out characters are together all of the text.
 - **Where it's cut.** A passage ends with its line, with its file or at a left-out character, and
   nowhere else. No pair of characters is made up, and none within a line is lost if every layout can
   type both.
-- **Typed once.** Every layout types each passage once, from home to home, with one stroke for each
-  character. Its presses are the ranked characters plus its layer switches, shifts and combos.
+- **Typed once.** Every layout types each passage once, from home to home. The strokes counted for
+  each character start with nothing waiting, give just that character or a dead key's pair for it,
+  and leave nothing waiting. Looking up what one stroke gives in the keymap is only tested. A layout's
+  presses are the ranked characters plus its layer switches, shifts, combos and dead keys.
 - **The cheapest way.** No other choice among the ways that were found, by moves that aren't ruled
   out, types the same passages with less effort, however long a line is, or ties and does better on
-  travel, then repeats, then stretches. That takes the work in each single move as given.
+  travel, then repeats, then stretches. That's proved in two parts: for the keys that each character
+  ends on, and for the strokes that lead to them. It takes the work in each single move as given.
 - **Totals.** Each of a layout's figures is the sum over the moves that it made, and its pairs add up
   to the same. Each pair is charged for just its own moves. Per-finger presses add up to total
   presses.
@@ -120,8 +161,8 @@ Proved:
 Only tested:
 - Finding a layout's ways of typing, which keys can stay down, and the fingers, travel, repeats and
   stretches of one move. These are compared with a slow, separate typist on random keymaps, and on
-  random boards with up to ten fingers. Where several ways tie on all four ranked amounts, each other
-  count only has to lie within their range.
+  random boards with up to ten fingers, with and without one-shot keys and dead keys. Where several
+  ways tie on all four ranked amounts, each other count only has to lie within their range.
 - That adding a layer which the text has no use for changes no ranked amount, on random keymaps.
 - The memory that a long line takes, and that layers with only `__` and `--` don't slow the search.
 - Reading the options, the board, the keymaps and the folder, and passing them on.
