@@ -76,6 +76,8 @@ type Keys = (List<Hold>, List<Key>)
 
 fn keys_of(stroke: Stroke) -> Keys { (stroke.grip.holds, stroke.taps) }
 
+fn ends_of(way: Way) -> (Keys, Keys) { (keys_of(way.first()), keys_of(way.last())) }
+
 // Only a way's first and last strokes affect its neighbors. So of the ways that share both, only
 // the cheapest is worth keeping. That stops them from multiplying with each stroke.
 fn shortlist(ways: [Way], costs: Costs) -> List<Way> {
@@ -84,9 +86,25 @@ fn shortlist(ways: [Way], costs: Costs) -> List<Way> {
     any kept in result { kept.is_as_good_as(way, costs) }
   }
 
-  ways
-    .group_by(way => (keys_of(way.first()), keys_of(way.last())))
-    .filter_map((_, rivals) => copy rivals.min_by(way => way.onward.ranked(costs)))
+  groups = ways.group_by(way => ends_of(way))
+
+  // Each way is in the group for its ends, and a group has no others.
+  prove every way in ways {
+    any rival in groups[ends_of(way)] { identical(rival, way) }
+  }
+
+  prove every ends, rivals in groups {
+    are_among(rivals, ways) and every way in rivals { ends_of(way) == ends }
+  }
+
+  groups.map((_, rivals) => cheapest(rivals, costs))
+}
+
+fn cheapest(rivals: [Way], costs: Costs) -> Way {
+  claim any way in rivals { identical(result, way) }
+  claim every way in rivals { result.onward.rank(costs) <= way.onward.rank(costs) }
+
+  rivals.min_by(way => way.onward.ranked(costs)) else panic("no group is empty")
 }
 
 // The ways to type a character that end on the same keys. What follows can't tell them apart, so
