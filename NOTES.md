@@ -4,7 +4,8 @@
 None.
 
 ## Rules that must always hold
-1. A finger that is holding a layer key, or shift, presses nothing else in any stroke.
+1. A finger that is holding a layer key, or shift, presses nothing else in any stroke. Here and
+   below, a held combo is one layer key or shift, whether one finger holds it or two.
 2. Each line is typed in the cheapest way that the layout and rules 8 and 11 allow. Cheapest means
    least effort.
 3. Every character that a layout can't type is counted, and listed once.
@@ -21,6 +22,8 @@ None.
 10. The strokes counted, played in order, type exactly the ranked text. Nothing waits beyond its own
     character.
 11. No one-shot key is tapped for something that's held or waiting, and nothing waiting is also held.
+12. A combo goes down to be held only while its own layer is the last one that's on, not counting
+    waiting layers. Its two keys go down together, and come up together.
 
 ## Other rules that a user would notice
 - A line ending, LF or CR LF, is one press of enter. A CR by itself is a character like any other.
@@ -41,6 +44,11 @@ None.
 - Two keys for the same layer, or two shift keys, are never held at once.
 - A key that was reached through a layer is let go when that layer's key is, unlike in QMK. So a
   nested layer's characters can't be typed by the finger that holds the outer one.
+- A held combo is let go with the layer that it was reached through, too. But the same two keys with
+  the same brackets on several layers are one combo, in either order, which can stay down across them.
+- Held keys and combos go down one after another, in any order that works. So a layer may be let go
+  and pressed again, as another layer switch, to let an earlier layer's combo go down.
+- A combo can't be `__` or `--`.
 - A held key leads to another if the other can't be held for the same layer, or for shift, without it.
 - Need depends on what else is down. So a layer that repeats a key of the first layer is needed for
   it while another held layer covers that key.
