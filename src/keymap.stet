@@ -9,10 +9,10 @@ pub type Effect = shift | layer(Size)
 // What a tap or a combo gives. A dead key goes by its name.
 pub type Output = character(Char) | one_shot(Effect) | dead(Text)
 
-// A key may give something when it's tapped, have an effect while it's held, both or neither.
+// A key or a combo may give something when it's tapped, and may have an effect while it's held.
 pub data Binding { tap: Output? = none, hold: Effect? = none }
 
-pub data Combo { first: Key, second: Key, output: Output }
+pub data Combo { first: Key, second: Key, binding: Binding }
 
 // There's a binding for each of the board's keys, which is none if the key is transparent.
 data Layer { name: Text, bindings: List<Binding?> = [], combos: List<Combo> = [] }
@@ -173,13 +173,17 @@ fn Keymap.add_combo(edit self, line: Line, names: [Text], keyboard: Board) {
     fail line.mistake("{one} and {other} already make a combo on this layer")
   }
 
-  output = @parse_output(line, word, names)
-  @layers[layer].combos.push(Combo { first, second, output })
+  binding = @parse_tap_and_hold(line, word, names)
+  @layers[layer].combos.push(Combo { first, second, binding })
 }
 
 fn Keymap.parse_binding(self, line: Line, word: Str, names: [Text]) -> Binding? {
   if word == "__" { return none }
   if word == "--" { return Binding {} }
+  @parse_tap_and_hold(line, word, names)
+}
+
+fn Keymap.parse_tap_and_hold(self, line: Line, word: Str, names: [Text]) -> Binding {
   if word.strip_suffix("]") is some(opened) and opened.cut_last('[') is (tap, some(held)) {
     return Binding {
       tap: if tap.is_empty() { none } else { @parse_output(line, tap, names) },

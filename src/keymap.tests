@@ -36,9 +36,9 @@ test "the last active layer decides, and a transparent key shows the next active
 test "a combo belongs to its layer" {
   keymap = parse(sample, small_board())
   expect keymap.combos([:shift])
-    == [Combo { first: key("D"), second: key("F"), output: :character('é') }]
+    == [Combo { first: key("D"), second: key("F"), binding: Binding { tap: :character('é') } }]
   expect keymap.combos([:layer(1)])
-    == [Combo { first: key("R"), second: key("F"), output: :character('\t') }]
+    == [Combo { first: key("R"), second: key("F"), binding: Binding { tap: :character('\t') } }]
   expect keymap.combos([:layer(1), :layer(2)]).is_empty()
 }
 
@@ -50,6 +50,7 @@ fn is_blank(last_key: Str) -> Bool {
 test "a layer is blank unless it types something or leads somewhere" {
   expect is_blank(each("__", "--"))
   expect not is_blank(each("a", `{shift}`, "[shift]", "[more]", "--\n combo D F x"))
+  expect not is_blank("--\n combo D F [shift]")
 }
 
 fn outputs(characters: Str) -> List<Output> {
@@ -93,7 +94,7 @@ test "a one-shot key or a dead key can stand for any key's or combo's character"
     Binding { tap: :character('<') },
     Binding { tap: :character('>') },
   ]
-  expect keymap.combos([]).map(combo => combo.output) == [:dead("low"), :one_shot(:shift)]
+  expect keymap.combos([]).map(combo => combo.binding.tap) == [:dead("low"), :one_shot(:shift)]
 }
 
 test "dead lines can stand anywhere, and add up" {
@@ -107,6 +108,21 @@ test "shift leaves one-shot keys and dead keys unchanged, unless a shifted line 
   expect keymap.shifted(unchanged) == unchanged
   expect keymap.shifted(:dead("acute")) == :character('x')
   expect keymap.shifted(:character('>')) == :dead("low")
+}
+
+fn combo_binding(word: Str) -> Binding {
+  text = "layer base\n a b c d e f g\n combo D F {word}\n layer low\n 1 2 3 4 5 6 7\n dead hat e ê"
+  parse(text, small_board()).combos([])[0].binding
+}
+
+test combo_binding {
+  "[low]"          => Binding { tap: none, hold: :layer(1) }
+  "enter[shift]"   => Binding { tap: :character('\n'), hold: :shift }
+  `{shift}[shift]` => Binding { tap: :one_shot(:shift), hold: :shift }
+  "<hat>[low]"     => Binding { tap: :dead("hat"), hold: :layer(1) }
+  "[[low]"         => Binding { tap: :character('['), hold: :layer(1) }
+  "["              => Binding { tap: :character('['), hold: none }
+  "]"              => Binding { tap: :character(']'), hold: none }
 }
 
 fn refusal(text: Str) -> Text {
@@ -134,6 +150,10 @@ test refusal {
   "layer a\ncombo Z D x"              => "2: the board has no key named Z"
   "layer a\ncombo D D x"              => "2: a combo needs two different keys"
   "layer a\ncombo D F x\ncombo F D y" => "3: F and D already make a combo on this layer"
+  "layer a\ncombo D F [b]"            => "2: [b] names no layer"
+  "layer a\ncombo D F x[a]"           => "2: a is the first layer, which is always on"
+  "layer a\ncombo D F --"             => "2: -- isn't one character, space, tab or enter"
+  "layer a\ncombo D F __"             => "2: __ isn't one character, space, tab or enter"
   "layer a\n\{b}"                     => "2: \{b} names no layer"
   "layer a\ncombo D F \{}"            => "2: \{} names no layer"
   "layer a\n\{a}[shift]"              => "2: a is the first layer, which is always on"
@@ -153,9 +173,14 @@ test refusal {
   "dead x a b\ndead x a c"            => "2: <x> already has a pair for a"
 }
 
+test "two keys can't make one combo to tap and another to hold" {
+  expect refusal("layer a\ncombo D F x\ncombo F D [shift]")
+    == "3: F and D already make a combo on this layer"
+}
+
 test "one finger can't press two keys that are far apart" {
   wide = board.parse("A 0 0 left-ring home\nB 0 2 left-ring")
-  expect parse("layer base\na b\ncombo A B c", wide) fails Mistake {
+  expect parse("layer base\na b\ncombo A B {each("c", "[shift]")}", wide) fails Mistake {
     line_number: 3,
     message: "A and B are too far apart for left-ring to press both",
   }

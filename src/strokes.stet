@@ -254,13 +254,14 @@ fn output_of(
   waiting: [Effect],
 ) -> Output? {
   effects = grip.effects() + waiting
-  plain = if taps is [key] {
-    try layout.binding(try keyboard.keys.find(key), effects).tap
+  binding = if taps is [key] {
+    layout.binding(try keyboard.keys.find(key), effects)
   } else {
     try layout.combos(effects)
-      .first_where(combo => taps.has(combo.first) and taps.has(combo.second))?.output
+      .first_where(combo => taps.has(combo.first) and taps.has(combo.second))?.binding
   }
 
+  plain = try binding.tap
   if effects.has(:shift) { layout.shifted(plain) } else { plain }
 }
 
