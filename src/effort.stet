@@ -62,7 +62,7 @@ pub data Tally {
   shifts: Int = 0,
   combos: Int = 0,
   dead_keys: Int = 0,
-  holds: Int = 0,  // a held key counts once for each stroke that's made while it's down
+  holds: Int = 0,  // a held key or combo counts once for each stroke made while it's down
 }
 
 // Each figure that can be read from a tally, so that one claim can cover them all.
@@ -166,7 +166,7 @@ pub fn measure(keyboard: Board, previous: Stroke, next: Stroke) -> Tally? {
       + Int(next.gives is some(:one_shot(:layer(_)))),
     shifts: new_holds.count(hold => hold.effect is :shift)
       + Int(next.gives is some(:one_shot(:shift))),
-    combos: Int(next.taps.size == 2),
+    combos: new_holds.count(hold => hold.is_combo()) + Int(next.taps.size == 2),
     dead_keys: Int(next.gives is some(:dead(_))),
     holds: next.grip.holds.size,
   }
@@ -178,16 +178,21 @@ fn holds_to_press(previous: Stroke, next: Stroke) -> List<Hold>? {
 }
 
 fn load_of(holds: [Hold], taps: [Key]) -> Load {
-  claim result.total == holds.size + taps.size
+  claim result.total == holds.size + holds.count(hold => hold.is_combo()) + taps.size
 
   // Each press is charged to the finger whose key it is.
   claim every finger: Finger {
     result.by_finger[Int(finger)]
-      == holds.count(hold => hold.key.finger == finger) + taps.count(tap => tap.finger == finger)
+      == holds.sum(hold => hold.keys().count(key => key.finger == finger))
+        + taps.count(tap => tap.finger == finger)
   }
 
   var load = Load {}
-  for hold in holds { load.press(hold.key.finger, 1) }
+  for hold in holds {
+    load.press(hold.key.finger, 1)
+    if hold.partner is some(partner) { load.press(partner.finger, 1) }
+  }
+
   for tap in taps { load.press(tap.finger, 1) }
   load
 }
@@ -197,14 +202,19 @@ type Pose = [Point?; finger_count]
 
 fn pose(stroke: Stroke) -> Pose {
   var places: Pose = [none; finger_count]
-  for hold in stroke.grip.holds { places[Int(hold.key.finger)] = hold.key.center }
-  for tap in stroke.taps {
-    // A finger that presses both keys of a combo lands between them.
-    edit place = places[Int(tap.finger)]
-    place = if place is some(first) { first.midpoint(tap.center) } else { tap.center }
+  for hold in stroke.grip.holds {
+    land_on(hold.key, edit places)
+    if hold.partner is some(partner) { land_on(partner, edit places) }
   }
 
+  for tap in stroke.taps { land_on(tap, edit places) }
   places
+}
+
+// A finger that presses both keys of a combo lands between them.
+fn land_on(key: Key, edit places: Pose) {
+  edit place = places[Int(key.finger)]
+  place = if place is some(first) { first.midpoint(key.center) } else { key.center }
 }
 
 fn travel(keyboard: Board, finger: Finger, before: Pose, after: Pose) -> Widths {

@@ -1,25 +1,49 @@
 // Finds every stroke that a pair of hands can make on a keymap, and what each one gives.
 import ./board { Board, Finger, Key }
-import ./keymap { Effect, Keymap, Output }
+import ./keymap { Combo, Effect, Keymap, Output }
 
-pub data Hold { key: Key, effect: Effect }
+// A key that's held, or a combo, whose other key is the partner.
+pub data Hold { key: Key, partner: Key? = none, effect: Effect }
 
-// Keys that are held down together. They're in order of finger, so equal sets compare equal.
+// The keys go in order of position, so it's the same hold however each layer writes the combo.
+fn Hold.of_combo(combo: Combo, effect: Effect) -> Hold {
+  keys = [combo.first, combo.second].sorted_by(key => (key.center.x, key.center.y))
+  Hold { key: keys[0], partner: keys[1], effect }
+}
+
+pub fn Hold.is_combo(self) -> Bool { @partner is not none }
+
+fn Hold.occupies(self, finger: Finger) -> Bool {
+  @key.finger == finger or @partner?.finger == finger
+}
+
+pub spec fn Hold.keys(self) -> [Key] {
+  if @partner is some(partner) { [@key, partner] } else { [@key] }
+}
+
+// All that's held down at once. The holds are in order of finger, so equal sets compare equal.
 pub type Grip { pub readonly holds: List<Hold> = [] }
-  // No finger holds two keys.
+  // No finger holds two keys, unless they're the two of one combo.
   claim every i in 0..@holds.size {
-    every j in 0..i { @holds[i].key.finger != @holds[j].key.finger }
+    every j in 0..i { share_no_finger(@holds[i].keys(), @holds[j].keys()) }
   }
 
-fn Grip.occupies(self, finger: Finger) -> Bool { @holds.any(hold => hold.key.finger == finger) }
+spec fn share_no_finger(keys: [Key], others: [Key]) -> Bool {
+  every key in keys {
+    every other in others { key.finger != other.finger }
+  }
+}
+
+fn Grip.occupies(self, finger: Finger) -> Bool { @holds.any(hold => hold.occupies(finger)) }
 
 fn Grip.effects(self) -> List<Effect> { @holds.map(hold => hold.effect) }
 
 fn Grip.is_within(self, other: Grip) -> Bool { @holds.all(hold => other.holds.has(hold)) }
 
-// The grip with one more key held, or none if that key's finger is busy.
+// The grip with one more key or combo held, or none if a finger that it takes is busy.
 fn Grip.plus(self, added: Hold) -> Grip? {
   if @occupies(added.key.finger) { return none }
+  if added.partner is some(partner) and @occupies(partner.finger) { return none }
   var holds = @holds
   holds.insert(@holds.count(hold => Int(hold.key.finger) < Int(added.key.finger)), added)
   Grip { holds }
@@ -37,9 +61,7 @@ pub type Stroke {
   head_starts: Frozen<Set<Grip>>,
 }
   // A finger that's holding a key never taps one.
-  claim every hold in @grip.holds {
-    every tap in @taps { tap.finger != hold.key.finger }
-  }
+  claim every hold in @grip.holds { share_no_finger(hold.keys(), @taps) }
   claim @taps.size <= 2
   // Nothing is given without tapping a key.
   claim (@gives is none) == @taps.is_empty()
@@ -229,7 +251,7 @@ fn stroke_of(
   }
 
   // A stroke is ruled out only when it needs a finger that's holding a key.
-  claim (result is none) == grip.holds.any(hold => taps.any(tap => tap.finger == hold.key.finger))
+  claim (result is none) == grip.holds.any(hold => not share_no_finger(hold.keys(), taps))
 
   if taps.any(tap => grip.occupies(tap.finger)) { return none }
   Stroke { grip, taps, waiting, gives, head_starts }
@@ -271,7 +293,7 @@ pub fn Stroke.relies_on(self, effect: Effect, keyboard: Board, layout: Keymap) -
   output_of(keyboard, layout, @grip, @taps, others) != @gives
 }
 
-// Every grip that can be reached by pressing one key after another, with its head starts.
+// Every grip that can be reached by pressing one key or combo after another, with its head starts.
 fn reachable_grips(keyboard: Board, layout: Keymap) -> Map<Grip, Set<Grip>> {
   var reached = Map.of_pairs([(Grip {}, Set.of([Grip {}]))])
 
@@ -293,10 +315,23 @@ fn reachable_grips(keyboard: Board, layout: Keymap) -> Map<Grip, Set<Grip>> {
 fn larger_grips(grip: Grip, keyboard: Board, layout: Keymap) -> List<Grip> {
   effects = grip.effects()
   var found = List<Grip>()
+  for hold in holds_offered(keyboard, layout, effects) {
+    if not is_worth_adding(hold.effect, effects, layout) { continue }
+    if grip.plus(hold) is some(larger) { found.push(larger) }
+  }
+
+  found
+}
+
+// Each key and combo that has square brackets while these effects are held.
+fn holds_offered(keyboard: Board, layout: Keymap, held: [Effect]) -> List<Hold> {
+  var found = List<Hold>()
   for index, key in keyboard.keys {
-    effect = layout.binding(index, effects).hold else continue
-    if not is_worth_adding(effect, effects, layout) { continue }
-    if grip.plus(Hold { key, effect }) is some(larger) { found.push(larger) }
+    if layout.binding(index, held).hold is some(effect) { found.push(Hold { key, effect }) }
+  }
+
+  for combo in layout.combos(held) {
+    if combo.binding.hold is some(effect) { found.push(Hold.of_combo(combo, effect)) }
   }
 
   found

@@ -10,11 +10,16 @@ fn ways(keymap_text: Str, character: Char) -> Text {
 // Lists ways to type a character, with the held keys in brackets.
 fn described(found: [Stroke]) -> Text {
   words = found.map(stroke => {
-    held = stroke.grip.holds.map(hold => "[{name_of(hold.key)}]").join("")
+    held = stroke.grip.holds.map(hold => "[{name_of_hold(hold)}]").join("")
     held + stroke.taps.map(tap => name_of(tap)).join("+")
   })
 
   words.sorted().join(" ")
+}
+
+fn name_of_hold(hold: Hold) -> Text {
+  partner = hold.partner else return name_of(hold.key)
+  "{name_of(hold.key)}+{name_of(partner)}"
 }
 
 test "a character under the finger that holds its layer can't be typed" {
@@ -96,6 +101,42 @@ test "a key that's let go can't be pressed again unless it's needed again" {
   expect with_both.kept_from(all['1'][0]) is none
 }
 
+test "a held combo's fingers neither tap nor hold anything else" {
+  text = """
+    layer base
+      [shift] d[shift] f g j -- --
+      combo D F [num]
+    layer num
+      1[shift] 2[shift] 3 4 5 -- --
+    """
+  expect ways(text, '5') == "[D+F]J" and ways(text, each('1', '2', '3', '4', '%')) == ""
+}
+
+test "a combo goes down only while its layer is the last one on, but can stay under a later one" {
+  text = """
+    layer base
+      -- -- -- -- a -- [num]
+      combo D F [shift]
+    layer num
+      __ __ __ __ 1 __ __
+    """
+  all = strokes_in(text)
+  expect ways(text, '!') == "[D+F][T]J"
+  expect all['!'][0].kept_from(all['1'][0])?.size == 0
+  expect all['!'][0].kept_from(all['A'][0]) == all['A'][0].grip.holds
+}
+
+test "a combo that was reached through a layer is let go with it" {
+  text = "layer base\n -- -- -- -- a -- [num]\n layer num\n __ __ __ __ 1 __ __\n combo D F [shift]"
+  expect ways(text, '!') == "[D+F][T]J" and ways(text, 'A') == ""
+}
+
+test "a layer isn't needed to reach a held combo that it repeats, whichever key is written first" {
+  repeated = "layer more\n __ __ __ __ __ __ __\n combo {each("R F", "F R")} [shift]"
+  text = "layer base\n r d f g j -- [more]\n combo R F [shift]\n {repeated}"
+  expect fresh_ways(text, 'J') == "[R+F]J"
+}
+
 // Each layer has the key to the next, under the next finger. The last has a character on every key.
 test "nine fingers can hold nested layers, and then only the tenth can type" {
   keyboard = board.parse(
@@ -113,13 +154,18 @@ test "nine fingers can hold nested layers, and then only the tenth can type" {
 }
 
 // For each character, the keys that are held and tapped in each way to type it.
-fn keys_used(keyboard: Board, layout: model.Layout) -> Map<Char, List<(List<Key>, List<Key>)>> {
+fn keys_used(
+  keyboard: Board,
+  layout: model.Layout,
+) -> Map<Char, List<(List<(Key, Key?)>, List<Key>)>> {
   all = character_strokes(keyboard, layout.file_text())
   Map.of(
     all.keys(),
     character => (
       character,
-      all[character].map(stroke => (stroke.grip.holds.map(hold => hold.key), stroke.taps)),
+      all[character].map(
+        stroke => (stroke.grip.holds.map(hold => (hold.key, hold.partner)), stroke.taps)
+      ),
     ),
   )
 }

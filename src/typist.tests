@@ -83,6 +83,34 @@ test "a waiting layer neither offers a key to hold nor covers one" {
     == "Aa"
 }
 
+fn numbers_on(combo_keys: Str) -> Text {
+  "layer base\n r d f g j -- space\n combo {combo_keys} [num]\n layer num\n __ __ __ __ 1 __ __"
+}
+
+test "a held combo is two presses, a combo and a layer switch, and then one hold a stroke" {
+  total = work(numbers_on("D F"), ["j 1 1"])
+  expect total is Tally { combos: 1, layer_switches: 1, holds: 3, .. }
+  expect total.presses.by_finger == [0, 0, 1, 1, 0, 2, 3, 0, 0, 0]
+}
+
+test "one finger holds a combo from between its keys" {
+  total = work(numbers_on("F G"), ["f11"])
+  expect total.travel == 1 and total.repeats == 1
+  expect total.presses.by_finger[Int(Finger.left_index)] == 3
+}
+
+test "a combo that was just tapped has to go down again to be held" {
+  total = work("layer base\n r d f g j -- --\n combo D F x[shift]", ["xJx"])
+  expect total is Tally { combos: 3, shifts: 1, repeats: 0, .. } and total.presses.total == 7
+}
+
+test "a waiting layer neither offers a combo to hold nor covers one" {
+  base = "layer base\n -- -- -- -- -- -- \{up}\n"
+  up = "layer up\n -- -- -- -- a -- --\n"
+  expect alphabet_of("{base}{up}combo D F [shift]") == "a"
+  expect alphabet_of("{base}combo D F [shift]\n{up}") == "Aa"
+}
+
 // Until shift is tapped, no stroke has had a use for either layer.
 test "a layer can wait unused while another is tapped to reach shift" {
   text = """
