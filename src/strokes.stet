@@ -21,6 +21,12 @@ pub spec fn Hold.keys(self) -> [Key] {
   if @partner is some(partner) { [@key, partner] } else { [@key] }
 }
 
+fn key_count(holds: [Hold]) -> Int {
+  claim result == holds.sum(hold => hold.keys().size)
+
+  holds.size + holds.count(hold => hold.is_combo())
+}
+
 // All that's held down at once. The holds are in order of finger, so equal sets compare equal.
 pub type Grip { pub readonly holds: List<Hold> = [] }
   // No finger holds two keys, unless they're the two of one combo.
@@ -92,9 +98,16 @@ pub fn Stroke.kept_from(self, previous: Stroke) -> [Hold]? {
     any start in @head_starts { start.holds == kept and start.is_within(previous.grip) }
   }
 
+  // No other head start leaves fewer keys to press.
+  claim every start in @head_starts {
+    if result is some(kept) and start.is_within(previous.grip) {
+      key_count(start.holds) <= key_count(kept)
+    }
+  }
+
   var kept: [Hold]? = none
   for start in @head_starts {
-    if kept is some(most) and start.holds.size <= most.size { continue }
+    if kept is some(most) and key_count(start.holds) <= key_count(most) { continue }
     if start.is_within(previous.grip) { kept = start.holds }
   }
 

@@ -111,6 +111,37 @@ test "a waiting layer neither offers a combo to hold nor covers one" {
   expect alphabet_of("{base}combo D F [shift]\n{up}") == "Aa"
 }
 
+// Layers a and c cover each other's way in, so they're held together only through w or x. The 1
+// needs x's finger, and shift needs w's. So for the K, just one of a and c can stay down.
+test "if either a key or a combo has to go down again, it's the key" {
+  keyboard = board.parse("""
+    A 0 0 left-pinky home
+    C 1 0 left-ring home
+    D 2 0 left-middle home
+    X 3 0 left-index home
+    N 3 1 left-index
+    W 7 0 right-middle home
+    K 8 0 right-ring home
+    """)
+  text = """
+    layer base
+      [a] -- -- --  -- --      --
+      combo C D [c]
+    layer c
+      --  __ __ [x] __ [w]     k
+    layer a
+      __  __ __ [x] 1  [shift] __
+    layer w
+      [a] __ __ __  __ __      __
+    layer x
+      [a] __ __ __  __ __      __
+      combo C D [c]
+    """
+  var hands = Typist(Setup(keyboard, keymap.parse(text, keyboard), usual_costs))
+  hands.type_passage("k1k1K".char_list())
+  expect hands.total_work() is Tally { combos: 1, layer_switches: 5, shifts: 1, .. }
+}
+
 // Until shift is tapped, no stroke has had a use for either layer.
 test "a layer can wait unused while another is tapped to reach shift" {
   text = """
