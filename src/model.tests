@@ -10,14 +10,14 @@ const thumbs = [4, 5]
 const key_names = "RDFGJLTUVWXYZ".char_list()
 
 type Spot = (Int, Int)
-type Held = List<(Int, Int)>  // each key, with the layer that it holds, or 0 for shift
+type Held = List<(List<Int>, Int)>  // each key or combo, with its layer, or 0 for shift
 type Hands = List<Spot?>
 type Sign = letter(Char) | once(Int) | accent(Int)  // a one-shot key has a layer, or 0 for shift
 
 data Button { spot: Spot, finger: Int, is_home: Bool }
 pub data Keyboard { keys: List<Button> }
 data Cell { tap: Sign?, hold: Int? }
-data Chord { layer: Int, keys: List<Int>, output: Sign }
+data Chord { layer: Int, keys: List<Int>, output: Sign?, hold: Int? = none }
 pub data Prices { repeat: Int, stretch: Int, press: Int, hold: Int }
 
 pub data Layout {
@@ -144,13 +144,38 @@ pub fn Layout.add_one_shot_and_dead_keys(edit self, edit rng: random.Rng) {
   }
 }
 
+// Adds combos with square brackets. They're drawn from a few pairs of keys, so that layers often
+// repeat a pair, in either order.
+pub fn Layout.add_held_combos(edit self, edit rng: random.Rng) {
+  for edit chord in @chords {
+    if rng.below(2) == 0 { chord.hold = rng.below(@layers.size) }
+  }
+
+  for _ in 0..3 {
+    var pair: List<Int> = [rng.below(@keys.size), rng.below(@keys.size)]
+    (one, other) = (@keys[pair[0]], @keys[pair[1]])
+    if one == other or (one.finger == other.finger and gap(one.spot, other.spot) > 1500) {
+      continue
+    }
+
+    for layer in 0..@layers.size {
+      is_taken = @chords.any(chord => chord.layer == layer and chord.keys.sorted() == pair.sorted())
+      if is_taken or rng.below(3) == 0 { continue }
+      rng.shuffle(edit pair)
+      output: Sign? = if rng.below(2) == 0 { none } else { :letter('a') }
+      @chords.push(Chord { layer, keys: pair, output, hold: rng.below(@layers.size) })
+    }
+  }
+}
+
 // Adds a layer anywhere after the first, with keys to hold it. It types only `outputs`.
 // Returns its position.
 pub fn Layout.add_layer(edit self, outputs: [Char], edit rng: random.Rng) -> Int {
   added = 1 + rng.below(@layers.size)
   for edit chord in @chords {
     chord.layer += Int(chord.layer >= added)
-    chord.output = renumbered(chord.output, added)
+    chord.output = chord.output.map(sign => renumbered(sign, added))
+    chord.hold = chord.hold.map(hold => hold + Int(hold >= added))
   }
 
   for edit cells in @layers {
@@ -193,12 +218,20 @@ pub fn Layout.offer_on_spare_keys(edit self, layer: Int) {
   }
 }
 
+// Makes each combo that holds nothing hold the layer.
+pub fn Layout.hold_on_spare_combos(edit self, layer: Int) {
+  for edit chord in @chords {
+    if chord.hold is none { chord.hold = layer }
+  }
+}
+
 pub fn Layout.file_text(self) -> Text {
   var text = ""
   for layer, cells in @layers {
     text += "layer layer{layer}\n{cells.map(cell => word_for(cell)).join(" ")}\n"
     for chord in @chords.filter(chord => chord.layer == layer) {
-      text += "combo {key_names[chord.keys[0]]} {key_names[chord.keys[1]]} {spelled(chord.output)}\n"
+      word = word_for(Cell { tap: chord.output, hold: chord.hold })
+      text += "combo {key_names[chord.keys[0]]} {key_names[chord.keys[1]]} {word}\n"
     }
   }
 
@@ -247,16 +280,25 @@ fn Layout.cell(self, key: Int, on: [Int]) -> Cell {
 }
 
 fn Layout.is_free(self, key: Int, held: Held) -> Bool {
-  held.all(hold => @keys[hold.0].finger != @keys[key].finger)
+  held.all(hold => hold.0.all(down => @keys[down].finger != @keys[key].finger))
 }
 
 // All that can be held after any number of further presses.
 fn Layout.pressing_on(self, held: Held) -> Set<Held> {
+  on = turned_on(held, [])
   var found = Set.of([held.sorted()])
   for key in 0..@keys.size {
-    hold = @cell(key, turned_on(held, [])).hold else continue
-    if @is_free(key, held) and held.all(other => other.1 != hold) {
-      found.add_all(@pressing_on(held + [(key, hold)]))
+    hold = @cell(key, on).hold else continue
+    if @is_free(key, held) and not on.has(hold) {
+      found.add_all(@pressing_on(held + [([key], hold)]))
+    }
+  }
+
+  for chord in @chords {
+    hold = chord.hold else continue
+    if chord.layer != layers_on(on)[0] { continue }
+    if chord.keys.all(key => @is_free(key, held)) and not on.has(hold) {
+      found.add_all(@pressing_on(held + [(chord.keys.sorted(), hold)]))
     }
   }
 
@@ -272,7 +314,8 @@ fn Layout.signs(self, on: [Int]) -> Map<List<Int>, Sign> {
 
   var found = Map<List<Int>, Sign>()
   for option in options {
-    sign = (if on.has(0) { @with_shift(option.output) } else { option.output }) else continue
+    plain = option.output else continue
+    sign = (if on.has(0) { @with_shift(plain) } else { plain }) else continue
     found[option.keys.sorted()] = sign
   }
 
@@ -367,8 +410,9 @@ fn is_stretched_from_the_left(finger: Int, homes: Hands, before: Hands, after: H
 fn Layout.pressing(self, kept: Held, held: Held, taps: [Int], sign: Sign) -> Amounts {
   var amounts: Amounts = [0; 18]
   for key in taps { amounts[first_finger_amount + @keys[key].finger] += 1 }
-  for (key, hold) in held.filter(each => not kept.has(each)) {
-    amounts[first_finger_amount + @keys[key].finger] += 1
+  for (keys, hold) in held.filter(each => not kept.has(each)) {
+    for key in keys { amounts[first_finger_amount + @keys[key].finger] += 1 }
+    amounts[Int(Measure.combos)] += keys.size - 1
     amounts[Int(if hold == 0 { Measure.shifts } else { Measure.layer_switches })] += 1
   }
 
@@ -378,7 +422,7 @@ fn Layout.pressing(self, kept: Held, held: Held, taps: [Int], sign: Sign) -> Amo
 
   amounts[Int(Measure.dead_keys)] = Int(sign is :accent(_))
   amounts[Int(Measure.holds)] = held.size
-  amounts[Int(Measure.combos)] = taps.size - 1
+  amounts[Int(Measure.combos)] += taps.size - 1
   amounts
 }
 
@@ -450,7 +494,7 @@ fn Layout.actions(self, waiting: [Int]) -> List<Action> {
         found.push(Action {
           kept,
           held,
-          hands: @hands_on(held.map(hold => hold.0) + taps),
+          hands: @hands_on(held.flat_map(hold => hold.0) + taps),
           sign,
           needs: waiting.filter(one => without[one].get(taps) != sign),
           amounts: @pressing(kept, held, taps, sign),

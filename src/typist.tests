@@ -339,6 +339,21 @@ test "with one-shot keys and dead keys, the effort is the least that a slow typi
   compare_on(layout, slow_board, model.random_prices(edit rng), edit rng)
 }
 
+test "with held combos, the effort is the least that a slow typist can find" (seed: u64) {
+  var rng = random.new(seed)
+  slow_board = if each(true, false) {
+    model.small_keyboard()
+  } else {
+    model.random_keyboard(edit rng)
+  }
+
+  var layout = model.random_layout(slow_board, edit rng)
+  if rng.below(2) == 0 { _ = layout.add_layer("abc".char_list(), edit rng) }
+  layout.add_held_combos(edit rng)
+  if rng.below(2) == 0 { layout.add_one_shot_and_dead_keys(edit rng) }
+  compare_on(layout, slow_board, model.random_prices(edit rng), edit rng)
+}
+
 fn ranked_amounts(take hands: Typist, line: [Char]) -> (Widths, Widths, Int, Int) {
   hands.type_passage(line)
   total = hands.total_work()
@@ -376,5 +391,21 @@ test "adding a one-shot layer that the text has no use for changes no ranked amo
   for _ in 0..40 { line.push(rng.choice(plain.alphabet().keys()) else return) }
   added = layout.add_layer("xy".char_list()[..rng.below(3)], edit rng)
   layout.offer_on_spare_keys(added)
+  expect ranked_amounts(typist_for(slow_board, layout, costs), line) == ranked_amounts(plain, line)
+}
+
+test "with held combos, adding a layer that the text has no use for changes no ranked amount" (
+  seed: u64,
+) {
+  var rng = random.new(seed)
+  slow_board = model.random_keyboard(edit rng)
+  costs = costs_of(model.random_prices(edit rng))
+  var layout = model.random_layout(slow_board, edit rng)
+  layout.add_held_combos(edit rng)
+  plain = typist_for(slow_board, layout, costs)
+  var line = List<Char>()
+  for _ in 0..40 { line.push(rng.choice(plain.alphabet().keys()) else return) }
+  added = layout.add_layer("xy".char_list()[..rng.below(3)], edit rng)
+  layout.hold_on_spare_combos(added)
   expect ranked_amounts(typist_for(slow_board, layout, costs), line) == ranked_amounts(plain, line)
 }
