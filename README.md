@@ -48,6 +48,19 @@ The first layer is always on. If several are on, the last in the file wins, and 
 work. A layer may hold the key to another. Shift works on every layer and combo, and gives capitals
 and a US keyboard's symbols unless a `shifted` line says otherwise. There are no locked layers.
 
+### Held combos
+A combo takes square brackets as a key does. A one-shot key or dead key may stand before them too.
+
+    combo D F [symbols]     // turns symbols on while it's held, and does nothing when it's tapped
+    combo J K enter[shift]  // types enter when it's tapped, and is shift while it's held
+
+Its two keys go down and come up together, and neither does what it would alone. One finger can hold
+both if they're at most 1.5 key widths apart, as for any combo.
+
+It can go down only while its own layer is the last one that's on, and waiting layers don't count
+for that. Once down, it can stay down under a later layer. So to use the two above together, shift
+goes down first. To add shift while `symbols` stays down, repeat shift's combo on that layer.
+
 ### One-shot keys and dead keys
 Either can replace a key's or a combo's character. Only square brackets let a key be held.
 
@@ -84,6 +97,9 @@ unless the next stroke uses it. Effort is the sum of these:
 | press | a key goes down: a layer key or shift counts, and a combo is two | `--press-cost 1` |
 | hold | a layer key or shift is down during one stroke; waiting isn't a hold | `--hold-cost 0.25` |
 
+A held combo counts as one layer key or shift: going down is two presses, one combo, and one layer
+switch or shift, and each stroke made while it's down is one hold.
+
 A layer switch is a press of a layer key. A one-shot stroke counts as one layer switch or shift, and
 a combo counts as a combo whatever it gives. If any keymap has a `dead` line, the report also counts
 the strokes that give a dead key. The worst sequences are pairs of the text's characters, and a pair
@@ -118,6 +134,9 @@ the example QWERTY was timed with more layers on its home row, each of which typ
 | six, with one-shot keys for them and for shift too | 36 s | 380 MB |
 | eight, with only one-shot keys for them | 0.4 s | under 20 MB |
 
+Held combos take about as long as held keys. QWERTY with combos in place of its layer and shift keys
+takes 0.4 s on 4.7 MB of code, and with six held combos beside those keys, 1.1 s.
+
 One file is in memory at a time, and a very long line can add some 30 bytes a character for each
 layout.
 
@@ -128,12 +147,13 @@ with each layout's totals and the cells of the ranking table.
 Proved:
 - **Whole files.** A file that isn't skipped is read to its end, however large, if nothing changes it
   meanwhile. Finding and skipping files, and normalizing their text, are only tested.
-- **Holding.** In every stroke, a finger that holds a key neither taps nor holds another. Nothing
-  waiting is also held, and no one-shot key is tapped for something that's held or waiting.
-- **Needed keys.** In every stroke that's counted, each held key is one that was down already, or one
-  that the stroke needs: no stroke that was found gives the same with the same taps, the same things
-  waiting and just the other held keys. That no other move is ruled out, that just the new keys count
-  as presses, and that each one-shot key is needed, is only tested.
+- **Holding.** In every stroke, a finger that's on a held key or combo taps nothing, and holds nothing
+  else. Nothing waiting is also held, and no one-shot key is tapped for something that's held or
+  waiting.
+- **Needed keys.** In every stroke that's counted, each held key or combo is one that was down already,
+  or one that the stroke needs: no stroke that was found gives the same with the same taps, the same
+  things waiting and just the other held keys. That no other move is ruled out, that just the new
+  keys count as presses, and that each one-shot key is needed, is only tested.
 - **What's ranked.** It's exactly the characters that every layout has a way to type, once each and
   in order. Those and the left-out characters are together all of the text.
 - **Where it's cut.** A passage ends with its line, with its file or at a left-out character, and
@@ -161,8 +181,10 @@ Proved:
 Only tested:
 - Finding a layout's ways of typing, which keys can stay down, and the fingers, travel, repeats and
   stretches of one move. These are compared with a slow, separate typist on random keymaps, and on
-  random boards with up to ten fingers, with and without one-shot keys and dead keys. Where several
-  ways tie on all four ranked amounts, each other count only has to lie within their range.
+  random boards with up to ten fingers, with and without one-shot keys, dead keys and held combos.
+  Where several ways tie on all four ranked amounts, each other count only has to lie within their
+  range.
+- That a combo goes down only on its own layer, and counts as one hold, against that same typist.
 - That adding a layer which the text has no use for changes no ranked amount, on random keymaps.
 - The memory that a long line takes, and that layers with only `__` and `--` don't slow the search.
 - Reading the options, the board, the keymaps and the folder, and passing them on.
