@@ -141,8 +141,9 @@ One file is in memory at a time, and a very long line can add some 30 bytes a ch
 layout.
 
 ## What's proved, and what's tested
-Most proofs begin with the characters that were read and each layout's ways of typing them. They end
-with each layout's totals and the cells of the ranking table.
+The program first lists each layout's ways to type each character, and then chooses among them.
+**Making that list is only tested, and so is the work in a single move** from one stroke to the next.
+The proofs take both as given, so they wouldn't notice a way that's missing or a move that's mispriced.
 
 Proved:
 - **Whole files.** A file that isn't skipped is read to its end, however large, if nothing changes it
@@ -150,28 +151,23 @@ Proved:
 - **Holding.** In every stroke, a finger that's on a held key or combo taps nothing, and holds nothing
   else. Nothing waiting is also held, and no one-shot key is tapped for something that's held or
   waiting.
-- **Needed keys.** In every stroke that's counted, each held key or combo is one that was down already,
-  or one that the stroke needs: no stroke that was found gives the same with the same taps, the same
-  things waiting and just the other held keys. That no other move is ruled out, that just the new
-  keys count as presses, and that each one-shot key is needed, is only tested.
-- **What's ranked.** It's exactly the characters that every layout has a way to type, once each and
-  in order. Those and the left-out characters are together all of the text.
-- **Where it's cut.** A passage ends with its line, with its file or at a left-out character, and
-  nowhere else. No pair of characters is made up, and none within a line is lost if every layout can
-  type both.
+- **Needed keys.** Each key or combo that's held in a stroke was down already, or is needed. It counts
+  as needed unless the same stroke without it is also listed, and gives the same thing.
+- **What's ranked.** It's exactly the characters that every layout has a listed way to type, once each
+  and in order. Those and the left-out characters are together all of the text.
+- **Where it's cut.** The text is typed in passages. A passage ends with its line, with its file or at
+  a left-out character, and nowhere else. No pair of characters is made up, and none within a line is
+  lost if every layout can type both.
 - **Typed once.** Every layout types each passage once, from home to home. The strokes counted for
-  each character start with nothing waiting, give just that character or a dead key's pair for it,
-  and leave nothing waiting. Looking up what one stroke gives in the keymap is only tested. A layout's
+  each character type just that character, with nothing waiting before or after them. A layout's
   presses are the ranked characters plus its layer switches, shifts, combos and dead keys.
-- **The cheapest way.** No other choice among the ways that were found, by moves that aren't ruled
-  out, types the same passages with less effort, however long a line is, or ties and does better on
-  travel, then repeats, then stretches. That's proved in two parts: for the keys that each character
-  ends on, and for the strokes that lead to them. It takes the work in each single move as given.
-- **Totals.** Each of a layout's figures is the sum over the moves that it made, and its pairs add up
-  to the same. Each pair is charged for just its own moves. Per-finger presses add up to total
-  presses.
-- **Missing characters.** A layout's list has each character that it has no way to type, once and
-  with its exact count, and nothing else.
+- **The cheapest way.** No other allowed choice among the listed ways takes less effort, however long
+  a line is. Nor does any tie and do better on travel, then repeats, then stretches.
+- **Totals.** Each of a layout's figures is the sum over the moves that it made. Each pair of
+  characters is charged for just its own moves. The pairs, plus the moves from and to home at each
+  passage's ends, add up to the total. Per-finger presses add up to total presses.
+- **Missing characters.** Each character of the text that a layout has no listed way to type is
+  reported once, with its exact count, and no other is.
 - **Places.** Each cell of the ranking is made from that layout's own amount. Its place is one more
   than the number of layouts with a smaller exact amount, so ties share a place. Layouts come in
   order of effort.
@@ -179,13 +175,16 @@ Proved:
   pair. Whether a pair is stretched is only tested.
 
 Only tested:
-- Finding a layout's ways of typing, which keys can stay down, and the fingers, travel, repeats and
-  stretches of one move. These are compared with a slow, separate typist on random keymaps, and on
-  random boards with up to ten fingers, with and without one-shot keys, dead keys and held combos.
-  Where several ways tie on all four ranked amounts, each other count only has to lie within their
-  range.
-- That a combo goes down only on its own layer, and counts as one hold, against that same typist.
-- That adding a layer which the text has no use for changes no ranked amount, on random keymaps.
+- The list of ways: that none is missed or lost, what each stroke gives in the keymap, and that each
+  one-shot key is needed. Also that a held combo takes both of its keys, and goes down only on its own
+  layer.
+- A single move: which keys can stay down or go down, and its presses, holds, travel, repeats and
+  stretches. Moves and ways are compared with a slow, separate typist on random keymaps, and on random
+  boards with up to ten fingers, with and without one-shot keys, dead keys and held combos. Where
+  several ways tie on all four ranked amounts, each other count only has to lie within their range.
+  REVIEWS.md has a case where a combo should stay down, but is pressed again.
+- That adding a layer which the text has no use for changes no ranked amount, on random keymaps. This
+  can fail if the layer repeats the first layer's keys or held combos, as REVIEWS.md shows.
 - The memory that a long line takes, and that layers with only `__` and `--` don't slow the search.
 - Reading the options, the board, the keymaps and the folder, and passing them on.
 - Rounding, picking the worst pairs, laying out the ranking, and filling in the other tables. The
