@@ -79,3 +79,75 @@ These follow README.md or NOTES.md, but could mislead a user or keep one waiting
 - The same keymap twice, a keymap from a pipe, no-break spaces as keys, extreme options, and a full disk.
 - A line of five million spaces, every Unicode character, and 600,000 accents on one letter: about a
   second or less each. Six opaque layers, with their held combos on every layer: under 8 s on 4.6 MB.
+
+## 2027-01-08, at 297f2ea
+A second look at the same code, so the two bugs above still stand. I found two more. Both are small,
+and matter only between layouts that are close. The texts have no line ending.
+
+### Bug 3: travel comes out low, which can reverse a ranking or break a tie
+The text is `ab` 100,000 times, at the default costs, on this board:
+
+    F 0    0 left-index  home
+    R 0.25 1 left-index
+    N 0.5  2 left-index
+    J 6    0 right-index home
+    U 6.25 1 right-index
+
+Each keymap has one layer: `p` is `-- a -- -- b`, and `q` is `-- -- a b --`.
+
+- **Right answer:** both travel 412,310.6, and share first place, by rule 6 in NOTES.md. N is exactly
+  twice as far from home as R and U are, and `q` leaves home half as often. NOTES.md says that places
+  go by exact amounts, and neither it nor README.md says that distances are rounded.
+- **The program:** `p` gets 412,000.0 and #1, and `q` gets 412,200.0 and #2. Effort is split likewise.
+
+It shows on real text too. Run src/ on the example board with `--stretch-cost 0`, and two copies of the
+example QWERTY. With `h` and `q` swapped, travel is 303,056.9 and #2. With `o` and `y` swapped, it's
+303,055.1 and #1. But the first travels less: about 303,122 against 303,133, measured with the board
+and costs scaled up 70 times. Among all 325 swaps of two letters, 13 pairs were in the wrong order.
+
+### Bug 4: a key stays down after the layer that it was reached through is let go
+The text is `ABBBBBB`, at the default costs, on the board of bugs 1 and 2:
+
+    layer base
+      [one] [two] -- -- j k
+    layer one
+      __ __ __ [shift] a __
+    layer two
+      __ __ __ [shift] b __
+
+- **Right answer:** effort 14.5, with 2 shifts and 14 holds. Shift goes down through `one` for the A,
+  and NOTES.md says that such a key "is let go when that layer's key is". It makes an exception only
+  for combos. So shift is pressed again through `two`. Keeping `one` down throughout would take 15.0.
+- **The program:** 13.8, with 1 shift and 15 holds. It ranks ahead of a copy that has `one`'s shift on
+  D, which gets 14.5, though the two should tie.
+
+Settle this with bug 2. If keys too are meant to stay down across layers, then NOTES.md should say so,
+and `AB` is wrong instead: it gets 6.3, where 6.0 would do.
+
+### For the owner to decide
+- **Should installed and generated files count as the user's own text?** A folder with two one-line
+  notes and 208 KB in `node_modules` is ranked almost wholly on the latter. Nothing names the files that
+  were read, or can leave one out. A report that's saved in the folder is counted in the next run.
+- **Should a key for a combining accent be able to type accented letters?** The standard Vietnamese
+  keyboard has such keys. With keys for `ê` and U+0301, and a file that holds just those two, the
+  report says that the layout can't type `ế`. That follows from NFC, and drops it from every ranking.
+- **Should the worst sequences show a repeat within a passage's first character?** On 1,000 lines of
+  `à`, the French example has 1,000 same-finger repeats, and its worst are "none". NOTES.md leaves out
+  the moves from and to home, but this one is from the dead key to the letter.
+- **Are these fast enough?** Both are mostly transparent layers on the example QWERTY, with 4.6 MB of
+  code. Four layers with a key on each hand take 36 s and 330 MB, where README.md's table has 4 s for
+  four. Six layers that type nothing, but write their own key as `[nav]` and not `__`, take 15 s and
+  220 MB, against 0.4 s.
+- **Should a very large file be skipped?** One file takes 10 to 14 times its size in memory: 1.1 GB for
+  104 MB of code, and 1.4 GB for a 100 MB CSV. README.md says only that one file is held at a time.
+
+### What else I tried, and found right
+- About 11,700 random keymaps of four to six layers, with combos, one-shot keys and dead keys, on lines
+  of up to 700 characters. None panicked, and no ranked amount changed when the hands were mirrored and
+  the keys and combos were reordered. About 35,000 damaged copies of those files gave no panic either.
+- A file that's removed, replaced, cut short, added to, or swapped for a pipe or link during a run.
+  Each was read as it then stood, or stopped the run with its name.
+- 150,000 files in 3,000 folders, with 64 file descriptors: 2 s. Names that differ only in bytes that
+  aren't UTF-8. Wrong and swapped arguments, odd spellings of costs, and a closed standard output.
+- Thin, wide and zero-width spaces as keys. Four dead keys with 52 pairs each, and ten layers that each
+  offer one-shot keys for all ten. No pair of keys on the example board is a stretch only by rounding.
