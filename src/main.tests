@@ -1094,3 +1094,59 @@ test "a combo that holds an unknown layer is refused, with its line" with scenar
     expect run_command("text row bad.keymap") == refused("bad.keymap:4: [nav] names no layer")
   })
 }
+
+// Each layout's row of the ranking, and then its layer switches, shifts, holds and combos.
+fn standings(text: Str, keymaps: [(Str, Str)], board_text: Str) -> List<Text> {
+  write_file("row", board_text)
+  write_file("other/a", text)
+  for (name, contents) in keymaps { write_file("{name}", contents) }
+  shown = run_command("other row {keymaps.map(((name, _)) => name).join(" ")}").stdout
+  rows_under("Ranking", shown)[1..=keymaps.size]
+    .map(row => "{row.join(" ")}, {row_for(row[0], "Layers", shown)[1..].join(" ")}")
+}
+
+const thumb_board = """
+  D 0 0 left-middle home
+  F 1 0 left-index home
+  J 5 0 right-index home
+  K 6 0 right-middle home
+  T 1 2 left-thumb home
+  S 2 2 left-thumb
+  U 5 2 right-thumb home
+  """
+
+test "a layer that only repeats the first one isn't used to get a letter back" with scenarios {
+  (spare, nav) = each(("space", "space[nav]"), ("--", `{nav}`))
+  sym = "layer sym\n ` __ ( ) __ __ __"
+  keymaps: [(Str, Str)] = [
+    ("plain", "layer base\n a f j k -- [sym] {spare}\n {sym}"),
+    ("nav", "layer base\n a f j k -- [sym] {nav}\n {sym}\n layer nav\n a __ __ __ __ __ __"),
+  ]
+  with_tool(() => {
+    expect standings("(a)", keymaps, thumb_board)
+      == ["nav 9.5 #1 4.0 #1 0 #1 0 #1, 2 0 2 0", "plain 9.5 #1 4.0 #1 0 #1 0 #1, 2 0 2 0"]
+  })
+}
+
+const home_row_board = """
+  A 0 0 left-pinky home
+  S 1 0 left-ring home
+  D 2 0 left-middle home
+  F 3 0 left-index home
+  J 6 0 right-index home
+  K 7 0 right-middle home
+  """
+
+test "a layer that only repeats held combos isn't used to reach them" with scenarios {
+  combos = "combo A S [num]\n combo D F [sym]"
+  rest = "{combos}\n layer num\n __ __ __ __ 1 __\n layer sym\n __ __ __ __ + __"
+  nav = "layer nav\n __ __ __ __ __ __\n {combos}"
+  keymaps: [(Str, Str)] = [
+    ("plain", "layer base\n -- -- -- -- j k\n {rest}"),
+    ("nav", "layer base\n -- -- -- -- j k[nav]\n {rest}\n {nav}"),
+  ]
+  with_tool(() => {
+    expect standings("1+1", keymaps, home_row_board)
+      == ["nav 9.8 #1 0.0 #1 0 #1 0 #1, 3 0 3 3", "plain 9.8 #1 0.0 #1 0 #1 0 #1, 3 0 3 3"]
+  })
+}
