@@ -208,6 +208,25 @@ fn renumbered(sign: Sign, added: Int) -> Sign {
   if sign is :once(layer) and layer >= added { :once(layer + 1) } else { sign }
 }
 
+// Makes the layer repeat most of the first one's keys and combos, and have nothing of its own.
+pub fn Layout.repeat_first_layer(edit self, layer: Int, edit rng: random.Rng) {
+  @layers[layer] = @layers[0].map(cell => if rng.below(4) == 0 { none } else { cell })
+  repeated = @chords.filter(chord => chord.layer == 0 and rng.below(4) > 0)
+  @chords =
+    @chords.filter(chord => chord.layer != layer) + repeated.map(chord => Chord { ..chord, layer })
+}
+
+// Takes away each shift that's held on a later layer, so that no layer leads to shift.
+pub fn Layout.keep_shift_on_first_layer(edit self) {
+  @chords.retain(chord => chord.layer == 0 or chord.hold != 0)
+  for edit cells in @layers[1..] {
+    for edit slot in cells {
+      edit cell = slot else continue
+      if cell.hold == 0 { cell.hold = none }
+    }
+  }
+}
+
 // Makes each key that gives nothing into a one-shot key for the layer.
 pub fn Layout.offer_on_spare_keys(edit self, layer: Int) {
   for edit cells in @layers {
@@ -475,28 +494,31 @@ data Action { kept: Held, held: Held, hands: Hands, sign: Sign, needs: List<Int>
 
 // Every stroke that's allowed while these things wait.
 fn Layout.actions(self, waiting: [Int]) -> List<Action> {
-  holdable = @pressing_on([])
+  holdable = @pressing_on([]).keys()
   var found = List<Action>()
   for kept in holdable {
     for held in @pressing_on(kept) {
       if held.any(hold => waiting.has(hold.1)) { continue }
       on = turned_on(held, waiting)
-      with_one_press_less = held
-        .filter(hold => not kept.has(hold))
-        .map(hold => held.filter(other => other != hold))
-        .filter(others => holdable.has(others))
-        .map(others => @signs(turned_on(others, waiting)))
-      without = Map.of(waiting, one => (one, @signs(on.filter(other => other != one))))
+      parts = holdable.filter(some_keys => some_keys.all(hold => held.has(hold)))
+      without_a_new_key = parts
+        .filter(some_keys => held.any(hold => not kept.has(hold) and not some_keys.has(hold)))
+        .map(some_keys => @signs(turned_on(some_keys, waiting)))
+      without = Map.of(waiting, one => {
+        rest = waiting.filter(other => other != one)
+        (one, parts.map(some_keys => @signs(turned_on(some_keys, rest))))
+      })
+
       for taps, sign in @signs(on) {
         if not taps.all(key => @is_free(key, held)) { continue }
         if sign is :once(layer) and on.has(layer) { continue }
-        if with_one_press_less.any(signs => signs.get(taps) == sign) { continue }
+        if without_a_new_key.any(signs => signs.get(taps) == sign) { continue }
         found.push(Action {
           kept,
           held,
           hands: @hands_on(held.flat_map(hold => hold.0) + taps),
           sign,
-          needs: waiting.filter(one => without[one].get(taps) != sign),
+          needs: waiting.filter(one => without[one].all(signs => signs.get(taps) != sign)),
           amounts: @pressing(kept, held, taps, sign),
         })
       }

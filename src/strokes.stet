@@ -118,11 +118,12 @@ pub spec fn Stroke.can_follow(self, previous: Stroke) -> Bool {
   any start in @head_starts { start.is_within(previous.grip) }
 }
 
-// A stroke needs a held key unless the same taps, with just the other held keys, are also among the
-// ways to give what it does. The others can't be held without a key that leads to one of them.
+// A stroke needs a held key unless the same taps, with all, some or none of the other held keys,
+// are also among the ways to give what it does. Those have only keys that can be held by
+// themselves.
 pub spec fn Stroke.needs(self, hold: Hold, ways: [Stroke]) -> Bool {
   not any other in ways {
-    other.grip.holds == @grip.holds.filter(each => each != hold)
+    (every held in other.grip.holds { held != hold and @grip.holds.has(held) })
       and (other.taps == @taps or other.taps == @taps.reversed())
   }
 }

@@ -354,6 +354,18 @@ test "with held combos, the effort is the least that a slow typist can find" (se
   compare_on(layout, slow_board, model.random_prices(edit rng), edit rng)
 }
 
+test "with a repeating layer, the effort is the least that a slow typist can find" (seed: u64) {
+  var rng = random.new(seed)
+  slow_board = model.random_keyboard(edit rng)
+  var layout = model.random_layout(slow_board, edit rng)
+  layout.add_held_combos(edit rng)
+  if rng.below(2) == 0 { layout.add_one_shot_and_dead_keys(edit rng) }
+  added = layout.add_layer([], edit rng)
+  if each(false, true) { layout.offer_on_spare_keys(added) }
+  layout.repeat_first_layer(added, edit rng)
+  compare_on(layout, slow_board, model.random_prices(edit rng), edit rng)
+}
+
 fn ranked_amounts(take hands: Typist, line: [Char]) -> (Widths, Widths, Int, Int) {
   hands.type_passage(line)
   total = hands.total_work()
@@ -408,4 +420,24 @@ test "with held combos, adding a layer that the text has no use for changes no r
   added = layout.add_layer("xy".char_list()[..rng.below(3)], edit rng)
   layout.hold_on_spare_combos(added)
   expect ranked_amounts(typist_for(slow_board, layout, costs), line) == ranked_amounts(plain, line)
+}
+
+// Such a layer can count under a waiting layer, or one that leads to shift. These have neither.
+test "adding a layer that only repeats the first one changes no ranked amount" (seed: u64) {
+  var rng = random.new(seed)
+  slow_board = model.random_keyboard(edit rng)
+  costs = costs_of(model.random_prices(edit rng))
+  var layout = model.random_layout(slow_board, edit rng)
+  layout.add_held_combos(edit rng)
+  layout.keep_shift_on_first_layer()
+  plain = typist_for(slow_board, layout, costs)
+  var line = List<Char>()
+  for _ in 0..40 { line.push(rng.choice(plain.alphabet().keys()) else return) }
+  added = layout.add_layer([], edit rng)
+  layout.hold_on_spare_combos(added)
+  if each(false, true) { layout.offer_on_spare_keys(added) }
+  layout.repeat_first_layer(added, edit rng)
+  repeating = typist_for(slow_board, layout, costs)
+  expect repeating.alphabet() == plain.alphabet()
+  expect ranked_amounts(repeating, line) == ranked_amounts(plain, line)
 }
