@@ -15,10 +15,12 @@ None.
    layer switches, shifts, combos and dead keys.
 6. A layout never ranks behind one that did worse, and layouts that tie share a place.
 7. No ranked amount depends on the order in which keys or combos are written down.
-8. A layer key or shift never goes down for a stroke that doesn't need it, with the same things
-   waiting. A one-shot key is tapped only if some stroke made while it waits needs it.
+8. A layer key or shift never goes down for a stroke that doesn't need it. A one-shot key is tapped
+   only if some stroke made while it waits needs it. A stroke needs neither if it would give the same
+   without it, with all, some or none of the other held keys, and the other things still waiting.
+   Only sets of keys that can be held by themselves count.
 9. Adding a layer that the text has no use for never changes a layout's effort, travel, repeats or
-   stretches.
+   stretches. A layer that only repeats the first one is such a layer, within README.md's limit.
 10. The strokes counted, played in order, type exactly the ranked text. Nothing waits beyond its own
     character.
 11. No one-shot key is tapped for something that's held or waiting, and nothing waiting is also held.
@@ -50,8 +52,6 @@ None.
   and pressed again, as another layer switch, to let an earlier layer's combo go down.
 - A combo can't be `__` or `--`.
 - A held key leads to another if the other can't be held for the same layer, or for shift, without it.
-- Need depends on what else is down. So a layer that repeats a key of the first layer is needed for
-  it while another held layer covers that key.
 - The stroke after a dead key is judged by the pair's first character. So with `dead acute e é E é`,
   shift may go down for the E, though e would type é too.
 - A key that's let go just before a stroke isn't held in it. So `{shift}` can follow a held shift.

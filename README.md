@@ -106,12 +106,20 @@ the strokes that give a dead key. The worst sequences are pairs of the text's ch
 is charged for the moves to all of its second character's strokes.
 
 A layer key or shift goes down only for a stroke that needs it. The stroke needs it unless the same
-key or combo, with just the other held keys and the same things waiting, would give the same. So a
-key that leads to a needed one is needed, but a layer that only repeats a key isn't, and nor is shift
-for a character that it leaves unchanged. A key can't go down early, even at a dead key for the
-capital that follows. But once it's down it can stay down, so `1 1` can take one layer switch. A
-one-shot key is tapped only if, without it, some stroke made while it waits wouldn't give what it
-does. If different keys type a character, any of them may be used.
+key or combo, with the same things waiting, would give the same with all, some or none of the other
+held keys. Only sets that can be held by themselves count. So a key that leads to a needed one is
+needed, but a layer that only repeats a key isn't, and nor is shift for a character that it leaves
+unchanged. A key can't go down early, even at a dead key for the capital that follows. But once it's
+down it can stay down, so `1 1` can take one layer switch. If different keys type a character, any of
+them may be used.
+
+Likewise, a one-shot key is tapped only if some stroke made while it waits needs it. The stroke
+doesn't if it would give the same without it, with the rest still waiting, and all, some or none of
+its held keys.
+
+One limit: **a layer that only repeats the first one can still count,** where it uncovers a key under
+a layer that's waiting, or under one that leads to another key in use. If shift is only on `symbols`,
+which covers `a`, then a later layer that repeats `a` is needed for `A`.
 
 If several ways to type a line take the least effort, the one with the least travel is used, then
 the one with the fewest repeats, and then the fewest stretches.
@@ -152,7 +160,8 @@ Proved:
   else. Nothing waiting is also held, and no one-shot key is tapped for something that's held or
   waiting.
 - **Needed keys.** Each key or combo that's held in a stroke was down already, or is needed. It counts
-  as needed unless the same stroke without it is also listed, and gives the same thing.
+  as needed unless the same tap is also listed as giving the same thing without it, with all, some or
+  none of the other held keys.
 - **What's ranked.** It's exactly the characters that every layout has a listed way to type, once each
   and in order. Those and the left-out characters are together all of the text.
 - **Where it's cut.** The text is typed in passages. A passage ends with its line, with its file or at
@@ -183,8 +192,9 @@ Only tested:
   boards with up to ten fingers, with and without one-shot keys, dead keys and held combos. Where
   several ways tie on all four ranked amounts, each other count only has to lie within their range.
   REVIEWS.md has a case where a combo should stay down, but is pressed again.
-- That adding a layer which the text has no use for changes no ranked amount, on random keymaps. This
-  can fail if the layer repeats the first layer's keys or held combos, as REVIEWS.md shows.
+- That adding a layer which the text has no use for changes no ranked amount, on random keymaps. That
+  includes a layer that repeats the first layer's keys and combos, where no other layer can wait or
+  leads to shift.
 - The memory that a long line takes, and that layers with only `__` and `--` don't slow the search.
 - Reading the options, the board, the keymaps and the folder, and passing them on.
 - Rounding, picking the worst pairs, laying out the ranking, and filling in the other tables. The

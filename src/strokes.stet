@@ -217,14 +217,14 @@ fn without_needless_presses(ways: [Stroke]) -> List<Stroke> {
 
   claim every stroke in result { stroke.starts_as_needed(result) }
 
-  known = Set.of(ways.map(stroke => (stroke.grip.holds, stroke.taps)))
   ways.map(stroke => {
-    needless = stroke.grip.holds.filter(hold => {
-      others = stroke.grip.holds.filter(each => each != hold)
-
-      // Two layers can write the same combo's keys in different orders.
-      known.has((others, stroke.taps)) or known.has((others, stroke.taps.reversed()))
-    })
+    // Two layers can write the same combo's keys in different orders.
+    backward = stroke.taps.reversed()
+    needless = stroke.grip.holds.filter(hold => ways.any(other => {
+      other.grip.is_within(stroke.grip)
+        and not other.grip.holds.has(hold)
+        and (other.taps == stroke.taps or other.taps == backward)
+    }))
 
     prove every hold in stroke.grip.holds { needless.has(hold) == not stroke.needs(hold, ways) }
     stroke.starting_with(needless)
@@ -301,10 +301,23 @@ fn output_of(
   if effects.has(:shift) { layout.shifted(plain) } else { plain }
 }
 
-// Whether the stroke would no longer give what it does, if just this one thing weren't waiting.
-pub fn Stroke.relies_on(self, effect: Effect, keyboard: Board, layout: Keymap) -> Bool {
+// Whether the stroke couldn't give what it does if just this one thing weren't waiting, with all,
+// some or none of its held keys. Only the `holdable` sets of those count.
+pub fn Stroke.relies_on(
+  self,
+  effect: Effect,
+  holdable: [Grip],
+  keyboard: Board,
+  layout: Keymap,
+) -> Bool {
   others = @waiting.filter(each => each != effect)
-  output_of(keyboard, layout, @grip, @taps, others) != @gives
+  not holdable.any(grip => {
+    grip.is_within(@grip) and output_of(keyboard, layout, grip, @taps, others) == @gives
+  })
+}
+
+pub fn holdable_grips(keyboard: Board, layout: Keymap) -> List<Grip> {
+  reachable_grips(keyboard, layout).keys()
 }
 
 // Every grip that can be reached by pressing one key or combo after another, with its head starts.

@@ -111,34 +111,34 @@ test "a waiting layer neither offers a combo to hold nor covers one" {
   expect alphabet_of("{base}combo D F [shift]\n{up}") == "Aa"
 }
 
-// Layers a and c cover each other's way in, so they're held together only through w or x. The 1
-// needs x's finger, and shift needs w's. So for the K, just one of a and c can stay down.
+// The k takes a and c, and the K takes x, y and shift too. Layer a covers y's key and c covers x's,
+// so just one of the two can stay down.
 test "if either a key or a combo has to go down again, it's the key" {
   keyboard = board.parse("""
     A 0 0 left-pinky home
-    C 1 0 left-ring home
-    D 2 0 left-middle home
+    B 1 0 left-ring home
+    C 2 0 left-middle home
     X 3 0 left-index home
-    N 3 1 left-index
-    W 7 0 right-middle home
+    Y 6 0 right-index home
+    S 7 0 right-middle home
     K 8 0 right-ring home
     """)
   text = """
     layer base
-      [a] -- -- --  -- --      --
-      combo C D [c]
-    layer c
-      --  __ __ [x] __ [w]     k
+      -- -- --  --  [y] --      --
+      combo A B [a]
     layer a
-      __  __ __ [x] 1  [shift] __
-    layer w
-      [a] __ __ __  __ __      __
+      __ __ [c] [x] --  __      __
+    layer c
+      __ __ __  --  __  __      k
+    layer y
+      __ __ __  [x] __  [shift] __
     layer x
-      [a] __ __ __  __ __      __
-      combo C D [c]
+      __ __ __  __  [y] __      __
+      combo A B [a]
     """
   var hands = Typist(Setup(keyboard, keymap.parse(text, keyboard), usual_costs))
-  hands.type_passage("k1k1K".char_list())
+  hands.type_passage("kK".char_list())
   expect hands.total_work() is Tally { combos: 1, layer_switches: 5, shifts: 1, .. }
 }
 
@@ -153,6 +153,30 @@ test "a layer can wait unused while another is tapped to reach shift" {
       __ __ __ __ a __ __
     """
   expect work(text, ["A"]) is Tally { layer_switches: 2, shifts: 1, holds: 0, .. }
+}
+
+test "a repeating layer counts where it uncovers a key under a layer that's waiting" {
+  text = """
+    layer base
+      -- -- -- -- a [nav] \{sym}
+    layer sym
+      -- \{shift} -- -- 1 __ __
+    layer nav
+      __ __ __ __ a __ __
+    """
+  expect work(text, ["A"]) is Tally { layer_switches: 2, shifts: 1, holds: 1, .. }
+}
+
+test "a repeating layer counts where it uncovers a key under a layer that leads to shift" {
+  text = """
+    layer base
+      -- -- -- -- a [nav] [sym]
+    layer sym
+      -- [shift] -- -- 1 __ __
+    layer nav
+      __ __ __ __ a __ __
+    """
+  expect work(text, ["A"]) is Tally { layer_switches: 2, shifts: 1, holds: 3, .. }
 }
 
 test "a dead key uses up what's waiting" {

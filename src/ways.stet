@@ -222,6 +222,7 @@ const max_unused = 2
 fn ways_to_give(keyboard: Board, layout: Keymap, costs: Costs) -> Map<Output, List<Way>> {
   claim give_their_outputs(result, keyboard, layout)
 
+  holdable = strokes.holdable_grips(keyboard, layout)
   var found = Map<Output, List<Way>>()
   var unfinished = Map.of_pairs([(Pending {}, List<Way>())])
   while unfinished.size > 0 {
@@ -240,7 +241,9 @@ fn ways_to_give(keyboard: Board, layout: Keymap, costs: Costs) -> Map<Output, Li
             and lead_in(longer, keyboard, layout)
 
           prove stroke.is_allowed(keyboard, layout)
-          unused = pending.unused.filter(effect => not stroke.relies_on(effect, keyboard, layout))
+          unused = pending.unused.filter(
+            effect => not stroke.relies_on(effect, holdable, keyboard, layout)
+          )
           if output is :one_shot(effect) {
             if unused.size >= max_unused { continue }
             next = Pending {
