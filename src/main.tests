@@ -1150,3 +1150,37 @@ test "a layer that only repeats held combos isn't used to reach them" with scena
       == ["nav 9.8 #1 0.0 #1 0 #1 0 #1, 3 0 3 3", "plain 9.8 #1 0.0 #1 0 #1 0 #1, 3 0 3 3"]
   })
 }
+
+// N is exactly twice as far from home as R and U are, and q leaves home half as often.
+test "layouts that travel equally far tie, though their moves differ" with scenarios {
+  slanted = """
+    F 0    0 left-index  home
+    R 0.25 1 left-index
+    N 0.5  2 left-index
+    J 6    0 right-index home
+    U 6.25 1 right-index
+    """
+  keymaps: [(Str, Str)] = [("p", "layer base\n -- a -- -- b"), ("q", "layer base\n -- -- a b --")]
+  with_tool(() => {
+    expect standings("ab".repeat(100), keymaps, slanted)
+      == ["p 612.3 #1 412.3 #1 0 #1 0 #1, 0 0 0 0", "q 612.3 #1 412.3 #1 0 #1 0 #1, 0 0 0 0"]
+  })
+}
+
+test "layouts that show the same amount share a place, and are listed by name" with scenarios {
+  corner = "F 0 0 left-index home\n G 1 0 left-index\n H 0 1.01 left-index"
+  keymaps: [(Str, Str)] = [("near", "layer base\n -- a --"), ("far", "layer base\n -- -- a")]
+  with_tool(() => {
+    expect standings("a", keymaps, corner)
+      == ["far 3.0 #1 2.0 #1 0 #1 0 #1, 0 0 0 0", "near 3.0 #1 2.0 #1 0 #1 0 #1, 0 0 0 0"]
+  })
+}
+
+// Each of the 2,000 trips is 0.5005.
+test "a finger between two keys is exactly midway, on either side of home" with scenarios {
+  pair = "F 0 0 left-index home\n G {each("1.001", "-1.001")} 0 left-index\n J 5 0 right-index home"
+  with_tool(() => {
+    expect standings("xj".repeat(1000), [("map", "layer base\n f g j\n combo F G x")], pair)
+      == ["map 4,001.0 #1 1,001.0 #1 0 #1 0 #1, 0 0 0 1,000"]
+  })
+}
