@@ -19,6 +19,9 @@ pub table Finger | label: Str {
 // A length in key widths. It's exact, so that totals don't depend on the order of the files.
 pub type Widths = Decimal(3)
 
+// The nearest number of tenths to a length that's given in its units.
+pub spec fn in_tenths(units: Int) -> Int { (units + 50).floor_div(100) }
+
 // The range is far beyond any keyboard, and keeps distances from overflowing.
 pub type Coordinate = Widths where -1000 <= it <= 1000
 
@@ -26,12 +29,28 @@ pub data Point { x: Coordinate, y: Coordinate }
 
 // The straight distance, rounded down to a thousandth of a key width.
 pub fn Point.distance(self, other: Point) -> Widths {
+  claim is_nearest_root(
+    millionths(result),
+    square(millionths(@x) - millionths(other.x)) + square(millionths(@y) - millionths(other.y)),
+  )
+
   across = @x.units - other.x.units
   down = @y.units - other.y.units
   Widths.units((across * across + down * down).isqrt())
 }
 
+spec fn millionths(length: Widths) -> Int { 1000 * length.units }
+
+spec fn square(number: Int) -> Int { number * number }
+
+// The true root is less than a half away.
+spec fn is_nearest_root(root: Int, number: Int) -> Bool {
+  root >= 0 and square(max(2 * root - 1, 0)) <= 4 * number < square(2 * root + 1)
+}
+
 pub fn Point.midpoint(self, other: Point) -> Point {
+  claim result.x - @x == other.x - result.x and result.y - @y == other.y - result.y
+
   Point {
     x: Widths.units((@x.units + other.x.units).floor_div(2)),
     y: Widths.units((@y.units + other.y.units).floor_div(2)),

@@ -167,11 +167,13 @@ fn in_order(scores: [Score], costs: Costs) -> List<Score> {
   scores.sorted_by(score => (score.work.effort(costs).units, score.name[..]))
 }
 
-// A layout is never listed behind one that took more effort.
+// A layout is never listed behind one that shows more effort, or the same and a later name.
 spec fn are_in_order(scores: [Score], costs: Costs) -> Bool {
   every later in 0..scores.size {
     every earlier in 0..later {
-      scores[earlier].work.weighed(costs) <= scores[later].work.weighed(costs)
+      first = board.in_tenths(scores[earlier].work.weighed(costs))
+      second = board.in_tenths(scores[later].work.weighed(costs))
+      first < second or (first == second and scores[earlier].name <= scores[later].name)
     }
   }
 }

@@ -299,6 +299,12 @@ fn expect_work(report: Str, name: Str, expected: Cheapest, typed: Int, has_dead_
   expect presses.sum() == typed + switches + shifts + combos + dead_keys
 }
 
+// The amounts that places go by.
+fn as_shown(total: Cheapest) -> List<Int> {
+  amounts = total.ranked()
+  amounts[..2].map(length => printed.tenths(length)) + amounts[2..]
+}
+
 // With `has_dead_keys`, the first layout has those, and one-shot keys.
 fn compare_with_model(has_dead_keys: Bool, edit rng: random.Rng) {
   keyboard = model.random_keyboard(edit rng)
@@ -346,16 +352,16 @@ fn compare_with_model(has_dead_keys: Bool, edit rng: random.Rng) {
     }
   }
 
-  efforts = totals.map(total => total.effort)
+  shown = totals.map(total => as_shown(total))
   for at, name in names {
     expect_work(report, name, totals[at], shared.size, has_dead_keys)
-    for column, amount in totals[at].ranked() {
+    for column, amount in shown[at] {
       expect row_for(name, "Ranking", report)[2 + 2 * column]
-        == printed.place(amount, totals.map(total => total.ranked()[column]))
+        == printed.place(amount, shown.map(row => row[column]))
     }
   }
 
-  in_order = List.filled_by(names.size, at => (efforts[at], names[at])).sorted()
+  in_order = List.filled_by(names.size, at => (shown[at][0], names[at])).sorted()
   expect rows_under("Ranking", report)[1..=names.size].map(row => row[0])
     == in_order.map(each => each.1)
 }

@@ -1,5 +1,6 @@
 // A slow typist, who tries every order of releasing and pressing keys. It shares no code with the
-// real one. Lengths and costs are in thousandths of a key width.
+// real one. Keys' positions and costs are in thousandths of a key width, as they're written. Where
+// a finger is, travel and effort are in millionths.
 import random
 
 pub const finger_names: List<Text> = "pinky ring middle index thumb".words()
@@ -107,13 +108,16 @@ pub fn random_layout(keyboard: Keyboard, edit rng: random.Rng) -> Layout {
     first = rng.below(keys.size)
     second = (first + 1 + rng.below(keys.size - 1)) % keys.size
     layout.layers.push(cells)
-    if keys[first].finger != keys[second].finger
-        or gap(keys[first].spot, keys[second].spot) <= 1500 {
+    if can_press_both(keys[first], keys[second]) {
       layout.chords.push(Chord { layer, keys: [first, second], output: letters[rng.below(6)] })
     }
   }
 
   layout
+}
+
+fn can_press_both(one: Button, other: Button) -> Bool {
+  one.finger != other.finger or gap(middle_of([one]), middle_of([other])) <= 1_500_000
 }
 
 fn any_character(edit rng: random.Rng) -> Char { characters[rng.below(characters.size)] }
@@ -154,9 +158,7 @@ pub fn Layout.add_held_combos(edit self, edit rng: random.Rng) {
   for _ in 0..3 {
     var pair: List<Int> = [rng.below(@keys.size), rng.below(@keys.size)]
     (one, other) = (@keys[pair[0]], @keys[pair[1]])
-    if one == other or (one.finger == other.finger and gap(one.spot, other.spot) > 1500) {
-      continue
-    }
+    if one == other or not can_press_both(one, other) { continue }
 
     for layer in 0..@layers.size {
       is_taken = @chords.any(chord => chord.layer == layer and chord.keys.sorted() == pair.sorted())
@@ -360,8 +362,11 @@ fn Layout.hands_on(self, down: [Int]) -> Hands {
 }
 
 fn spot_of(own: [Button]) -> Spot? {
-  if own.is_empty() { return none }
-  (own.sum(key => key.spot.0).floor_div(own.size), own.sum(key => key.spot.1).floor_div(own.size))
+  if own.is_empty() { none } else { middle_of(own) }
+}
+
+fn middle_of(keys: [Button]) -> Spot {
+  (1000 * keys.sum(key => key.spot.0) / keys.size, 1000 * keys.sum(key => key.spot.1) / keys.size)
 }
 
 fn Layout.homes(self) -> Hands {
@@ -369,7 +374,8 @@ fn Layout.homes(self) -> Hands {
 }
 
 fn gap(a: Spot, b: Spot) -> Int {
-  ((a.0 - b.0) * (a.0 - b.0) + (a.1 - b.1) * (a.1 - b.1)).isqrt()
+  halves = (4 * ((a.0 - b.0) * (a.0 - b.0) + (a.1 - b.1) * (a.1 - b.1))).isqrt()
+  (halves + 1) / 2
 }
 
 // What the report counts, besides each finger's presses.
@@ -423,7 +429,7 @@ fn is_stretched_from_the_left(finger: Int, homes: Hands, before: Hands, after: H
   has_landed
     and latest is [a, b]
     and homes[finger - 1..=finger] is [some(left), some(right)]
-    and gap(a, b) - gap(left, right) >= 1000
+    and gap(a, b) - gap(left, right) >= 1_000_000
 }
 
 fn Layout.pressing(self, kept: Held, held: Held, taps: [Int], sign: Sign) -> Amounts {
@@ -446,11 +452,11 @@ fn Layout.pressing(self, kept: Held, held: Held, taps: [Int], sign: Sign) -> Amo
 }
 
 pub fn Prices.effort(self, amounts: Amounts) -> Int {
-  amounts[Int(Measure.travel)]
-    + @repeat * amounts[Int(Measure.repeats)]
+  costs = @repeat * amounts[Int(Measure.repeats)]
     + @stretch * amounts[Int(Measure.stretches)]
     + @hold * amounts[Int(Measure.holds)]
     + @press * amounts[first_finger_amount..].sum()
+  amounts[Int(Measure.travel)] + 1000 * costs
 }
 
 // The least effort, and then the least travel, repeats and stretches, so those are exact. Ways can

@@ -18,10 +18,11 @@ pub fn count(amount: Int) -> Text {
   if amount < 1000 { "{amount}" } else { "{count(amount / 1000)},{(amount % 1000).zero_pad(3)}" }
 }
 
-// A length that's given in thousandths, to the nearest tenth.
-pub fn length(thousandths: Int) -> Text {
-  tenths = (thousandths + 50) / 100
-  "{count(tenths / 10)}.{tenths % 10}"
+// A length that's given in millionths, to the nearest tenth.
+pub fn tenths(millionths: Int) -> Int { (millionths + 50_000) / 100_000 }
+
+pub fn length(millionths: Int) -> Text {
+  "{count(tenths(millionths) / 10)}.{tenths(millionths) % 10}"
 }
 
 // Where the amount first comes when they're all put in order.

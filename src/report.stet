@@ -44,14 +44,15 @@ fn ranking_rows(scores: [Score], costs: Costs) -> List<List<Text>> {
   claim result.size == scores.size
   claim every at, score in scores { result[at].size == 5 and result[at][0] == score.name }
 
-  // Each cell has that layout's own amount, and the place of its exact amount among all of them.
+  // Each cell has that layout's own amount, and its place among all of the amounts as they're
+  // shown.
   claim every at, score in scores {
-    place = place_of(score.work.weighed(costs), scores.map(each => each.work.weighed(costs)))
+    place = place_as_shown(score.work.weighed(costs), scores.map(each => each.work.weighed(costs)))
     result[at][1] == "{rounded(score.work.effort(costs))} #{place}"
   }
 
   claim every at, score in scores {
-    place = place_of(score.work.travel.units, scores.map(each => each.work.travel.units))
+    place = place_as_shown(score.work.travel.units, scores.map(each => each.work.travel.units))
     result[at][2] == "{rounded(score.work.travel)} #{place}"
   }
 
@@ -76,6 +77,10 @@ fn ranking_rows(scores: [Score], costs: Costs) -> List<List<Text>> {
     repeats[at],
     stretches[at],
   ])
+}
+
+spec fn place_as_shown(length: Int, lengths: [Int]) -> Int {
+  place_of(board.in_tenths(length), lengths.map(each => board.in_tenths(each)))
 }
 
 fn placed_lengths(lengths: [Widths]) -> List<Text> {

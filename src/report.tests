@@ -1,5 +1,5 @@
 import ./coverage { Count }
-import ./printed { count, length, place, rows_under }
+import ./printed { count, length, place, rows_under, tenths }
 import ./samples { usual_costs }
 
 fn report_on(works: [Tally], pairs: Map<Pair, Tally> = Map(), top: Int = 5) -> Text {
@@ -13,19 +13,21 @@ fn report_on(works: [Tally], pairs: Map<Pair, Tally> = Map(), top: Int = 5) -> T
   render(Results { costs: usual_costs, characters: 1, ranked_characters: 1, scores }, 1, top)
 }
 
-test "amounts that print alike still get their own places" {
-  works = [1004, 1001, 1004, 1400].map(units => Tally { travel: Widths.units(units) })
+test "amounts that print alike share a place, and no others do" {
+  travels: List<Widths> = [1.049, 0.95, 0.949, 1.05]
+  works = travels.map(travel => Tally { travel })
   expect rows_under("Ranking", report_on(works))[1..5].map(row => row.join(" ")) == [
     "layout0 1.0 #2 1.0 #2 0 #1 0 #1",
-    "layout1 1.0 #1 1.0 #1 0 #1 0 #1",
-    "layout2 1.0 #2 1.0 #2 0 #1 0 #1",
-    "layout3 1.4 #4 1.4 #4 0 #1 0 #1",
+    "layout1 1.0 #2 1.0 #2 0 #1 0 #1",
+    "layout2 0.9 #1 0.9 #1 0 #1 0 #1",
+    "layout3 1.1 #4 1.1 #4 0 #1 0 #1",
   ]
 }
 
 // Amounts are a little above a power of ten, so that they're close together at every size.
 type Nudge = Int where 0 <= it <= 60
 type Exponent = Int where 0 <= it <= 14
+const most_counted = 999_999_999_999  // Ten times as many would overflow the effort.
 data Nudges { travel: Nudge, repeats: Nudge, stretches: Nudge, holds: Nudge }
 
 test "each layout's amounts and places are printed, however large or close they are" (
@@ -33,26 +35,31 @@ test "each layout's amounts and places are printed, however large or close they 
   layouts: List<Nudges>,
 ) {
   base = 10.pow(exponent) - 1
+  count_base = min(base, most_counted)
   works = layouts.map(nudges => Tally {
     travel: Widths.units(base + nudges.travel),
-    repeats: base + nudges.repeats % 3,
-    stretches: base + nudges.stretches % 3,
-    holds: base + nudges.holds % 3,
+    repeats: count_base + nudges.repeats % 3,
+    stretches: count_base + nudges.stretches % 3,
+    holds: count_base + nudges.holds % 3,
   })
 
-  travels = works.map(work => work.travel.units)
-  efforts = works.map(
-    work => work.travel.units + 3000 * work.repeats + 2000 * work.stretches + 250 * work.holds
-  )
+  travels = works.map(work => 1000 * work.travel.units)
+  efforts = works.map(work => {
+    1000 * work.travel.units
+      + 3_000_000 * work.repeats
+      + 2_000_000 * work.stretches
+      + 250_000 * work.holds
+  })
+
   rows = rows_under("Ranking", report_on(works))
   expect rows.size == works.size + 2
   for at, work in works {
     expect rows[at + 1] == [
       "layout{at}",
       length(efforts[at]),
-      place(efforts[at], efforts),
+      place(tenths(efforts[at]), efforts.map(each => tenths(each))),
       length(travels[at]),
-      place(travels[at], travels),
+      place(tenths(travels[at]), travels.map(each => tenths(each))),
       count(work.repeats),
       place(work.repeats, works.map(each => each.repeats)),
       count(work.stretches),

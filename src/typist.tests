@@ -267,7 +267,7 @@ test "on any keymap, a long line takes little memory, however many ways there ar
 
 fn amounts_in(tally: Tally) -> model.Amounts {
   measures = model.Measure.all.map(measure => match measure {
-    :travel => tally.travel.units
+    :travel => 1000 * tally.travel.units
     :repeats => tally.repeats
     :stretches => tally.stretches
     :layer_switches => tally.layer_switches
@@ -321,7 +321,7 @@ fn compare_on(
   }
 
   total = hands.total_work()
-  expect total.effort(costs).units == expected.effort
+  expect 1000 * total.effort(costs).units == expected.effort
   expect expected.allows(amounts_in(total))
   expect total.presses.by_finger.sum()
     == typed + total.combos + total.shifts + total.layer_switches + total.dead_keys
