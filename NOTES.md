@@ -13,7 +13,8 @@ None.
    character of it exactly once, and it and the left-out characters are together all of the text.
 5. Per-finger presses add up to total presses exactly, and that's the ranked characters plus the
    layer switches, shifts, combos and dead keys.
-6. A layout never ranks behind one that did worse, and layouts that tie share a place.
+6. A layout never ranks behind one that did worse, and layouts that show the same amount share a
+   place.
 7. No ranked amount depends on the order in which keys or combos are written down.
 8. A layer key or shift never goes down for a stroke that doesn't need it. A one-shot key is tapped
    only if some stroke made while it waits needs it. A stroke needs neither if it would give the same
@@ -66,6 +67,4 @@ None.
 - The worst sequences are pairs of characters, ordered by what they add over the whole text. The
   moves from and to home at a passage's ends are in the totals, but belong to no pair.
 - A layout has three places, for travel, repeats and stretches, and an overall one by effort.
-- Places go by exact amounts, so two layouts can show the same rounded number and different places.
-  Layouts with equal effort are listed by name.
 - Positions are from -1000 to 1000 and costs from 0 to 1000, with at most three decimals.

@@ -97,6 +97,12 @@ unless the next stroke uses it. Effort is the sum of these:
 | press | a key goes down: a layer key or shift counts, and a combo is two | `--press-cost 1` |
 | hold | a layer key or shift is down during one stroke; waiting isn't a hold | `--hold-cost 0.25` |
 
+Every distance is measured to the nearest millionth of a key width, and a finger between two keys is
+exactly midway. So a total can be off by up to a tenth for each 200,000 moves of a finger. Effort and
+travel are shown to a tenth, and places go by the amounts as shown. Layouts that show the same effort
+are listed by name. Choosing the cheapest way, and ordering the worst pairs, use the amounts before
+they're rounded for showing.
+
 A held combo counts as one layer key or shift: going down is two presses, one combo, and one layer
 switch or shift, and each stroke made while it's down is one hold.
 
@@ -178,8 +184,11 @@ Proved:
 - **Missing characters.** Each character of the text that a layout has no listed way to type is
   reported once, with its exact count, and no other is.
 - **Places.** Each cell of the ranking is made from that layout's own amount. Its place is one more
-  than the number of layouts with a smaller exact amount, so ties share a place. Layouts come in
-  order of effort.
+  than the number of layouts that show a smaller amount, so those that show the same share a place.
+  Effort and travel are rounded to the nearest tenth. Layouts come in order of the effort shown, and
+  then of name.
+- **Distances.** The distance between two points is right to the nearest millionth, and the point
+  between two keys is exactly midway. Which points a move goes between is only tested.
 - **Stretches.** The count tries each of the six pairs of neighboring fingers once, and no other
   pair. Whether a pair is stretched is only tested.
 
@@ -197,11 +206,11 @@ Only tested:
   leads to shift.
 - The memory that a long line takes, and that layers with only `__` and `--` don't slow the search.
 - Reading the options, the board, the keymaps and the folder, and passing them on.
-- Rounding, picking the worst pairs, laying out the ranking, and filling in the other tables. The
+- Picking the worst pairs, laying out the ranking, and filling in the other tables. The
   printed totals, order and missing characters are compared with the slow typist's on random text.
   test/large.sh checks a whole report on two million characters against figures worked out by hand.
 
 Checked at run time: no cost or total overflows, a passage has only characters that the layout can
 type, some way to type it presses only needed keys, and the pieces that are searched fit together. A
-failure would stop the program. The proofs are about runs that finish, and say nothing of time or
-memory.
+failure would stop the program. A total overflows at about nine trillion key widths. The proofs are
+about runs that finish, and say nothing of time or memory.

@@ -17,29 +17,44 @@ pub table Finger | label: Str {
 }
 
 // A length in key widths. It's exact, so that totals don't depend on the order of the files.
-pub type Widths = Decimal(3)
+pub type Widths = Decimal(6)
+
+// A position or a cost, as the user writes it.
+pub type Thousandths = Decimal(3)
+
+pub fn widths(written: Thousandths) -> Widths { Widths.units(1000 * written.units) }
+
+// A length as the report shows it.
+pub type Tenths = Decimal(1)
+
+pub fn as_shown(length: Widths) -> Tenths {
+  require length >= 0
+  claim result.units == in_tenths(length.units)
+
+  Tenths.from_decimal(length, :half_up) else panic("dropping decimals can't overflow")
+}
 
 // The nearest number of tenths to a length that's given in its units.
-pub spec fn in_tenths(units: Int) -> Int { (units + 50).floor_div(100) }
+pub spec fn in_tenths(units: Int) -> Int { (units + 50_000).floor_div(100_000) }
 
 // The range is far beyond any keyboard, and keeps distances from overflowing.
 pub type Coordinate = Widths where -1000 <= it <= 1000
 
 pub data Point { x: Coordinate, y: Coordinate }
 
-// The straight distance, rounded down to a thousandth of a key width.
+// The straight distance, to the nearest millionth of a key width.
 pub fn Point.distance(self, other: Point) -> Widths {
   claim is_nearest_root(
-    millionths(result),
-    square(millionths(@x) - millionths(other.x)) + square(millionths(@y) - millionths(other.y)),
+    result.units,
+    square(@x.units - other.x.units) + square(@y.units - other.y.units),
   )
 
   across = @x.units - other.x.units
   down = @y.units - other.y.units
-  Widths.units((across * across + down * down).isqrt())
+  squared = across * across + down * down
+  below = squared.isqrt()
+  Widths.units(below + Int(squared > below * (below + 1)))
 }
-
-spec fn millionths(length: Widths) -> Int { 1000 * length.units }
 
 spec fn square(number: Int) -> Int { number * number }
 
@@ -48,13 +63,12 @@ spec fn is_nearest_root(root: Int, number: Int) -> Bool {
   root >= 0 and square(max(2 * root - 1, 0)) <= 4 * number < square(2 * root + 1)
 }
 
+// Keys are at whole thousandths, so halving the way between two of them loses nothing.
 pub fn Point.midpoint(self, other: Point) -> Point {
+  require (@x + other.x).units % 2 == 0 and (@y + other.y).units % 2 == 0
   claim result.x - @x == other.x - result.x and result.y - @y == other.y - result.y
 
-  Point {
-    x: Widths.units((@x.units + other.x.units).floor_div(2)),
-    y: Widths.units((@y.units + other.y.units).floor_div(2)),
-  }
+  Point { x: Widths.units((@x + other.x).units / 2), y: Widths.units((@y + other.y).units / 2) }
 }
 
 pub data Key { center: Point, finger: Finger }
@@ -106,9 +120,7 @@ fn Board.add_key(edit self, line: Line) {
 }
 
 fn coordinate(line: Line, word: Str) -> Coordinate {
-  if Widths.read(word) is some(number) and Coordinate.of(number) is some(within_range) {
-    return within_range
-  }
+  if Thousandths.read(word) is some(number) and -1000 <= number <= 1000 { return widths(number) }
 
   fail line.mistake("{word} isn't a number from -1000 to 1000 with at most 3 decimals")
 }

@@ -31,7 +31,7 @@ test "a finger, a name or a position that makes no sense is refused" {
 }
 
 expect Point { x: -1, y: 1 }.distance(Point { x: 2, y: 5 }) == 5
-expect Point { x: -1000, y: -1000 }.distance(Point { x: 1000, y: 1000 }) == 2828.427
+expect Point { x: -1000, y: -1000 }.distance(Point { x: 1000, y: 1000 }) == 2828.427125
 
 test "distance is the same both ways, and is zero only on the spot" (a: Point, b: Point) {
   expect a.distance(b) == b.distance(a)

@@ -160,11 +160,11 @@ fn Comparison.score(self, at: Size) -> Score {
   }
 }
 
-// Layouts with equal effort are listed by name.
+// Layouts that show the same effort are listed by name.
 fn in_order(scores: [Score], costs: Costs) -> List<Score> {
   claim is_permutation(result, scores) and are_in_order(result, costs)
 
-  scores.sorted_by(score => (score.work.effort(costs).units, score.name[..]))
+  scores.sorted_by(score => (board.as_shown(score.work.effort(costs)).units, score.name[..]))
 }
 
 // A layout is never listed behind one that shows more effort, or the same and a later name.

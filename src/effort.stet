@@ -114,7 +114,7 @@ pub fn Tally.add(edit self, other: Tally, times: Int) {
   @holds += other.holds * times
 }
 
-// The effort in thousandths of a key width, for claims.
+// The effort in millionths of a key width, for claims.
 pub spec fn Tally.weighed(self, costs: Costs) -> Int {
   @travel.units
     + costs.repeat.units * @repeats

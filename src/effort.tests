@@ -22,7 +22,7 @@ test "a finger travels from home, straight to its next key, and home again when 
   expect move(none, 'f').travel == 0
   expect move(none, 'r').travel == 1 and move('r', none).travel == 1
   expect move('r', 'r').travel == 0
-  expect move('r', 'g').travel == 1.414
+  expect move('r', 'g').travel == 1.414214
   expect move('r', 'j').travel == 1
   expect move(none, 'z').travel == 0.5
 }
@@ -81,6 +81,6 @@ test "tallies add up, and effort weighs each part by its cost" {
   sum.add(move('d', '4'), 1)
   expect sum
     is Tally { repeats: 2, stretches: 3, layer_switches: 1, shifts: 2, combos: 2, holds: 3, .. }
-  expect sum.travel == 3.828 and sum.presses.total == 8
-  expect sum.effort(Costs { repeat: 1000, stretch: 100, press: 10, hold: 1 }) == 2386.828
+  expect sum.travel == 3.828428 and sum.presses.total == 8
+  expect sum.effort(Costs { repeat: 1000, stretch: 100, press: 10, hold: 1 }) == 2386.828428
 }

@@ -191,3 +191,9 @@ test "one finger can press two keys up to 1.5 key widths apart" {
   expect parse("layer base\na b c\ncombo A B x", keyboard) succeeds
   expect parse("layer base\na b c\ncombo A C x", keyboard) fails Mistake { line_number: 3, .. }
 }
+
+test "a finger's reach is measured to a millionth too" {
+  keyboard = board.parse("A 0 0 left-ring home\nB 0.001 1.5 left-ring\nC 0.002 -1.5 left-ring")
+  expect parse("layer base\na b c\ncombo A B x", keyboard) succeeds
+  expect parse("layer base\na b c\ncombo A C x", keyboard) fails Mistake { line_number: 3, .. }
+}

@@ -6,13 +6,14 @@ import system
 import ./board
 import ./comparison { Comparison, Layout }
 import ./corpus
-import ./effort { Cost, Costs }
+import ./effort { Costs }
 import ./keymap
 import ./report
 import ./syntax { Mistake }
 
 type Keymaps = List<cli.File> where it.size > 0
 type RowCount = Int where it >= 1
+type Cost = board.Thousandths where 0 <= it <= 1000
 
 // Types your own text on several keyboard layouts, and ranks them by effort.
 data Options {
@@ -66,10 +67,10 @@ fn run(options: Options) -> u8 {
   })
 
   costs = Costs {
-    repeat: options.repeat_cost,
-    stretch: options.stretch_cost,
-    press: options.press_cost,
-    hold: options.hold_cost,
+    repeat: board.widths(options.repeat_cost),
+    stretch: board.widths(options.stretch_cost),
+    press: board.widths(options.press_cost),
+    hold: board.widths(options.hold_cost),
   }
 
   var compared = Comparison(keyboard, layouts, costs)

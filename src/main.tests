@@ -103,6 +103,7 @@ test "the costs can be changed" with scenarios {
     shown = run_command("{both} {costs}").stdout
     expect shown.contains("far     547.4 #1  7.4 #2") and shown.contains("near    601.0 #2  0.0 #1")
     expect run_command("{both} --press-cost=-1").exit_code == 2
+    expect run_command("{both} --press-cost 0.0001").exit_code == 2
   })
 }
 

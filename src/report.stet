@@ -86,10 +86,11 @@ spec fn place_as_shown(length: Int, lengths: [Int]) -> Int {
 fn placed_lengths(lengths: [Widths]) -> List<Text> {
   claim result.size == lengths.size
   claim every at, length in lengths {
-    result[at] == "{rounded(length)} #{place_of(length.units, lengths.map(each => each.units))}"
+    place = place_as_shown(length.units, lengths.map(each => each.units))
+    result[at] == "{rounded(length)} #{place}"
   }
 
-  places = comparison.places(lengths.map(length => length.units))
+  places = comparison.places(lengths.map(length => board.as_shown(length).units))
   List.filled_by(lengths.size, at => "{rounded(lengths[at])} #{places[at]}")
 }
 
@@ -216,12 +217,7 @@ fn code(character: Char) -> Text { "U+{Int(character).hex(4).upper_ascii()}" }
 
 fn exact(length: Widths) -> Text { length.text().without_trailing_zeros() }
 
-type Tenths = Decimal(1)
-
-fn rounded(length: Widths) -> Text {
-  tenths = Tenths.from_decimal(length, :half_up) else panic("dropping decimals can't overflow")
-  tenths.text().with_commas()
-}
+fn rounded(length: Widths) -> Text { board.as_shown(length).text().with_commas() }
 
 fn labeled(label: Str, take cells: List<Text>) -> List<Text> {
   cells.insert(0, label)

@@ -37,18 +37,15 @@ test "each layout's amounts and places are printed, however large or close they 
   base = 10.pow(exponent) - 1
   count_base = min(base, most_counted)
   works = layouts.map(nudges => Tally {
-    travel: Widths.units(base + nudges.travel),
+    travel: Widths.units(1000 * (base + nudges.travel)),
     repeats: count_base + nudges.repeats % 3,
     stretches: count_base + nudges.stretches % 3,
     holds: count_base + nudges.holds % 3,
   })
 
-  travels = works.map(work => 1000 * work.travel.units)
+  travels = works.map(work => work.travel.units)
   efforts = works.map(work => {
-    1000 * work.travel.units
-      + 3_000_000 * work.repeats
-      + 2_000_000 * work.stretches
-      + 250_000 * work.holds
+    work.travel.units + 3_000_000 * work.repeats + 2_000_000 * work.stretches + 250_000 * work.holds
   })
 
   rows = rows_under("Ranking", report_on(works))

@@ -200,8 +200,8 @@ test "the longest reaches can be typed at the highest costs" {
   var hands = Typist(Setup(keyboard, keymap.parse(keymap_text, keyboard), costs))
   hands.type_passage(['x'])
 
-  // That's 20 trips of 2,822.070, 10 presses and 9 holds.
-  expect hands.total_work().effort(costs) == 75_441.4
+  // That's 20 trips of 2,822.070339, 10 presses and 9 holds.
+  expect hands.total_work().effort(costs) == 75_441.40678
 }
 
 // Each layer has the one-shot key to the next, in the opposite corner of the board.
@@ -267,7 +267,7 @@ test "on any keymap, a long line takes little memory, however many ways there ar
 
 fn amounts_in(tally: Tally) -> model.Amounts {
   measures = model.Measure.all.map(measure => match measure {
-    :travel => 1000 * tally.travel.units
+    :travel => tally.travel.units
     :repeats => tally.repeats
     :stretches => tally.stretches
     :layer_switches => tally.layer_switches
@@ -282,10 +282,10 @@ fn amounts_in(tally: Tally) -> model.Amounts {
 
 fn costs_of(prices: model.Prices) -> Costs {
   Costs {
-    repeat: Widths.units(prices.repeat),
-    stretch: Widths.units(prices.stretch),
-    press: Widths.units(prices.press),
-    hold: Widths.units(prices.hold),
+    repeat: Widths.units(1000 * prices.repeat),
+    stretch: Widths.units(1000 * prices.stretch),
+    press: Widths.units(1000 * prices.press),
+    hold: Widths.units(1000 * prices.hold),
   }
 }
 
@@ -321,7 +321,7 @@ fn compare_on(
   }
 
   total = hands.total_work()
-  expect 1000 * total.effort(costs).units == expected.effort
+  expect total.effort(costs).units == expected.effort
   expect expected.allows(amounts_in(total))
   expect total.presses.by_finger.sum()
     == typed + total.combos + total.shifts + total.layer_switches + total.dead_keys

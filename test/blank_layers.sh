@@ -32,7 +32,7 @@ Text
 
 Ranking (#1 is the least)
   layout      effort      travel  same-finger repeats  stretches
-  eight   4,493.5 #1  2,135.5 #1                82 #1      42 #1
+  eight   4,493.9 #1  2,135.9 #1                82 #1      42 #1
   effort = travel in key widths + 3 a repeat + 2 a stretch + 1 a press + 0.25 a hold
 
 Layers and combos

@@ -23,11 +23,11 @@ printf 'layer base\n a space -- b x -- enter\n combo D G (' > twin
 
 mkdir text
 
-# On far, each line is 5.414 of travel, 1 repeat, 2 stretches and 8 presses. On near it's 7 presses,
-# 1 layer switch and 2 holds.
+# On far, each line is 5.414214 of travel, 1 repeat, 2 stretches and 8 presses. On near it's
+# 7 presses, 1 layer switch and 2 holds.
 yes 'ab ((' | head -n 250000 > text/lines
 
-# On far, this is 599,999 repeats of 1.414 each, and 2 to leave home and go back.
+# On far, this is 599,999 repeats of 1.414214 each, and 2 to leave home and go back.
 yes ab | head -n 300000 | tr -d '\n' > text/long
 
 # This is 2 of travel on every layout, and a repeat on far.
@@ -45,8 +45,8 @@ Text
 Ranking (#1 is the least)
   layout          effort          travel  same-finger repeats   stretches
   near    2,475,004.0 #1          2.0 #1                 0 #1        0 #1
-  twin    8,351,901.6 #2  2,201,902.6 #2           849,999 #2  500,000 #2
-  far     8,351,904.6 #3  2,201,902.6 #2           850,000 #3  500,000 #2
+  twin    8,352,083.5 #2  2,202,084.5 #2           849,999 #2  500,000 #2
+  far     8,352,086.5 #3  2,202,084.5 #2           850,000 #3  500,000 #2
   effort = travel in key widths + 3 a repeat + 2 a stretch + 1 a press + 0.25 a hold
 
 Layers and combos
@@ -75,16 +75,16 @@ Worst sequences on near
 
 Worst sequences on twin
   travel              |  same-finger repeats  |  stretches
-  777,700.0  a b      |  550,000  a b         |  250,000  b space
-  424,198.6  b a      |  299,999  b a         |  250,000  space (
+  777,817.7  a b      |  550,000  a b         |  250,000  b space
+  424,262.8  b a      |  299,999  b a         |  250,000  space (
   250,000.0  ( enter  |                       |
   250,000.0  b space  |                       |
   250,000.0  space (  |                       |
 
 Worst sequences on far
   travel              |  same-finger repeats  |  stretches
-  777,700.0  a b      |  550,000  a b         |  250,000  b space
-  424,198.6  b a      |  299,999  b a         |  250,000  space (
+  777,817.7  a b      |  550,000  a b         |  250,000  b space
+  424,262.8  b a      |  299,999  b a         |  250,000  space (
   250,000.0  ( enter  |        1  a x         |
   250,000.0  b space  |                       |
   250,000.0  space (  |                       |
