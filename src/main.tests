@@ -1191,3 +1191,31 @@ test "a finger between two keys is exactly midway, on either side of home" with 
       == ["map 4,001.0 #1 1,001.0 #1 0 #1 0 #1, 0 0 0 1,000"]
   })
 }
+
+// Layer one types a, and layer two types b. Each is given the words for D and F, and any combo.
+fn two_layers(one: Str, two: Str, combo: Str = "") -> Text {
+  "layer base\n [one] [two] -- -- j k\n"
+    + "layer one\n __ __ {one} a __\n {combo}\n layer two\n __ __ {two} b __\n {combo}"
+}
+
+test "a combo that's on two layers stays down from either to the other" with scenarios {
+  two = two_layers("__ __", "__ __", "combo D F [shift]")
+  line = each("BA", "AB")
+  with_tool(() => {
+    expect standings(line, [("two", two)], home_row_board)
+      == ["two 7.0 #1 0.0 #1 0 #1 0 #1, 2 1 4 1"]
+  })
+}
+
+test "a shift key that's on two layers stays down from either to the other" with scenarios {
+  same = two_layers("__ [shift]", "__ [shift]")
+  apart = two_layers("[shift] __", "__ [shift]")
+  with_tool(() => {
+    expect standings("ABBB", [("same", same), ("apart", apart)], home_row_board)
+      == ["same 9.0 #1 0.0 #1 0 #1 0 #1, 2 1 8 0", "apart 9.8 #2 0.0 #1 0 #1 0 #1, 2 1 11 0"]
+    expect standings(each("ABBBBBB", "BAAAAAA"), [("same", same)], home_row_board)
+      == ["same 13.5 #1 0.0 #1 0 #1 0 #1, 2 1 14 0"]
+    expect standings("AB", [("same", same)], home_row_board)
+      == ["same 6.0 #1 0.0 #1 0 #1 0 #1, 2 1 4 0"]
+  })
+}
