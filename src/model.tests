@@ -229,6 +229,33 @@ pub fn Layout.keep_shift_on_first_layer(edit self) {
   }
 }
 
+// Makes these keys hold a layer or shift, on each layer from `first` on. Two keys make a combo.
+pub fn Layout.share_hold(edit self, keys: [Int], hold: Int, first: Int) {
+  @chords.retain(chord => chord.layer < first or chord.keys.sorted() != keys.sorted())
+  for layer in first..@layers.size {
+    if keys is [key] {
+      @layers[layer][key] = Cell { tap: none, hold }
+    } else {
+      @chords.push(Chord { layer, keys, output: none, hold })
+    }
+  }
+}
+
+// One key, or two that can make a combo.
+pub fn Layout.key_or_pair(self, edit rng: random.Rng) -> List<Int> {
+  (one, other) = (rng.below(@keys.size), rng.below(@keys.size))
+  is_pair = rng.below(2) == 0 and one != other and can_press_both(@keys[one], @keys[other])
+  if is_pair { [one, other] } else { [one] }
+}
+
+// Leaves the first layer with nothing but a key for each of the others.
+pub fn Layout.empty_first_layer(edit self) {
+  @chords.retain(chord => chord.layer > 0)
+  @layers[0] = List.filled_by(@keys.size, key => {
+    Cell { tap: none, hold: if 0 < key < @layers.size { key } else { none } }
+  })
+}
+
 // Makes each key that gives nothing into a one-shot key for the layer.
 pub fn Layout.offer_on_spare_keys(edit self, layer: Int) {
   for edit cells in @layers {
@@ -323,6 +350,13 @@ fn Layout.pressing_on(self, held: Held) -> Set<Held> {
     }
   }
 
+  found
+}
+
+// All that can be left down after any of the keys come up.
+fn after_letting_go(held: Held) -> List<Held> {
+  var found: List<Held> = [[]]
+  for hold in held { found += found.map(others => others + [hold]) }
   found
 }
 
@@ -502,9 +536,9 @@ data Action { kept: Held, held: Held, hands: Hands, sign: Sign, needs: List<Int>
 fn Layout.actions(self, waiting: [Int]) -> List<Action> {
   holdable = @pressing_on([]).keys()
   var found = List<Action>()
-  for kept in holdable {
+  for kept in Set.of(holdable.flat_map(held => after_letting_go(held))) {
     for held in @pressing_on(kept) {
-      if held.any(hold => waiting.has(hold.1)) { continue }
+      if not holdable.has(held) or held.any(hold => waiting.has(hold.1)) { continue }
       on = turned_on(held, waiting)
       parts = holdable.filter(some_keys => some_keys.all(hold => held.has(hold)))
       without_a_new_key = parts

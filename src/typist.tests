@@ -390,6 +390,20 @@ test "with a repeating layer, the effort is the least that a slow typist can fin
   compare_on(layout, slow_board, model.random_prices(edit rng), edit rng)
 }
 
+test "with a hold that layers share, the effort is the least that a slow typist can find" (
+  seed: u64,
+) {
+  var rng = random.new(seed)
+  slow_board = model.random_keyboard(edit rng)
+  var layout = model.random_layout(slow_board, edit rng)
+  _ = layout.add_layer("abc".char_list(), edit rng)
+  if rng.below(2) == 0 { layout.add_one_shot_and_dead_keys(edit rng) }
+  layout.empty_first_layer()
+  keys = layout.key_or_pair(edit rng)
+  layout.share_hold(keys, each(0, 3), first: 1)
+  compare_on(layout, slow_board, model.random_prices(edit rng), edit rng)
+}
+
 fn ranked_amounts(take hands: Typist, line: [Char]) -> (Widths, Widths, Int, Int) {
   hands.type_passage(line)
   total = hands.total_work()
@@ -464,4 +478,21 @@ test "adding a layer that only repeats the first one changes no ranked amount" (
   repeating = typist_for(slow_board, layout, costs)
   expect repeating.alphabet() == plain.alphabet()
   expect ranked_amounts(repeating, line) == ranked_amounts(plain, line)
+}
+
+// The first layer types nothing, so shift is never of use without one of the others.
+test "a shift that's on every later layer is as good as one that's on the first too" (seed: u64) {
+  var rng = random.new(seed)
+  slow_board = model.random_keyboard(edit rng)
+  costs = costs_of(model.random_prices(edit rng))
+  var layout = model.random_layout(slow_board, edit rng)
+  layout.empty_first_layer()
+  keys = layout.key_or_pair(edit rng)
+  if keys is [1 | 2] { return }  // Shift would take the place of a layer's key.
+  layout.share_hold(keys, 0, first: 1)
+  nested = typist_for(slow_board, layout, costs)
+  var line = List<Char>()
+  for _ in 0..40 { line.push(rng.choice(nested.alphabet().keys()) else return) }
+  layout.share_hold(keys, 0, first: 0)
+  expect ranked_amounts(nested, line) == ranked_amounts(typist_for(slow_board, layout, costs), line)
 }
