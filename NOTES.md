@@ -6,8 +6,8 @@ None.
 ## Rules that must always hold
 1. A finger that is holding a layer key, or shift, presses nothing else in any stroke. Here and
    below, a held combo is one layer key or shift, whether one finger holds it or two.
-2. Each line is typed in the cheapest way that the layout and rules 8 and 11 allow. Cheapest means
-   least effort.
+2. Each line is typed in the cheapest way that the layout and rules 8 and 11 to 13 allow. Cheapest
+   means least effort.
 3. Every character that a layout can't type is counted, and listed once.
 4. Rankings use only text that every layout can type, and all of that text. Each layout types each
    character of it exactly once, and it and the left-out characters are together all of the text.
@@ -27,6 +27,9 @@ None.
 11. No one-shot key is tapped for something that's held or waiting, and nothing waiting is also held.
 12. A combo goes down to be held only while its own layer is the last one that's on, not counting
     waiting layers. Its two keys go down together, and come up together.
+13. What each stroke holds could be pressed starting from nothing. Between strokes, keys come up
+    first. Then the new ones go down one after another, each offered by what's down by then. Any key
+    or combo that both strokes hold, for the same layer or for shift, may stay down.
 
 ## Other rules that a user would notice
 - A line ending, LF or CR LF, is one press of enter. A CR by itself is a character like any other.
@@ -45,10 +48,9 @@ None.
 - A layout is named after its file, without `.keymap`, or by its path if that's blank or ambiguous.
 - Shift with tab or enter types nothing. Any other character with no shifted form is unchanged.
 - Two keys for the same layer, or two shift keys, are never held at once.
-- A key that was reached through a layer is let go when that layer's key is, unlike in QMK. So a
-  nested layer's characters can't be typed by the finger that holds the outer one.
-- A held combo is let go with the layer that it was reached through, too. But the same two keys with
-  the same brackets on several layers are one combo, in either order, which can stay down across them.
+- A nested layer can't be used alone, unlike in QMK. So its characters can't be typed by the finger
+  that holds the outer one.
+- The same two keys with the same brackets on several layers are one combo, in either order.
 - Held keys and combos go down one after another, in any order that works. So a layer may be let go
   and pressed again, as another layer switch, to let an earlier layer's combo go down.
 - A combo can't be `__` or `--`.

@@ -127,6 +127,12 @@ One limit: **a layer that only repeats the first one can still count,** where it
 a layer that's waiting, or under one that leads to another key in use. If shift is only on `symbols`,
 which covers `a`, then a later layer that repeats `a` is needed for `A`.
 
+A key or combo that two strokes in a row both hold, for the same layer or for shift, may stay down
+between them, even if the layer that it was reached through is let go. Between strokes, keys come up
+first. Then the new ones go down one after another, each offered by what's down by then, and needed.
+What each stroke holds must still be something that could be pressed starting from nothing, so a
+nested layer can't be used alone.
+
 If several ways to type a line take the least effort, the one with the least travel is used, then
 the one with the fewest repeats, and then the fewest stretches.
 
@@ -200,7 +206,6 @@ Only tested:
   stretches. Moves and ways are compared with a slow, separate typist on random keymaps, and on random
   boards with up to ten fingers, with and without one-shot keys, dead keys and held combos. Where
   several ways tie on all four ranked amounts, each other count only has to lie within their range.
-  REVIEWS.md has a case where a combo should stay down, but is pressed again.
 - That adding a layer which the text has no use for changes no ranked amount, on random keymaps. That
   includes a layer that repeats the first layer's keys and combos, where no other layer can wait or
   leads to shift.

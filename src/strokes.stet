@@ -55,6 +55,8 @@ fn Grip.plus(self, added: Hold) -> Grip? {
   Grip { holds }
 }
 
+fn Grip.minus(self, lifted: Hold) -> Grip { Grip { holds: @holds.filter(hold => hold != lifted) } }
+
 // A tap of one key, or of the two of a combo, while the grip is held.
 pub type Stroke {
   pub readonly grip: Grip,
@@ -63,7 +65,8 @@ pub type Stroke {
   pub readonly gives: Output?,         // none for the hands at rest
   // The parts of the grip from which the rest of it can be pressed. Not every part will do, since a
   // layer can cover the shift key or another layer's key, and a key that the stroke doesn't need
-  // has to be down already.
+  // has to be down already. But a part that can't be held by itself may do, as no stroke is made
+  // with it.
   head_starts: Frozen<Set<Grip>>,
 }
   // A finger that's holding a key never taps one.
@@ -186,10 +189,10 @@ pub fn repertoire(keyboard: Board, layout: Keymap, waiting: [Effect] = []) -> Re
   }
 
   var found: Repertoire = Map()
-  for grip, starts in reachable_grips(keyboard, layout) {
+  for grip in holdable_grips(keyboard, layout) {
     if grip.holds.any(hold => waiting.has(hold.effect)) { continue }
     effects = grip.effects() + waiting
-    head_starts = Frozen.of(starts)
+    head_starts = Frozen.of(head_starts_of(grip, keyboard, layout))
     for taps in keys_and_combos(keyboard, layout, effects) {
       output = output_of(keyboard, layout, grip, taps, waiting) else continue
       if output is :one_shot(effect) and not is_worth_adding(effect, effects, layout) { continue }
@@ -198,7 +201,13 @@ pub fn repertoire(keyboard: Board, layout: Keymap, waiting: [Effect] = []) -> Re
     }
   }
 
-  for _, edit ways in found { ways = without_needless_presses(ways) }
+  for _, edit ways in found {
+    invariant every output, done in found {
+      _rest.has(output) or every stroke in done { stroke.starts_as_needed(done) }
+    }
+
+    ways = without_needless_presses(ways)
+  }
 
   found
 }
@@ -316,26 +325,36 @@ pub fn Stroke.relies_on(
   })
 }
 
+// Every grip that can be reached from nothing, by pressing one key or combo after another. Smaller
+// ones come first.
 pub fn holdable_grips(keyboard: Board, layout: Keymap) -> List<Grip> {
-  reachable_grips(keyboard, layout).keys()
+  all_steps_from(Grip {}, grip => larger_grips(grip, keyboard, layout)).keys()
 }
 
-// Every grip that can be reached by pressing one key or combo after another, with its head starts.
-fn reachable_grips(keyboard: Board, layout: Keymap) -> Map<Grip, Set<Grip>> {
-  var reached = Map.of_pairs([(Grip {}, Set.of([Grip {}]))])
+fn head_starts_of(whole: Grip, keyboard: Board, layout: Keymap) -> Set<Grip> {
+  all_steps_from(whole, grip => smaller_grips(grip, keyboard, layout))
+}
 
-  // Smaller grips go first, so a grip has all its head starts before it passes them on.
-  var waiting = Deque<Grip>()
-  waiting.push_back(Grip {})
+// The grips that any number of steps lead to, the nearest first.
+fn all_steps_from(first: Grip, step: fn(Grip) -> List<Grip>) -> Set<Grip> {
+  var reached = Set.of([first]), waiting = Deque<Grip>()
+  waiting.push_back(first)
   while waiting.pop_front() is some(grip) {
-    inherited = copy reached[grip]
-    for larger in larger_grips(grip, keyboard, layout) {
-      if not reached.has(larger) { waiting.push_back(larger) }
-      reached.get_or_insert(larger, Set.of([larger])).add_all(inherited)
+    for next in step(grip) {
+      if not reached.has(next) { waiting.push_back(next) }
+      reached.add(next)
     }
   }
 
   reached
+}
+
+// The grips from which one more press leads to this one.
+fn smaller_grips(grip: Grip, keyboard: Board, layout: Keymap) -> List<Grip> {
+  grip.holds.filter_map(hold => {
+    smaller = grip.minus(hold)
+    if holds_offered(keyboard, layout, smaller.effects()).has(hold) { smaller } else { none }
+  })
 }
 
 // The grips that one more press leads to.

@@ -126,7 +126,7 @@ test "a combo goes down only while its layer is the last one on, but can stay un
   expect all['!'][0].kept_from(all['A'][0]) == all['A'][0].grip.holds
 }
 
-test "a combo that was reached through a layer is let go with it" {
+test "a combo that's reached through a layer can't be used without it" {
   text = "layer base\n -- -- -- -- a -- [num]\n layer num\n __ __ __ __ 1 __ __\n combo D F [shift]"
   expect ways(text, '!') == "[D+F][T]J" and ways(text, 'A') == ""
 }
