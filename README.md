@@ -157,8 +157,18 @@ the example QWERTY was timed with more layers on its home row, each of which typ
 Held combos take about as long as held keys. QWERTY with combos in place of its layer and shift keys
 takes 0.4 s on 4.7 MB of code, and with six held combos beside those keys, 1.1 s.
 
-One file is in memory at a time, and a very long line can add some 30 bytes a character for each
-layout.
+## Other limits
+- Only the counts show when little text is ranked. One keymap that lacks most characters takes them
+  out of every layout's ranking, with no warning.
+- Installed and generated files count as text, such as those in `node_modules`, or a saved report.
+- Keys for combining accents don't make accented letters. Keys for `ê` and U+0301 don't type `ế`.
+- Moves within a passage's first character aren't among the worst sequences, though they're in the
+  totals. One is the move from the dead key to the letter, in a line that starts with `à`.
+- Transparent layers are slower with a key on each hand: four of them take about eight times as long
+  as in the table above. They're also slower when they name their own key. Six that type nothing, but
+  have `[nav]` where `__` would do, take about as long as six that each type a symbol.
+- A file takes over ten times its size in memory. One file is in memory at a time, and a very long
+  line can add some 30 bytes a character for each layout.
 
 ## What's proved, and what's tested
 The program first lists each layout's ways to type each character, and then chooses among them.

@@ -1,4 +1,6 @@
 # Reviews
+The four bugs below are fixed, and the owner has settled the questions. README.md has today's rules
+and limits, which replace some of the answers given here.
 
 ## 2027-01-08, at 25fb7a5
 I found two bugs, both with held combos. Each moves effort only a little, but can change a ranking.
