@@ -188,11 +188,11 @@ pub fn repertoire(keyboard: Board, layout: Keymap, waiting: [Effect] = []) -> Re
     }
   }
 
-  var found: Repertoire = Map()
+  var found: Repertoire = Map(), known = Map<Grip, Frozen<Set<Grip>>>()
   for grip in holdable_grips(keyboard, layout) {
     if grip.holds.any(hold => waiting.has(hold.effect)) { continue }
     effects = grip.effects() + waiting
-    head_starts = Frozen.of(head_starts_of(grip, keyboard, layout))
+    head_starts = head_starts_of(grip, keyboard, layout, edit known)
     for taps in keys_and_combos(keyboard, layout, effects) {
       output = output_of(keyboard, layout, grip, taps, waiting) else continue
       if output is :one_shot(effect) and not is_worth_adding(effect, effects, layout) { continue }
@@ -226,18 +226,59 @@ fn without_needless_presses(ways: [Stroke]) -> List<Stroke> {
 
   claim every stroke in result { stroke.starts_as_needed(result) }
 
+  plainest = plainest_of(ways)
   ways.map(stroke => {
-    // Two layers can write the same combo's keys in different orders.
-    backward = stroke.taps.reversed()
-    needless = stroke.grip.holds.filter(hold => ways.any(other => {
-      other.grip.is_within(stroke.grip)
-        and not other.grip.holds.has(hold)
-        and (other.taps == stroke.taps or other.taps == backward)
-    }))
+    needless = stroke.grip.holds.filter(hold => stroke.can_do_without(hold, plainest))
+    prove every hold in stroke.grip.holds {
+      needless.has(hold) == not stroke.needs(hold, ways)
+    } by {
+      plainest_settle_need(stroke, hold, plainest, ways)
+    }
 
-    prove every hold in stroke.grip.holds { needless.has(hold) == not stroke.needs(hold, ways) }
     stroke.starting_with(needless)
   })
+}
+
+// Leaves out each way that only adds held keys to an earlier one. Few are left, even where many
+// layers can be held at once.
+fn plainest_of(ways: [Stroke]) -> List<Stroke> {
+  claim stand_for(result, ways)
+
+  var found = List<Stroke>()
+  for way in ways {
+    if not found.any(kept => kept.is_part_of(way)) { found.push(way) }
+  }
+
+  found
+}
+
+spec fn stand_for(plainest: [Stroke], ways: [Stroke]) -> Bool {
+  (every kept in plainest {
+    any way in ways { identical(kept, way) }
+  })
+    and every way in ways {
+      any kept in plainest { kept.is_part_of(way) }
+    }
+}
+
+fn Stroke.can_do_without(self, hold: Hold, ways: [Stroke]) -> Bool {
+  claim result == not @needs(hold, ways)
+
+  ways.any(other => other.is_part_of(self) and not other.grip.holds.has(hold))
+}
+
+// If some way does without the key, then so does the plainest way that's a part of it.
+proof fn plainest_settle_need(stroke: Stroke, hold: Hold, plainest: [Stroke], ways: [Stroke]) {
+  require stand_for(plainest, ways)
+  claim stroke.needs(hold, plainest) == stroke.needs(hold, ways)
+
+  prove stroke.taps.reversed().reversed() == stroke.taps
+}
+
+// It has the same taps, and no other held keys. Two layers can write a combo's keys in different
+// orders.
+fn Stroke.is_part_of(self, other: Stroke) -> Bool {
+  @grip.is_within(other.grip) and (@taps == other.taps or @taps == other.taps.reversed())
 }
 
 // They differ at most in their head starts.
@@ -311,50 +352,59 @@ fn output_of(
 }
 
 // Whether the stroke couldn't give what it does if just this one thing weren't waiting, with all,
-// some or none of its held keys. Only the `holdable` sets of those count.
+// some or none of its held keys. `known` keeps the plainest strokes for each set of waiting things.
 pub fn Stroke.relies_on(
   self,
   effect: Effect,
-  holdable: [Grip],
   keyboard: Board,
   layout: Keymap,
+  edit known: Map<List<Effect>, Repertoire>,
 ) -> Bool {
   others = @waiting.filter(each => each != effect)
-  not holdable.any(grip => {
-    grip.is_within(@grip) and output_of(keyboard, layout, grip, @taps, others) == @gives
-  })
+  if not known.has(others) {
+    var plainest = repertoire(keyboard, layout, others)
+    for _, edit ways in plainest { ways = plainest_of(ways) }
+    known[others] = plainest
+  }
+
+  not (@gives is some(output)
+    and known[others].get(output) is some(ways)
+    and ways.any(other => other.is_part_of(self)))
 }
 
 // Every grip that can be reached from nothing, by pressing one key or combo after another. Smaller
 // ones come first.
-pub fn holdable_grips(keyboard: Board, layout: Keymap) -> List<Grip> {
-  all_steps_from(Grip {}, grip => larger_grips(grip, keyboard, layout)).keys()
-}
-
-fn head_starts_of(whole: Grip, keyboard: Board, layout: Keymap) -> Set<Grip> {
-  all_steps_from(whole, grip => smaller_grips(grip, keyboard, layout))
-}
-
-// The grips that any number of steps lead to, the nearest first.
-fn all_steps_from(first: Grip, step: fn(Grip) -> List<Grip>) -> Set<Grip> {
-  var reached = Set.of([first]), waiting = Deque<Grip>()
-  waiting.push_back(first)
+fn holdable_grips(keyboard: Board, layout: Keymap) -> List<Grip> {
+  var reached = Set.of([Grip {}]), waiting = Deque<Grip>()
+  waiting.push_back(Grip {})
   while waiting.pop_front() is some(grip) {
-    for next in step(grip) {
-      if not reached.has(next) { waiting.push_back(next) }
-      reached.add(next)
+    for larger in larger_grips(grip, keyboard, layout) {
+      if not reached.has(larger) { waiting.push_back(larger) }
+      reached.add(larger)
     }
   }
 
-  reached
+  reached.keys()
 }
 
-// The grips from which one more press leads to this one.
-fn smaller_grips(grip: Grip, keyboard: Board, layout: Keymap) -> List<Grip> {
-  grip.holds.filter_map(hold => {
+// A grip is its own head start, and has those of each grip from which one more press leads to it.
+fn head_starts_of(
+  grip: Grip,
+  keyboard: Board,
+  layout: Keymap,
+  edit known: Map<Grip, Frozen<Set<Grip>>>,
+) -> Frozen<Set<Grip>> {
+  if known.get(grip) is some(found) { return found }
+  var starts = Set.of([grip])
+  for hold in grip.holds {
     smaller = grip.minus(hold)
-    if holds_offered(keyboard, layout, smaller.effects()).has(hold) { smaller } else { none }
-  })
+    if holds_offered(keyboard, layout, smaller.effects()).has(hold) {
+      starts.add_all(head_starts_of(smaller, keyboard, layout, edit known).value)
+    }
+  }
+
+  known[grip] = Frozen.of(starts)
+  known[grip]
 }
 
 // The grips that one more press leads to.

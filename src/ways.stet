@@ -222,8 +222,7 @@ const max_unused = 2
 fn ways_to_give(keyboard: Board, layout: Keymap, costs: Costs) -> Map<Output, List<Way>> {
   claim give_their_outputs(result, keyboard, layout)
 
-  holdable = strokes.holdable_grips(keyboard, layout)
-  var found = Map<Output, List<Way>>()
+  var found = Map<Output, List<Way>>(), known = Map<List<Effect>, strokes.Repertoire>()
   var unfinished = Map.of_pairs([(Pending {}, List<Way>())])
   while unfinished.size > 0 {
     invariant give_their_outputs(found, keyboard, layout) and lead_in(unfinished, keyboard, layout)
@@ -242,7 +241,7 @@ fn ways_to_give(keyboard: Board, layout: Keymap, costs: Costs) -> Map<Output, Li
 
           prove stroke.is_allowed(keyboard, layout)
           unused = pending.unused.filter(
-            effect => not stroke.relies_on(effect, holdable, keyboard, layout)
+            effect => not stroke.relies_on(effect, keyboard, layout, edit known)
           )
           if output is :one_shot(effect) {
             if unused.size >= max_unused { continue }
