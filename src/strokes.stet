@@ -271,8 +271,6 @@ fn Stroke.can_do_without(self, hold: Hold, ways: [Stroke]) -> Bool {
 proof fn plainest_settle_need(stroke: Stroke, hold: Hold, plainest: [Stroke], ways: [Stroke]) {
   require stand_for(plainest, ways)
   claim stroke.needs(hold, plainest) == stroke.needs(hold, ways)
-
-  prove stroke.taps.reversed().reversed() == stroke.taps
 }
 
 // It has the same taps, and no other held keys. Two layers can write a combo's keys in different
