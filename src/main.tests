@@ -1,8 +1,9 @@
 // These tests run the real main on a simulated machine.
 import random
 import server/scenarios { CommandResult, main_host, run_command, start_command, write_file }
+import ./command/runs { home_row_board, row_board }
 import ./model { Cheapest, Measure }
-import ./printed { rows_under }
+import ./printed { row_for, rows_under }
 import ./samples
 
 const near = """
@@ -120,29 +121,6 @@ test "the order of a keymap's lines doesn't change its places" with scenarios {
   })
 }
 
-// D and then G is a stretch, unless D is held down.
-const row_board = """
-  D 0 0 left-middle home
-  F 1 0 left-index home
-  G 2 0 left-index
-  J 5 0 right-index home
-  T 2 2 left-thumb home
-  U 4 2 right-thumb home
-  """
-
-test "a layer that does nothing doesn't win the ranking" with scenarios {
-  with_tool(() => {
-    write_file("row", row_board)
-    write_file("nav", "layer base\n d[nav] f g j -- space\n layer nav\n __ __ __ __ __ __")
-    write_file("plain", "layer base\n d f g j -- space")
-    write_file("other/a", "dgd")
-    shown = run_command("other row nav plain").stdout
-    expect rows_under("Ranking", shown)[1..3].map(row => row.join(" "))
-      == ["nav 9.0 #1 2.0 #1 0 #1 2 #1", "plain 9.0 #1 2.0 #1 0 #1 2 #1"]
-    expect row_for("nav", "Layers", shown) == ["nav", "0", "0", "0", "0"]
-  })
-}
-
 // The effort, travel, repeats and stretches, and then the layer switches, shifts, holds and combos.
 fn figures(keymap_text: Str, line: Str) -> Text {
   write_file("row", row_board)
@@ -151,36 +129,6 @@ fn figures(keymap_text: Str, line: Str) -> Text {
   shown = run_command("other row map").stdout
   amounts = row_for("map", "Ranking", shown)[1..].filter(word => not word.starts_with("#"))
   "{amounts.join(" ")}, {row_for("map", "Layers", shown)[1..].join(" ")}"
-}
-
-const numbers = "layer base\n d[num] f g j -- space\n layer num\n __ __ __ 1 __ __"
-
-test "a layer key can't go down early, but it can stay down" with scenarios {
-  with_tool(() => {
-    expect figures(numbers, "dg1") == "10.3 2.0 0 2, 1 0 1 0"
-    expect figures(numbers, "1gd") == "8.5 2.0 0 1, 1 0 2 0"
-    expect figures(numbers, "1 1") == "4.8 0.0 0 0, 1 0 3 0"
-  })
-}
-
-test "a layer or shift that leaves a character as it is doesn't go down for it" with scenarios {
-  with_tool(() => {
-    repeating = "layer base\n d[num] f g j -- space\n layer num\n __ f g 1 __ __"
-    expect figures(repeating, "dgd") == "9.0 2.0 0 2, 0 0 0 0"
-    expect figures("layer base\n d[shift] f space j -- --", "d d") == "9.0 2.0 0 2, 0 0 0 0"
-  })
-}
-
-test "a key that leads to a needed layer key or shift is needed too" with scenarios {
-  nested = """
-    layer base
-      d f g j [outer] space
-    layer outer
-      [shift] [inner] __ __ __ __
-    layer inner
-      __ __ __ = __ __
-    """
-  with_tool(() => { expect figures(nested, "j=J") == "7.0 0.0 0 0, 2 1 4 0" })
 }
 
 test "with no shared text there's no ranking, but missing characters are still listed"
@@ -257,10 +205,6 @@ fn typed_pieces(files: [List<Char>], shared: [Char]) -> List<Text> {
 
 fn number(word: Str) -> Int {
   word.replace(",", "").replace(".", "").to_int() else panic("not a number")
-}
-
-fn row_for(name: Str, title: Str, report: Str) -> List<Text> {
-  rows_under(title, report).first_where(row => row[0] == name) else panic("there's no such row")
 }
 
 fn expect_missing(report: Str, name: Str, missing: [Char]) {
@@ -698,58 +642,6 @@ test "a one-shot shift can change a dead key, or the letter after it" with scena
   expect_report("ëÉ' Ë", keymaps, expected)
 }
 
-test "a one-shot key isn't tapped just to break up a repeat" with scenarios {
-  keymaps: [(Str, Str)] = [
-    ("copy", "layer base\n d f g j \{extra} space\n layer extra\n __ __ g 1 __ __"),
-    ("plain", "layer base\n d f g j -- space"),
-  ]
-  expected = """
-    Text
-      files read  1
-      characters  2
-      ranked      2  every layout can type these
-      left out    0
-
-    Ranking (#1 is the least)
-      layout  effort  travel  same-finger repeats  stretches
-      copy    7.0 #1  2.0 #1                 1 #1       0 #1
-      plain   7.0 #1  2.0 #1                 1 #1       0 #1
-      effort = travel in key widths + 3 a repeat + 2 a stretch + 1 a press + 0.25 a hold
-
-    Layers and combos
-      layout  layer switches  shifts  holds  combos
-      copy                 0       0      0       0
-      plain                0       0      0       0
-
-    Presses by finger
-      finger            copy     plain
-      left-pinky    0   0.0%  0   0.0%
-      left-ring     0   0.0%  0   0.0%
-      left-middle   0   0.0%  0   0.0%
-      left-index    2 100.0%  2 100.0%
-      left-thumb    0   0.0%  0   0.0%
-      right-thumb   0   0.0%  0   0.0%
-      right-index   0   0.0%  0   0.0%
-      right-middle  0   0.0%  0   0.0%
-      right-ring    0   0.0%  0   0.0%
-      right-pinky   0   0.0%  0   0.0%
-      total         2 100.0%  2 100.0%
-
-    Worst sequences on copy
-      travel    |  same-finger repeats  |  stretches
-      1.0  f g  |  1  f g               |  none
-
-    Worst sequences on plain
-      travel    |  same-finger repeats  |  stretches
-      1.0  f g  |  1  f g               |  none
-
-    Characters that copy can't type: 0
-    Characters that plain can't type: 0
-
-    """
-  expect_report("fg", keymaps, expected)
-}
-
 const combo_board = """
   D 0 0 left-middle home
   F 1 0 left-index home
@@ -1110,52 +1002,6 @@ fn standings(text: Str, keymaps: [(Str, Str)], board_text: Str) -> List<Text> {
   shown = run_command("other row {keymaps.map(((name, _)) => name).join(" ")}").stdout
   rows_under("Ranking", shown)[1..=keymaps.size]
     .map(row => "{row.join(" ")}, {row_for(row[0], "Layers", shown)[1..].join(" ")}")
-}
-
-const thumb_board = """
-  D 0 0 left-middle home
-  F 1 0 left-index home
-  J 5 0 right-index home
-  K 6 0 right-middle home
-  T 1 2 left-thumb home
-  S 2 2 left-thumb
-  U 5 2 right-thumb home
-  """
-
-test "a layer that only repeats the first one isn't used to get a letter back" with scenarios {
-  (spare, nav) = each(("space", "space[nav]"), ("--", `{nav}`))
-  sym = "layer sym\n ` __ ( ) __ __ __"
-  keymaps: [(Str, Str)] = [
-    ("plain", "layer base\n a f j k -- [sym] {spare}\n {sym}"),
-    ("nav", "layer base\n a f j k -- [sym] {nav}\n {sym}\n layer nav\n a __ __ __ __ __ __"),
-  ]
-  with_tool(() => {
-    expect standings("(a)", keymaps, thumb_board)
-      == ["nav 9.5 #1 4.0 #1 0 #1 0 #1, 2 0 2 0", "plain 9.5 #1 4.0 #1 0 #1 0 #1, 2 0 2 0"]
-  })
-}
-
-const home_row_board = """
-  A 0 0 left-pinky home
-  S 1 0 left-ring home
-  D 2 0 left-middle home
-  F 3 0 left-index home
-  J 6 0 right-index home
-  K 7 0 right-middle home
-  """
-
-test "a layer that only repeats held combos isn't used to reach them" with scenarios {
-  combos = "combo A S [num]\n combo D F [sym]"
-  rest = "{combos}\n layer num\n __ __ __ __ 1 __\n layer sym\n __ __ __ __ + __"
-  nav = "layer nav\n __ __ __ __ __ __\n {combos}"
-  keymaps: [(Str, Str)] = [
-    ("plain", "layer base\n -- -- -- -- j k\n {rest}"),
-    ("nav", "layer base\n -- -- -- -- j k[nav]\n {rest}\n {nav}"),
-  ]
-  with_tool(() => {
-    expect standings("1+1", keymaps, home_row_board)
-      == ["nav 9.8 #1 0.0 #1 0 #1 0 #1, 3 0 3 3", "plain 9.8 #1 0.0 #1 0 #1 0 #1, 3 0 3 3"]
-  })
 }
 
 // N is exactly twice as far from home as R and U are, and q leaves home half as often.
