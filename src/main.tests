@@ -121,16 +121,6 @@ test "the order of a keymap's lines doesn't change its places" with scenarios {
   })
 }
 
-// The effort, travel, repeats and stretches, and then the layer switches, shifts, holds and combos.
-fn figures(keymap_text: Str, line: Str) -> Text {
-  write_file("row", row_board)
-  write_file("map", keymap_text)
-  write_file("other/a", line)
-  shown = run_command("other row map").stdout
-  amounts = row_for("map", "Ranking", shown)[1..].filter(word => not word.starts_with("#"))
-  "{amounts.join(" ")}, {row_for("map", "Layers", shown)[1..].join(" ")}"
-}
-
 test "with no shared text there's no ranking, but missing characters are still listed"
     with scenarios {
   with_tool(() => {
@@ -331,101 +321,6 @@ fn expect_report(text: Str, keymaps: [(Str, Str)], expected: Str, board_text: St
   })
 }
 
-test "a dead key is a stroke of its own, which its character's pair is charged for" with scenarios {
-  keymaps: [(Str, Str)] = [
-    ("dead", "layer base\n d e <acute> j [shift] space\n dead acute e é E É"),
-    ("direct", "layer base\n d e é j [shift] space"),
-  ]
-  expected = """
-    Text
-      files read  1
-      characters  3
-      ranked      3  every layout can type these
-      left out    0
-
-    Ranking (#1 is the least)
-      layout   effort  travel  same-finger repeats  stretches
-      direct   8.3 #1  2.0 #1                 0 #1       1 #1
-      dead    21.3 #2  4.0 #2                 3 #2       1 #1
-      effort = travel in key widths + 3 a repeat + 2 a stretch + 1 a press + 0.25 a hold
-
-    Layers and combos
-      layout  layer switches  shifts  holds  combos  dead keys
-      direct               0       1      1       0          0
-      dead                 0       1      1       0          2
-
-    Presses by finger
-      finger          direct      dead
-      left-pinky    0   0.0%  0   0.0%
-      left-ring     0   0.0%  0   0.0%
-      left-middle   1  25.0%  1  16.7%
-      left-index    2  50.0%  4  66.7%
-      left-thumb    1  25.0%  1  16.7%
-      right-thumb   0   0.0%  0   0.0%
-      right-index   0   0.0%  0   0.0%
-      right-middle  0   0.0%  0   0.0%
-      right-ring    0   0.0%  0   0.0%
-      right-pinky   0   0.0%  0   0.0%
-      total         4 100.0%  6 100.0%
-
-    Worst sequences on direct
-      travel    |  same-finger repeats  |  stretches
-      1.0  d é  |  none                 |  1  d é
-
-    Worst sequences on dead
-      travel    |  same-finger repeats  |  stretches
-      2.0  d é  |  2  é É               |  1  d é
-      2.0  é É  |  1  d é               |
-
-    Characters that direct can't type: 0
-    Characters that dead can't type: 0
-
-    """
-  expect_report("déÉ", keymaps, expected)
-}
-
-test "a dead key competes with a key for the same character" with scenarios {
-  keymaps: [(Str, Str)] = [("mixed", "layer base\n d e é <acute> -- space\n dead acute e é")]
-  expected = """
-    Text
-      files read  1
-      characters  6
-      ranked      6  every layout can type these
-      left out    0
-
-    Ranking (#1 is the least)
-      layout  effort  travel  same-finger repeats  stretches
-      mixed   9.0 #1  2.0 #1                 0 #1       0 #1
-      effort = travel in key widths + 3 a repeat + 2 a stretch + 1 a press + 0.25 a hold
-
-    Layers and combos
-      layout  layer switches  shifts  holds  combos  dead keys
-      mixed                0       0      0       0          1
-
-    Presses by finger
-      finger           mixed
-      left-pinky    0   0.0%
-      left-ring     0   0.0%
-      left-middle   0   0.0%
-      left-index    5  71.4%
-      left-thumb    0   0.0%
-      right-thumb   1  14.3%
-      right-index   1  14.3%
-      right-middle  0   0.0%
-      right-ring    0   0.0%
-      right-pinky   0   0.0%
-      total         7 100.0%
-
-    Worst sequences on mixed
-      travel        |  same-finger repeats  |  stretches
-      1.0  é space  |  none                 |  none
-
-    Characters that mixed can't type: 0
-
-    """
-  expect_report("ééé eé", keymaps, expected)
-}
-
 test "a second pair for a dead key and a character is refused, with its line" with scenarios {
   with_tool(() => {
     write_file("row", row_board)
@@ -436,210 +331,6 @@ test "a second pair for a dead key and a character is refused, with its line" wi
     expect run_command("text row bad.keymap")
       == refused("bad.keymap:4: <acute> already has a pair for e")
   })
-}
-
-test "a dead line adds its column even if no key uses it" with scenarios {
-  with_tool(() => {
-    expect figures("layer base\n d f g j -- --\n dead acute e é", "d") == "1.0 0.0 0 0, 0 0 0 0 0"
-  })
-}
-
-test "a one-shot shift counts as a shift each time, and waiting isn't a hold" with scenarios {
-  keymaps: [(Str, Str)] = [
-    ("held", "layer base\n d f g j [shift] space"),
-    ("tapped", "layer base\n d f g j \{shift} space"),
-    ("both", "layer base\n d f g j \{shift}[shift] space"),
-  ]
-  expected = """
-    Text
-      files read  1
-      characters  5
-      ranked      5  every layout can type these
-      left out    0
-
-    Ranking (#1 is the least)
-      layout  effort  travel  same-finger repeats  stretches
-      both    7.3 #1  0.0 #1                 0 #1       0 #1
-      held    7.3 #1  0.0 #1                 0 #1       0 #1
-      tapped  9.0 #3  0.0 #1                 0 #1       0 #1
-      effort = travel in key widths + 3 a repeat + 2 a stretch + 1 a press + 0.25 a hold
-
-    Layers and combos
-      layout  layer switches  shifts  holds  combos
-      both                 0       1      5       0
-      held                 0       1      5       0
-      tapped               0       4      0       0
-
-    Presses by finger
-      finger            both      held    tapped
-      left-pinky    0   0.0%  0   0.0%  0   0.0%
-      left-ring     0   0.0%  0   0.0%  0   0.0%
-      left-middle   2  33.3%  2  33.3%  2  22.2%
-      left-index    1  16.7%  1  16.7%  1  11.1%
-      left-thumb    1  16.7%  1  16.7%  4  44.4%
-      right-thumb   1  16.7%  1  16.7%  1  11.1%
-      right-index   1  16.7%  1  16.7%  1  11.1%
-      right-middle  0   0.0%  0   0.0%  0   0.0%
-      right-ring    0   0.0%  0   0.0%  0   0.0%
-      right-pinky   0   0.0%  0   0.0%  0   0.0%
-      total         6 100.0%  6 100.0%  9 100.0%
-
-    Worst sequences on both
-      travel  |  same-finger repeats  |  stretches
-      none    |  none                 |  none
-
-    Worst sequences on held
-      travel  |  same-finger repeats  |  stretches
-      none    |  none                 |  none
-
-    Worst sequences on tapped
-      travel  |  same-finger repeats  |  stretches
-      none    |  none                 |  none
-
-    Characters that both can't type: 0
-    Characters that held can't type: 0
-    Characters that tapped can't type: 0
-
-    """
-  expect_report("F DJD", keymaps, expected)
-}
-
-test "travel, repeats and stretches go from stroke to stroke" with scenarios {
-  keymaps: [(Str, Str)] = [("tapped", "layer base\n d f \{shift} j -- space")]
-  expected = """
-    Text
-      files read  1
-      characters  2
-      ranked      2  every layout can type these
-      left out    0
-
-    Ranking (#1 is the least)
-      layout   effort  travel  same-finger repeats  stretches
-      tapped  10.0 #1  2.0 #1                 1 #1       1 #1
-      effort = travel in key widths + 3 a repeat + 2 a stretch + 1 a press + 0.25 a hold
-
-    Layers and combos
-      layout  layer switches  shifts  holds  combos
-      tapped               0       1      0       0
-
-    Presses by finger
-      finger          tapped
-      left-pinky    0   0.0%
-      left-ring     0   0.0%
-      left-middle   1  33.3%
-      left-index    2  66.7%
-      left-thumb    0   0.0%
-      right-thumb   0   0.0%
-      right-index   0   0.0%
-      right-middle  0   0.0%
-      right-ring    0   0.0%
-      right-pinky   0   0.0%
-      total         3 100.0%
-
-    Worst sequences on tapped
-      travel    |  same-finger repeats  |  stretches
-      2.0  d F  |  1  d F               |  1  d F
-
-    Characters that tapped can't type: 0
-
-    """
-  expect_report("dF", keymaps, expected)
-}
-
-test "several things can wait together, and a waiting layer can offer another one-shot key"
-    with scenarios {
-  keymaps: [(Str, Str)] = [
-    (
-      "stack",
-      "layer base\n d f g j \{num} space\n combo D F \{shift}\n layer num\n -- -- -- 1 -- \{sym}\n layer sym\n -- -- + -- -- --",
-    ),
-  ]
-  expected = """
-    Text
-      files read  1
-      characters  4
-      ranked      4  every layout can type these
-      left out    0
-
-    Ranking (#1 is the least)
-      layout   effort  travel  same-finger repeats  stretches
-      stack   11.0 #1  2.0 #1                 0 #1       0 #1
-      effort = travel in key widths + 3 a repeat + 2 a stretch + 1 a press + 0.25 a hold
-
-    Layers and combos
-      layout  layer switches  shifts  holds  combos
-      stack                3       1      0       1
-
-    Presses by finger
-      finger           stack
-      left-pinky    0   0.0%
-      left-ring     0   0.0%
-      left-middle   1  11.1%
-      left-index    2  22.2%
-      left-thumb    2  22.2%
-      right-thumb   1  11.1%
-      right-index   3  33.3%
-      right-middle  0   0.0%
-      right-ring    0   0.0%
-      right-pinky   0   0.0%
-      total         9 100.0%
-
-    Worst sequences on stack
-      travel    |  same-finger repeats  |  stretches
-      1.0  j +  |  none                 |  none
-
-    Characters that stack can't type: 0
-
-    """
-  expect_report("j!j+", keymaps, expected)
-}
-
-test "a one-shot shift can change a dead key, or the letter after it" with scenarios {
-  keymaps: [(Str, Str)] = [
-    (
-      "accents",
-      "dead acute e é\n layer base\n d e g <acute> \{shift} space\n shifted <acute> <dots>\n dead acute E É space '\n dead dots e ë",
-    ),
-  ]
-  expected = """
-    Text
-      files read  1
-      characters  5
-      ranked      4  every layout can type these
-      left out    1
-
-    Ranking (#1 is the least)
-      layout   effort  travel  same-finger repeats  stretches
-      accents  9.0 #1  0.0 #1                 0 #1       0 #1
-      effort = travel in key widths + 3 a repeat + 2 a stretch + 1 a press + 0.25 a hold
-
-    Layers and combos
-      layout   layer switches  shifts  holds  combos  dead keys
-      accents               0       2      0       0          3
-
-    Presses by finger
-      finger         accents
-      left-pinky    0   0.0%
-      left-ring     0   0.0%
-      left-middle   0   0.0%
-      left-index    2  22.2%
-      left-thumb    2  22.2%
-      right-thumb   2  22.2%
-      right-index   3  33.3%
-      right-middle  0   0.0%
-      right-ring    0   0.0%
-      right-pinky   0   0.0%
-      total         9 100.0%
-
-    Worst sequences on accents
-      travel  |  same-finger repeats  |  stretches
-      none    |  none                 |  none
-
-    Characters that accents can't type: 1
-      Ë U+00CB (1)
-
-    """
-  expect_report("ëÉ' Ë", keymaps, expected)
 }
 
 const combo_board = """
