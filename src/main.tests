@@ -1,7 +1,7 @@
 // These tests run the real main on a simulated machine.
 import random
 import server/scenarios { CommandResult, main_host, run_command, start_command, write_file }
-import ./command/runs { home_row_board, row_board }
+import ./command/runs { home_row_board, run_on }
 import ./model { Cheapest, Measure }
 import ./printed { row_for, rows_under }
 import ./samples
@@ -178,6 +178,18 @@ test "input that's wrong or can't be read gives no report" with scenarios {
   })
 }
 
+test "a second pair for a dead key and a character is refused, with its line" with scenarios {
+  bad = "layer base\nd e g <acute> \{shift} space\ndead acute e é\ndead acute e è\n"
+  expect run_on("d", [("bad.keymap", bad)])
+    == refused("bad.keymap:4: <acute> already has a pair for e")
+}
+
+test "a combo that holds an unknown layer is refused, with its line" with scenarios {
+  bad = "layer base\n d f g a b --\n combo D F [shift]\n combo J K [nav]"
+  expect run_on("d", [("bad.keymap", bad)], home_row_board)
+    == refused("bad.keymap:4: [nav] names no layer")
+}
+
 test "a reader that goes away ends the tool with 141" with scenarios {
   with_tool(() => {
     process = start_command(both)
@@ -310,381 +322,6 @@ test "on any board, keymaps and text, the report agrees with a slow typist" (see
   })
 }
 
-// Checks the whole report for some named keymaps.
-fn expect_report(text: Str, keymaps: [(Str, Str)], expected: Str, board_text: Str = row_board) {
-  with_tool(() => {
-    write_file("row", board_text)
-    write_file("other/a", text)
-    for (name, contents) in keymaps { write_file("{name}.keymap", contents) }
-    paths = keymaps.map(((name, _)) => "{name}.keymap").join(" ")
-    expect run_command("other row {paths}") == CommandResult { stdout: expected }
-  })
-}
-
-test "a second pair for a dead key and a character is refused, with its line" with scenarios {
-  with_tool(() => {
-    write_file("row", row_board)
-    write_file(
-      "bad.keymap",
-      "layer base\nd e g <acute> \{shift} space\ndead acute e é\ndead acute e è\n",
-    )
-    expect run_command("text row bad.keymap")
-      == refused("bad.keymap:4: <acute> already has a pair for e")
-  })
-}
-
-const combo_board = """
-  D 0 0 left-middle home
-  F 1 0 left-index home
-  G 2 0 left-index
-  J 5 0 right-index home
-  K 6 0 right-middle home
-  T 2 2 left-thumb home
-  U 4 2 right-thumb home
-  """
-
-test "a combo holds a layer for one more press than a key does" with scenarios {
-  keymaps: [(Str, Str)] = [
-    ("pair", "layer base\n d f g a b -- space\n combo D F [num]\n layer num\n __ __ __ 1 2 __ __"),
-    ("thumb", "layer base\n d f g a b [num] space\n layer num\n __ __ __ 1 2 __ __"),
-  ]
-  expected = """
-    Text
-      files read  1
-      characters  4
-      ranked      4  every layout can type these
-      left out    0
-
-    Ranking (#1 is the least)
-      layout  effort  travel  same-finger repeats  stretches
-      thumb   5.8 #1  0.0 #1                 0 #1       0 #1
-      pair    6.8 #2  0.0 #1                 0 #1       0 #1
-      effort = travel in key widths + 3 a repeat + 2 a stretch + 1 a press + 0.25 a hold
-
-    Layers and combos
-      layout  layer switches  shifts  holds  combos
-      thumb                1       0      3       0
-      pair                 1       0      3       1
-
-    Presses by finger
-      finger           thumb      pair
-      left-pinky    0   0.0%  0   0.0%
-      left-ring     0   0.0%  0   0.0%
-      left-middle   0   0.0%  1  16.7%
-      left-index    0   0.0%  1  16.7%
-      left-thumb    1  20.0%  0   0.0%
-      right-thumb   1  20.0%  1  16.7%
-      right-index   2  40.0%  2  33.3%
-      right-middle  1  20.0%  1  16.7%
-      right-ring    0   0.0%  0   0.0%
-      right-pinky   0   0.0%  0   0.0%
-      total         5 100.0%  6 100.0%
-
-    Worst sequences on thumb
-      travel  |  same-finger repeats  |  stretches
-      none    |  none                 |  none
-
-    Worst sequences on pair
-      travel  |  same-finger repeats  |  stretches
-      none    |  none                 |  none
-
-    Characters that thumb can't type: 0
-    Characters that pair can't type: 0
-
-    """
-  expect_report("a1 2", keymaps, expected, combo_board)
-}
-
-test "a combo holds shift, and can stay down over a space" with scenarios {
-  keymaps: [(Str, Str)] = [("caps", "layer base\n d f g a b -- space\n combo D F [shift]")]
-  expected = """
-    Text
-      files read  1
-      characters  4
-      ranked      4  every layout can type these
-      left out    0
-
-    Ranking (#1 is the least)
-      layout  effort  travel  same-finger repeats  stretches
-      caps    6.8 #1  0.0 #1                 0 #1       0 #1
-      effort = travel in key widths + 3 a repeat + 2 a stretch + 1 a press + 0.25 a hold
-
-    Layers and combos
-      layout  layer switches  shifts  holds  combos
-      caps                 0       1      3       1
-
-    Presses by finger
-      finger            caps
-      left-pinky    0   0.0%
-      left-ring     0   0.0%
-      left-middle   1  16.7%
-      left-index    1  16.7%
-      left-thumb    0   0.0%
-      right-thumb   1  16.7%
-      right-index   2  33.3%
-      right-middle  1  16.7%
-      right-ring    0   0.0%
-      right-pinky   0   0.0%
-      total         6 100.0%
-
-    Worst sequences on caps
-      travel  |  same-finger repeats  |  stretches
-      none    |  none                 |  none
-
-    Characters that caps can't type: 0
-
-    """
-  expect_report("A Ba", keymaps, expected, combo_board)
-}
-
-test "a combo can be tapped for a character, or held" with scenarios {
-  keymaps: [(Str, Str)] = [("both", "layer base\n d f g a b -- space\n combo J K enter[shift]")]
-  expected = """
-    Text
-      files read  1
-      characters  5
-      ranked      5  every layout can type these
-      left out    0
-
-    Ranking (#1 is the least)
-      layout  effort  travel  same-finger repeats  stretches
-      both    8.5 #1  0.0 #1                 0 #1       0 #1
-      effort = travel in key widths + 3 a repeat + 2 a stretch + 1 a press + 0.25 a hold
-
-    Layers and combos
-      layout  layer switches  shifts  holds  combos
-      both                 0       1      2       2
-
-    Presses by finger
-      finger            both
-      left-pinky    0   0.0%
-      left-ring     0   0.0%
-      left-middle   2  25.0%
-      left-index    1  12.5%
-      left-thumb    0   0.0%
-      right-thumb   1  12.5%
-      right-index   2  25.0%
-      right-middle  2  25.0%
-      right-ring    0   0.0%
-      right-pinky   0   0.0%
-      total         8 100.0%
-
-    Worst sequences on both
-      travel  |  same-finger repeats  |  stretches
-      none    |  none                 |  none
-
-    Characters that both can't type: 0
-
-    """
-  expect_report("DF d\n", keymaps, expected, combo_board)
-}
-
-test "a held combo travels and stretches like any keys that are down" with scenarios {
-  keymaps: [(Str, Str)] = [
-    ("wide", "layer base\n d f g a b -- space\n combo D G [num]\n layer num\n __ __ __ 1 2 __ __"),
-  ]
-  expected = """
-    Text
-      files read  1
-      characters  4
-      ranked      4  every layout can type these
-      left out    0
-
-    Ranking (#1 is the least)
-      layout   effort  travel  same-finger repeats  stretches
-      wide    10.5 #1  2.0 #1                 0 #1       1 #1
-      effort = travel in key widths + 3 a repeat + 2 a stretch + 1 a press + 0.25 a hold
-
-    Layers and combos
-      layout  layer switches  shifts  holds  combos
-      wide                 1       0      2       1
-
-    Presses by finger
-      finger            wide
-      left-pinky    0   0.0%
-      left-ring     0   0.0%
-      left-middle   1  16.7%
-      left-index    1  16.7%
-      left-thumb    0   0.0%
-      right-thumb   0   0.0%
-      right-index   2  33.3%
-      right-middle  2  33.3%
-      right-ring    0   0.0%
-      right-pinky   0   0.0%
-      total         6 100.0%
-
-    Worst sequences on wide
-      travel    |  same-finger repeats  |  stretches
-      1.0  2 b  |  none                 |  1  a 1
-      1.0  a 1  |                       |
-
-    Characters that wide can't type: 0
-
-    """
-  expect_report("a12b", keymaps, expected, combo_board)
-}
-
-test "a held combo competes with a key for the same layer" with scenarios {
-  keymaps: [(Str, Str)] = [
-    (
-      "choice",
-      "layer base\n d f [num] a b -- space\n combo D F [num]\n layer num\n __ __ __ 1 2 __ __",
-    ),
-    ("far", "layer base\n d f [num] a b -- space\n layer num\n __ __ __ 1 2 __ __"),
-  ]
-  expected = """
-    Text
-      files read  1
-      characters  2
-      ranked      2  every layout can type these
-      left out    0
-
-    Ranking (#1 is the least)
-      layout  effort  travel  same-finger repeats  stretches
-      choice  4.3 #1  0.0 #1                 0 #1       0 #1
-      far     5.3 #2  2.0 #2                 0 #1       0 #1
-      effort = travel in key widths + 3 a repeat + 2 a stretch + 1 a press + 0.25 a hold
-
-    Layers and combos
-      layout  layer switches  shifts  holds  combos
-      choice               1       0      1       1
-      far                  1       0      1       0
-
-    Presses by finger
-      finger          choice       far
-      left-pinky    0   0.0%  0   0.0%
-      left-ring     0   0.0%  0   0.0%
-      left-middle   1  25.0%  0   0.0%
-      left-index    1  25.0%  1  33.3%
-      left-thumb    0   0.0%  0   0.0%
-      right-thumb   0   0.0%  0   0.0%
-      right-index   2  50.0%  2  66.7%
-      right-middle  0   0.0%  0   0.0%
-      right-ring    0   0.0%  0   0.0%
-      right-pinky   0   0.0%  0   0.0%
-      total         4 100.0%  3 100.0%
-
-    Worst sequences on choice
-      travel  |  same-finger repeats  |  stretches
-      none    |  none                 |  none
-
-    Worst sequences on far
-      travel    |  same-finger repeats  |  stretches
-      1.0  a 1  |  none                 |  none
-
-    Characters that choice can't type: 0
-    Characters that far can't type: 0
-
-    """
-  expect_report("a1", keymaps, expected, combo_board)
-}
-
-test "a held layer offers its combo to be held" with scenarios {
-  keymaps: [(Str, Str)] = [
-    (
-      "held",
-      "layer base\n d f g a b [num] space\n layer num\n __ __ __ 1 2 __ __\n combo D F [deep]\n layer deep\n __ __ __ __ x __ __",
-    ),
-  ]
-  expected = """
-    Text
-      files read  1
-      characters  3
-      ranked      3  every layout can type these
-      left out    0
-
-    Ranking (#1 is the least)
-      layout  effort  travel  same-finger repeats  stretches
-      held    6.8 #1  0.0 #1                 0 #1       0 #1
-      effort = travel in key widths + 3 a repeat + 2 a stretch + 1 a press + 0.25 a hold
-
-    Layers and combos
-      layout  layer switches  shifts  holds  combos
-      held                 2       0      3       1
-
-    Presses by finger
-      finger            held
-      left-pinky    0   0.0%
-      left-ring     0   0.0%
-      left-middle   1  16.7%
-      left-index    1  16.7%
-      left-thumb    1  16.7%
-      right-thumb   0   0.0%
-      right-index   2  33.3%
-      right-middle  1  16.7%
-      right-ring    0   0.0%
-      right-pinky   0   0.0%
-      total         6 100.0%
-
-    Worst sequences on held
-      travel  |  same-finger repeats  |  stretches
-      none    |  none                 |  none
-
-    Characters that held can't type: 0
-
-    """
-  expect_report("a1x", keymaps, expected, combo_board)
-}
-
-test "a waiting layer doesn't offer its combo to be held" with scenarios {
-  keymaps: [(Str, Str)] = [
-    (
-      "waits",
-      "layer base\n d f g a b \{num} space\n layer num\n __ __ __ 1 2 __ __\n combo D F [deep]\n layer deep\n __ __ __ __ x __ __",
-    ),
-  ]
-  expected = """
-    Text
-      files read  1
-      characters  3
-      ranked      2  every layout can type these
-      left out    1
-
-    Ranking (#1 is the least)
-      layout  effort  travel  same-finger repeats  stretches
-      waits   3.0 #1  0.0 #1                 0 #1       0 #1
-      effort = travel in key widths + 3 a repeat + 2 a stretch + 1 a press + 0.25 a hold
-
-    Layers and combos
-      layout  layer switches  shifts  holds  combos
-      waits                1       0      0       0
-
-    Presses by finger
-      finger           waits
-      left-pinky    0   0.0%
-      left-ring     0   0.0%
-      left-middle   0   0.0%
-      left-index    0   0.0%
-      left-thumb    1  33.3%
-      right-thumb   0   0.0%
-      right-index   2  66.7%
-      right-middle  0   0.0%
-      right-ring    0   0.0%
-      right-pinky   0   0.0%
-      total         3 100.0%
-
-    Worst sequences on waits
-      travel  |  same-finger repeats  |  stretches
-      none    |  none                 |  none
-
-    Characters that waits can't type: 1
-      x (1)
-
-    """
-  expect_report("a1x", keymaps, expected, combo_board)
-}
-
-test "a combo that holds an unknown layer is refused, with its line" with scenarios {
-  with_tool(() => {
-    write_file("row", combo_board)
-    write_file(
-      "bad.keymap",
-      "layer base\n d f g a b -- space\n combo D F [shift]\n combo J K [nav]",
-    )
-    expect run_command("text row bad.keymap") == refused("bad.keymap:4: [nav] names no layer")
-  })
-}
-
 // Each layout's row of the ranking, and then its layer switches, shifts, holds and combos.
 fn standings(text: Str, keymaps: [(Str, Str)], board_text: Str) -> List<Text> {
   write_file("row", board_text)
@@ -726,33 +363,5 @@ test "a finger between two keys is exactly midway, on either side of home" with 
   with_tool(() => {
     expect standings("xj".repeat(1000), [("map", "layer base\n f g j\n combo F G x")], pair)
       == ["map 4,001.0 #1 1,001.0 #1 0 #1 0 #1, 0 0 0 1,000"]
-  })
-}
-
-// Layer one types a, and layer two types b. Each is given the words for D and F, and any combo.
-fn two_layers(one: Str, two: Str, combo: Str = "") -> Text {
-  "layer base\n [one] [two] -- -- j k\n"
-    + "layer one\n __ __ {one} a __\n {combo}\n layer two\n __ __ {two} b __\n {combo}"
-}
-
-test "a combo that's on two layers stays down from either to the other" with scenarios {
-  two = two_layers("__ __", "__ __", "combo D F [shift]")
-  line = each("BA", "AB")
-  with_tool(() => {
-    expect standings(line, [("two", two)], home_row_board)
-      == ["two 7.0 #1 0.0 #1 0 #1 0 #1, 2 1 4 1"]
-  })
-}
-
-test "a shift key that's on two layers stays down from either to the other" with scenarios {
-  same = two_layers("__ [shift]", "__ [shift]")
-  apart = two_layers("[shift] __", "__ [shift]")
-  with_tool(() => {
-    expect standings("ABBB", [("same", same), ("apart", apart)], home_row_board)
-      == ["same 9.0 #1 0.0 #1 0 #1 0 #1, 2 1 8 0", "apart 9.8 #2 0.0 #1 0 #1 0 #1, 2 1 11 0"]
-    expect standings(each("ABBBBBB", "BAAAAAA"), [("same", same)], home_row_board)
-      == ["same 13.5 #1 0.0 #1 0 #1 0 #1, 2 1 14 0"]
-    expect standings("AB", [("same", same)], home_row_board)
-      == ["same 6.0 #1 0.0 #1 0 #1 0 #1, 2 1 4 0"]
   })
 }

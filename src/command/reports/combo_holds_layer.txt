@@ -1,0 +1,41 @@
+Text
+  files read  1
+  characters  4
+  ranked      4  every layout can type these
+  left out    0
+
+Ranking (#1 is the least)
+  layout  effort  travel  same-finger repeats  stretches
+  thumb   5.8 #1  0.0 #1                 0 #1       0 #1
+  pair    6.8 #2  0.0 #1                 0 #1       0 #1
+  effort = travel in key widths + 3 a repeat + 2 a stretch + 1 a press + 0.25 a hold
+
+Layers and combos
+  layout  layer switches  shifts  holds  combos
+  thumb                1       0      3       0
+  pair                 1       0      3       1
+
+Presses by finger
+  finger           thumb      pair
+  left-pinky    0   0.0%  0   0.0%
+  left-ring     0   0.0%  0   0.0%
+  left-middle   0   0.0%  1  16.7%
+  left-index    0   0.0%  1  16.7%
+  left-thumb    1  20.0%  0   0.0%
+  right-thumb   1  20.0%  1  16.7%
+  right-index   2  40.0%  2  33.3%
+  right-middle  1  20.0%  1  16.7%
+  right-ring    0   0.0%  0   0.0%
+  right-pinky   0   0.0%  0   0.0%
+  total         5 100.0%  6 100.0%
+
+Worst sequences on thumb
+  travel  |  same-finger repeats  |  stretches
+  none    |  none                 |  none
+
+Worst sequences on pair
+  travel  |  same-finger repeats  |  stretches
+  none    |  none                 |  none
+
+Characters that thumb can't type: 0
+Characters that pair can't type: 0
