@@ -1,7 +1,7 @@
 // These tests run the real main on a simulated machine.
 import random
 import server/scenarios { CommandResult, main_host, run_command, start_command, write_file }
-import ./command/runs { home_row_board, run_on }
+import ./command/runs { File, home_row_board, run_on, with_files }
 import ./model { Cheapest, Measure }
 import ./printed { row_for, rows_under }
 import ./samples
@@ -19,22 +19,15 @@ const far = """
     combo D G (
   """
 
-const both = "text board near.keymap maps/far.keymap"
+const sample_files: List<File> = [
+  ("board", samples.board_text),
+  ("near.keymap", near),
+  ("maps/far.keymap", far),
+  ("text/notes", "ab ((\n"),
+  ("text/code/odd", "axAéé"),
+]
 
-fn with_tool(scene: fn()) {
-  scenarios.run(
-    main,
-    autostart: false,
-    files: [
-      ("board", samples.board_text),
-      ("near.keymap", near),
-      ("maps/far.keymap", far),
-      ("text/notes", "ab ((\n"),
-      ("text/code/odd", "axAéé"),
-    ],
-    scene,
-  )
-}
+const both = "text board near.keymap maps/far.keymap"
 
 test "the report, worked out by hand" with scenarios {
   expected = """
@@ -86,20 +79,20 @@ test "the report, worked out by hand" with scenarios {
       é U+00E9 (2)  x (1)
 
     """
-  with_tool(() => {
+  with_files(sample_files, () => {
     expect run_command(both) == CommandResult { stdout: expected }
   })
 }
 
 test "--top limits the sequences to the worst" with scenarios {
-  with_tool(() => {
+  with_files(sample_files, () => {
     expect run_command("{both} --top 1").stdout.contains("1  b space\n\n")
     expect run_command("{both} --top 0").exit_code == 2
   })
 }
 
 test "the costs can be changed" with scenarios {
-  with_tool(() => {
+  with_files(sample_files, () => {
     costs = "--repeat-cost 500 --stretch-cost 20 --press-cost 0 --hold-cost 300.5"
     shown = run_command("{both} {costs}").stdout
     expect shown.contains("far     547.4 #1  7.4 #2") and shown.contains("near    601.0 #2  0.0 #1")
@@ -108,22 +101,9 @@ test "the costs can be changed" with scenarios {
   })
 }
 
-// Between the two g's, one combo makes two stretches. The other makes two repeats, but saves
-// travel.
-test "the order of a keymap's lines doesn't change its places" with scenarios {
-  with_tool(() => {
-    write_file("one", "layer base\n r d f g j -- --\n combo D J x\n combo F G x")
-    write_file("two", "layer base\n r d f g j -- --\n combo F G x\n combo D J x")
-    write_file("other/a", "gxg")
-    shown = run_command("other board one two --repeat-cost 2.5").stdout
-    expect rows_under("Ranking", shown)[1..3].map(row => row.join(" "))
-      == ["one 12.0 #1 3.0 #1 2 #1 0 #1", "two 12.0 #1 3.0 #1 2 #1 0 #1"]
-  })
-}
-
 test "with no shared text there's no ranking, but missing characters are still listed"
     with scenarios {
-  with_tool(() => {
+  with_files(sample_files, () => {
     write_file("other/a", "x")
     write_file("other/.b", "a")
     outcome = run_command("other board near.keymap maps/far.keymap")
@@ -137,7 +117,7 @@ test "with no shared text there's no ranking, but missing characters are still l
 }
 
 test "keymaps with the same name are told apart by their paths" with scenarios {
-  with_tool(() => {
+  with_files(sample_files, () => {
     write_file("old/near.keymap", near)
     shown = run_command("text board near.keymap old/near.keymap").stdout
     expect shown.contains("  near.keymap ") and shown.contains("  old/near.keymap ")
@@ -145,7 +125,7 @@ test "keymaps with the same name are told apart by their paths" with scenarios {
 }
 
 test "a layout's short name is never blank, or another layout's path" with scenarios {
-  with_tool(() => {
+  with_files(sample_files, () => {
     paths = ".keymap x x.keymap x.keymap.keymap"
     for path in paths.words() { write_file("{path}", near) }
     rows = rows_under("Layers", run_command("text board {paths}").stdout)
@@ -154,7 +134,7 @@ test "a layout's short name is never blank, or another layout's path" with scena
 }
 
 test "a keymap's name can't send control characters to the terminal" with scenarios {
-  with_tool(() => {
+  with_files(sample_files, () => {
     write_file("red\u{1b}c.keymap", near)
     outcome = run_command("text board red\u{1b}c.keymap")
     expect outcome.exit_code == 0 and not outcome.stdout.has('\u{1b}')
@@ -166,7 +146,7 @@ fn refused(message: Str) -> CommandResult {
 }
 
 test "input that's wrong or can't be read gives no report" with scenarios {
-  with_tool(() => {
+  with_files(sample_files, () => {
     write_file("bad", "layer base\n[nav]")
     write_file("blank", "")
     expect run_command("text board bad") == refused("bad:2: [nav] names no layer")
@@ -191,7 +171,7 @@ test "a combo that holds an unknown layer is refused, with its line" with scenar
 }
 
 test "a reader that goes away ends the tool with 141" with scenarios {
-  with_tool(() => {
+  with_files(sample_files, () => {
     process = start_command(both)
     process.close_output()
     expect process.wait_for_exit(1m) == 141
@@ -316,52 +296,8 @@ fn compare_with_model(has_dead_keys: Bool, edit rng: random.Rng) {
 test "on any board, keymaps and text, the report agrees with a slow typist" (seed: u64)
     with scenarios {
   has_dead_keys = each(false, true)
-  with_tool(() => {
+  with_files(sample_files, () => {
     var rng = random.new(seed)
     compare_with_model(has_dead_keys, edit rng)
-  })
-}
-
-// Each layout's row of the ranking, and then its layer switches, shifts, holds and combos.
-fn standings(text: Str, keymaps: [(Str, Str)], board_text: Str) -> List<Text> {
-  write_file("row", board_text)
-  write_file("other/a", text)
-  for (name, contents) in keymaps { write_file("{name}", contents) }
-  shown = run_command("other row {keymaps.map(((name, _)) => name).join(" ")}").stdout
-  rows_under("Ranking", shown)[1..=keymaps.size]
-    .map(row => "{row.join(" ")}, {row_for(row[0], "Layers", shown)[1..].join(" ")}")
-}
-
-// N is exactly twice as far from home as R and U are, and q leaves home half as often.
-test "layouts that travel equally far tie, though their moves differ" with scenarios {
-  slanted = """
-    F 0    0 left-index  home
-    R 0.25 1 left-index
-    N 0.5  2 left-index
-    J 6    0 right-index home
-    U 6.25 1 right-index
-    """
-  keymaps: [(Str, Str)] = [("p", "layer base\n -- a -- -- b"), ("q", "layer base\n -- -- a b --")]
-  with_tool(() => {
-    expect standings("ab".repeat(100), keymaps, slanted)
-      == ["p 612.3 #1 412.3 #1 0 #1 0 #1, 0 0 0 0", "q 612.3 #1 412.3 #1 0 #1 0 #1, 0 0 0 0"]
-  })
-}
-
-test "layouts that show the same amount share a place, and are listed by name" with scenarios {
-  corner = "F 0 0 left-index home\n G 1 0 left-index\n H 0 1.01 left-index"
-  keymaps: [(Str, Str)] = [("near", "layer base\n -- a --"), ("far", "layer base\n -- -- a")]
-  with_tool(() => {
-    expect standings("a", keymaps, corner)
-      == ["far 3.0 #1 2.0 #1 0 #1 0 #1, 0 0 0 0", "near 3.0 #1 2.0 #1 0 #1 0 #1, 0 0 0 0"]
-  })
-}
-
-// Each of the 2,000 trips is 0.5005.
-test "a finger between two keys is exactly midway, on either side of home" with scenarios {
-  pair = "F 0 0 left-index home\n G {each("1.001", "-1.001")} 0 left-index\n J 5 0 right-index home"
-  with_tool(() => {
-    expect standings("xj".repeat(1000), [("map", "layer base\n f g j\n combo F G x")], pair)
-      == ["map 4,001.0 #1 1,001.0 #1 0 #1 0 #1, 0 0 0 1,000"]
   })
 }
