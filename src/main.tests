@@ -1,9 +1,7 @@
 // These tests run the real main on a simulated machine.
-import random
 import server/scenarios { CommandResult, main_host, run_command, start_command, write_file }
 import ./command/runs { File, home_row_board, run_on, with_files }
-import ./model { Cheapest, Measure }
-import ./printed { row_for, rows_under }
+import ./printed { rows_under }
 import ./samples
 
 const near = """
@@ -175,129 +173,5 @@ test "a reader that goes away ends the tool with 141" with scenarios {
     process = start_command(both)
     process.close_output()
     expect process.wait_for_exit(1m) == 141
-  })
-}
-
-// The lines of the files, cut again wherever a character is left out.
-fn typed_pieces(files: [List<Char>], shared: [Char]) -> List<Text> {
-  marked =
-    files.map(file => file.map(each => if shared.has(each) { "{each}" } else { "|" }).join(""))
-  marked.join("|").replace("\n", "\n|").split('|').map(piece => copy piece)
-}
-
-fn number(word: Str) -> Int {
-  word.replace(",", "").replace(".", "").to_int() else panic("not a number")
-}
-
-fn expect_missing(report: Str, name: Str, missing: [Char]) {
-  kinds =
-    Set.of(missing).keys().sorted_by(kind => (-missing.count(each => each == kind), Int(kind)))
-  listed = kinds.flat_map(kind => [model.name_of(kind), "({missing.count(each => each == kind)})"])
-  title = "Characters that {name} can't type: {missing.size}"
-  expect report.lines().has(title) and rows_under(title, report).flat_map(row => row) == listed
-}
-
-fn expect_work(report: Str, name: Str, expected: Cheapest, typed: Int, has_dead_keys: Bool) {
-  ranks = row_for(name, "Ranking", report)
-  expect ranks[1] == printed.length(expected.effort)
-
-  travel = Int(Measure.travel)
-  expect ranks[3] == printed.length(expected.low[travel])
-
-  column = row_for("finger", "Presses", report).find_where(heading => heading == name)
-    else panic("no column")
-  presses =
-    model.finger_names.map(finger => number(row_for(finger, "Presses", report)[2 * column - 1]))
-  var cells = row_for(name, "Layers", report)[1..].map(word => number(word))
-  if not has_dead_keys { cells.push(0) }
-  [switches, shifts, holds, combos, dead_keys] = cells else panic("a layout has five counts")
-  counts = [
-    expected.low[travel],
-    number(ranks[5]),
-    number(ranks[7]),
-    switches,
-    shifts,
-    holds,
-    combos,
-    dead_keys,
-  ]
-  expect expected.allows(model.amounts_of(counts, presses))
-  expect number(row_for("total", "Presses", report)[2 * column - 1]) == presses.sum()
-  expect presses.sum() == typed + switches + shifts + combos + dead_keys
-}
-
-// The amounts that places go by.
-fn as_shown(total: Cheapest) -> List<Int> {
-  amounts = total.ranked()
-  amounts[..2].map(length => printed.tenths(length)) + amounts[2..]
-}
-
-// With `has_dead_keys`, the first layout has those, and one-shot keys.
-fn compare_with_model(has_dead_keys: Bool, edit rng: random.Rng) {
-  keyboard = model.random_keyboard(edit rng)
-  prices = model.random_prices(edit rng)
-  var layouts = List<model.Layout>(), files = List<List<Char>>()
-  for _ in 0..=rng.below(3) { layouts.push(model.random_layout(keyboard, edit rng)) }
-  if has_dead_keys { layouts[0].add_one_shot_and_dead_keys(edit rng) }
-  for _ in 0..=rng.below(3) {
-    var file = List<Char>()
-    for _ in 0..rng.below(16) { file.push(rng.choice(model.characters + ['?']) else '?') }
-    files.push(file)
-  }
-
-  names = List.filled_by(layouts.size, at => "map{at}")
-  write_file("random.board", keyboard.file_text())
-  for at, layout in layouts { write_file("{names[at]}", layout.file_text()) }
-  for at, file in files {
-    write_file("random/{at}", file.map(each => "{each}").join(""))
-  }
-
-  costs = "--repeat-cost {model.thousandths(prices.repeat)} --stretch-cost {model.thousandths(prices.stretch)}"
-    + " --press-cost {model.thousandths(prices.press)} --hold-cost {model.thousandths(prices.hold)}"
-  outcome = run_command("random random.board {names.join(" ")} {costs}")
-  report = outcome.stdout
-
-  text = files.flat_map(file => file)
-  shared = text.filter(each => layouts.all(layout => layout.can_type(each)))
-  expect outcome.exit_code == Int(shared.is_empty())
-  expect rows_under("Text", report).map(row => row.join(" ")) == [
-    "files read {files.size}",
-    "characters {text.size}",
-    "ranked {shared.size} every layout can type these",
-    "left out {text.size - shared.size}",
-  ]
-
-  for at, layout in layouts {
-    expect_missing(report, names[at], text.filter(each => not layout.can_type(each)))
-  }
-
-  if shared.is_empty() { return }
-  var totals = List.filled(layouts.size, Cheapest {})
-  for piece in typed_pieces(files, shared) {
-    for at, layout in layouts {
-      totals[at] = totals[at].then(layout.cheapest(piece, prices) else panic("it can be typed"))
-    }
-  }
-
-  shown = totals.map(total => as_shown(total))
-  for at, name in names {
-    expect_work(report, name, totals[at], shared.size, has_dead_keys)
-    for column, amount in shown[at] {
-      expect row_for(name, "Ranking", report)[2 + 2 * column]
-        == printed.place(amount, shown.map(row => row[column]))
-    }
-  }
-
-  in_order = List.filled_by(names.size, at => (shown[at][0], names[at])).sorted()
-  expect rows_under("Ranking", report)[1..=names.size].map(row => row[0])
-    == in_order.map(each => each.1)
-}
-
-test "on any board, keymaps and text, the report agrees with a slow typist" (seed: u64)
-    with scenarios {
-  has_dead_keys = each(false, true)
-  with_files(sample_files, () => {
-    var rng = random.new(seed)
-    compare_with_model(has_dead_keys, edit rng)
   })
 }

@@ -7,6 +7,7 @@ pub const finger_names: List<Text> = "pinky ring middle index thumb".words()
     .map(name => "left-{name}")
   + "thumb index middle ring pinky".words().map(name => "right-{name}")
 
+const finger_count = 10
 const thumbs = [4, 5]
 const key_names = "RDFGJLTUVWXYZ".char_list()
 
@@ -47,13 +48,13 @@ pub fn small_keyboard() -> Keyboard {
 // A board for a run of two to ten fingers, with some keys that take a reach. Most positions are on
 // a grid, so that reaches often tie, or come exactly to the limit of a stretch.
 pub fn random_keyboard(edit rng: random.Rng) -> Keyboard {
-  finger_count = 2 + rng.below(9)
-  first_finger = rng.below(11 - finger_count)
-  key_count = finger_count + 3
+  fingers = 2 + rng.below(9)
+  first_finger = rng.below(11 - fingers)
+  key_count = fingers + 3
   var keys = List<Button>()
   while keys.size < key_count {
-    is_home = keys.size < finger_count
-    finger = first_finger + if is_home { keys.size } else { rng.below(finger_count) }
+    is_home = keys.size < fingers
+    finger = first_finger + if is_home { keys.size } else { rng.below(fingers) }
     reach = if is_home { 0 } else { rng.below(5) - 2 }
     nudge = if rng.below(4) == 0 { rng.below(3) - 1 } else { 0 }
     spot = (1000 * (finger + reach - 5) + nudge, [0, 0, -1000, 375][rng.below(4)])
@@ -392,7 +393,7 @@ table shifted(plain: Char) -> Char? {
 
 fn Layout.hands_on(self, down: [Int]) -> Hands {
   pressed = down.map(key => @keys[key])
-  List.filled_by(10, finger => spot_of(pressed.filter(key => key.finger == finger)))
+  List.filled_by(finger_count, finger => spot_of(pressed.filter(key => key.finger == finger)))
 }
 
 fn spot_of(own: [Button]) -> Spot? {
@@ -404,7 +405,10 @@ fn middle_of(keys: [Button]) -> Spot {
 }
 
 fn Layout.homes(self) -> Hands {
-  List.filled_by(10, finger => spot_of(@keys.filter(key => key.finger == finger and key.is_home)))
+  List.filled_by(
+    finger_count,
+    finger => spot_of(@keys.filter(key => key.finger == finger and key.is_home)),
+  )
 }
 
 fn gap(a: Spot, b: Spot) -> Int {
@@ -423,19 +427,19 @@ pub type Measure =
   | combos
   | dead_keys
 
+// An array's size can't be worked out from a list's, so this checks the two counts.
+const measure_count = 8
+expect measure_count == Measure.all.size and finger_count == finger_names.size
+
 // An amount for each measure, and then the presses of each finger.
-pub type Amounts = [Int; 18]
+type Amounts = [Int; measure_count + finger_count]
 
-pub const first_finger_amount = 8
+const no_amounts: Amounts = [0; measure_count + finger_count]
 
-pub fn amounts_of(measures: [Int], presses: [Int]) -> Amounts {
-  var amounts: Amounts = [0; 18]
-  for at, amount in measures + presses { amounts[at] = amount }
-  amounts
-}
+fn presses_slot(finger: Int) -> Int { measure_count + finger }
 
 fn strain(homes: Hands, before: Hands, after: Hands) -> Amounts {
-  var amounts: Amounts = [0; 18]
+  var amounts = no_amounts
   for finger, rest in homes {
     home = rest else continue
     amounts[Int(Measure.travel)] += gap(before[finger] else home, after[finger] else home)
@@ -467,10 +471,10 @@ fn is_stretched_from_the_left(finger: Int, homes: Hands, before: Hands, after: H
 }
 
 fn Layout.pressing(self, kept: Held, held: Held, taps: [Int], sign: Sign) -> Amounts {
-  var amounts: Amounts = [0; 18]
-  for key in taps { amounts[first_finger_amount + @keys[key].finger] += 1 }
+  var amounts = no_amounts
+  for key in taps { amounts[presses_slot(@keys[key].finger)] += 1 }
   for (keys, hold) in held.filter(each => not kept.has(each)) {
-    for key in keys { amounts[first_finger_amount + @keys[key].finger] += 1 }
+    for key in keys { amounts[presses_slot(@keys[key].finger)] += 1 }
     amounts[Int(Measure.combos)] += keys.size - 1
     amounts[Int(if hold == 0 { Measure.shifts } else { Measure.layer_switches })] += 1
   }
@@ -485,17 +489,17 @@ fn Layout.pressing(self, kept: Held, held: Held, taps: [Int], sign: Sign) -> Amo
   amounts
 }
 
-pub fn Prices.effort(self, amounts: Amounts) -> Int {
+fn Prices.effort(self, amounts: Amounts) -> Int {
   costs = @repeat * amounts[Int(Measure.repeats)]
     + @stretch * amounts[Int(Measure.stretches)]
     + @hold * amounts[Int(Measure.holds)]
-    + @press * amounts[first_finger_amount..].sum()
+    + @press * amounts[presses_slot(0)..].sum()
   amounts[Int(Measure.travel)] + 1000 * costs
 }
 
 // The least effort, and then the least travel, repeats and stretches, so those are exact. Ways can
 // tie on all four, so this has the lowest and highest of each amount among them.
-pub data Cheapest { effort: Int = 0, low: Amounts = [0; 18], high: Amounts = [0; 18] }
+pub data Cheapest { effort: Int = 0, low: Amounts = no_amounts, high: Amounts = no_amounts }
 
 fn only_way(amounts: Amounts, prices: Prices) -> Cheapest {
   Cheapest { effort: prices.effort(amounts), low: amounts, high: amounts }
@@ -511,9 +515,11 @@ pub fn Cheapest.then(self, next: Cheapest) -> Cheapest {
   sum
 }
 
+pub fn Cheapest.travel(self) -> Int { @low[Int(Measure.travel)] }
+
 // The amounts in the ranking's four columns.
 pub fn Cheapest.ranked(self) -> List<Int> {
-  [@effort, @low[Int(Measure.travel)], @low[Int(Measure.repeats)], @low[Int(Measure.stretches)]]
+  [@effort, @travel(), @low[Int(Measure.repeats)], @low[Int(Measure.stretches)]]
 }
 
 fn Cheapest.consider(edit self, other: Cheapest) {
@@ -525,8 +531,14 @@ fn Cheapest.consider(edit self, other: Cheapest) {
   }
 }
 
-pub fn Cheapest.allows(self, amounts: Amounts) -> Bool {
-  every at in 0..amounts.size { @low[at] <= amounts[at] <= @high[at] }
+pub fn Cheapest.allows(self, measure: Measure, amount: Int) -> Bool {
+  @low[Int(measure)] <= amount <= @high[Int(measure)]
+}
+
+pub fn Cheapest.allows_presses(self, by_finger: [Int]) -> Bool {
+  by_finger.size == finger_count and every finger, presses in by_finger {
+    @low[presses_slot(finger)] <= presses <= @high[presses_slot(finger)]
+  }
 }
 
 // A stroke, with the keys that have to be down before it.

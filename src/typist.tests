@@ -265,8 +265,8 @@ test "on any keymap, a long line takes little memory, however many ways there ar
   expect total.presses.total == 10_000 + total.combos + total.shifts + total.layer_switches
 }
 
-fn amounts_in(tally: Tally) -> model.Amounts {
-  measures = model.Measure.all.map(measure => match measure {
+fn amount_in(tally: Tally, measure: model.Measure) -> Int {
+  match measure {
     :travel => tally.travel.units
     :repeats => tally.repeats
     :stretches => tally.stretches
@@ -275,9 +275,7 @@ fn amounts_in(tally: Tally) -> model.Amounts {
     :holds => tally.holds
     :combos => tally.combos
     :dead_keys => tally.dead_keys
-  })
-
-  model.amounts_of(measures, tally.presses.by_finger)
+  }
 }
 
 fn costs_of(prices: model.Prices) -> Costs {
@@ -322,7 +320,8 @@ fn compare_on(
 
   total = hands.total_work()
   expect total.effort(costs).units == expected.effort
-  expect expected.allows(amounts_in(total))
+  for measure in model.Measure.all { expect expected.allows(measure, amount_in(total, measure)) }
+  expect expected.allows_presses(total.presses.by_finger)
   expect total.presses.by_finger.sum()
     == typed + total.combos + total.shifts + total.layer_switches + total.dead_keys
 }
