@@ -1,6 +1,7 @@
-// These tests run the real main on a simulated machine.
-import server/scenarios { CommandResult, main_host, run_command, start_command, write_file }
-import ./command/runs { File, home_row_board, run_on, with_files }
+// Tests the command itself: its report, its options, the text that it reads, its layouts' names and
+// its refusals. The folder command has a file of tests for each rule of typing and ranking.
+import server/scenarios { CommandResult, main_host, run_command, start_command }
+import ./command/runs { File, home_row_board, run_on, run_with, with_files }
 import ./printed { rows_under }
 import ./samples
 
@@ -26,6 +27,15 @@ const sample_files: List<File> = [
 ]
 
 const both = "text board near.keymap maps/far.keymap"
+
+// Runs the command on the sample files, and any others.
+fn run_sample(arguments: Str, others: [File] = []) -> CommandResult {
+  run_with(sample_files + others, arguments)
+}
+
+fn refused(message: Str) -> CommandResult {
+  CommandResult { exit_code: 2, stderr: "effort: {message}\n" }
+}
 
 test "the report, worked out by hand" with scenarios {
   expected = """
@@ -77,76 +87,54 @@ test "the report, worked out by hand" with scenarios {
       é U+00E9 (2)  x (1)
 
     """
-  with_files(sample_files, () => {
-    expect run_command(both) == CommandResult { stdout: expected }
-  })
+  expect run_sample(both) == CommandResult { stdout: expected }
 }
 
 test "--top limits the sequences to the worst" with scenarios {
-  with_files(sample_files, () => {
-    expect run_command("{both} --top 1").stdout.contains("1  b space\n\n")
-    expect run_command("{both} --top 0").exit_code == 2
-  })
+  expect run_sample("{both} --top 1").stdout.contains("1  b space\n\n")
+  expect run_sample("{both} --top 0").exit_code == 2
 }
 
 test "the costs can be changed" with scenarios {
-  with_files(sample_files, () => {
-    costs = "--repeat-cost 500 --stretch-cost 20 --press-cost 0 --hold-cost 300.5"
-    shown = run_command("{both} {costs}").stdout
-    expect shown.contains("far     547.4 #1  7.4 #2") and shown.contains("near    601.0 #2  0.0 #1")
-    expect run_command("{both} --press-cost=-1").exit_code == 2
-    expect run_command("{both} --press-cost 0.0001").exit_code == 2
-  })
+  costs = "--repeat-cost 500 --stretch-cost 20 --press-cost 0 --hold-cost 300.5"
+  shown = run_sample("{both} {costs}").stdout
+  expect shown.contains("far     547.4 #1  7.4 #2") and shown.contains("near    601.0 #2  0.0 #1")
+  expect run_sample("{both} --press-cost=-1").exit_code == 2
+  expect run_sample("{both} --press-cost 0.0001").exit_code == 2
 }
 
 test "with no shared text there's no ranking, but missing characters are still listed"
     with scenarios {
-  with_files(sample_files, () => {
-    write_file("other/a", "x")
-    write_file("other/.b", "a")
-    outcome = run_command("other board near.keymap maps/far.keymap")
-    expect outcome.exit_code == 1 and not outcome.stdout.contains("Ranking")
-    expect outcome.stdout.ends_with(
-      "far can't type: 1\n  x (1)\nCharacters that near can't type: 0\n"
-    )
-    expect outcome.stderr
-      == "effort: skipped .b: it's hidden\neffort: there is no text that every layout can type\n"
-  })
+  others: [File] = [("other/a", "x"), ("other/.b", "a")]
+  outcome = run_sample("other board near.keymap maps/far.keymap", others)
+  expect outcome.exit_code == 1 and not outcome.stdout.contains("Ranking")
+  expect outcome.stdout.ends_with(
+    "far can't type: 1\n  x (1)\nCharacters that near can't type: 0\n"
+  )
+  expect outcome.stderr
+    == "effort: skipped .b: it's hidden\neffort: there is no text that every layout can type\n"
 }
 
 test "keymaps with the same name are told apart by their paths" with scenarios {
-  with_files(sample_files, () => {
-    write_file("old/near.keymap", near)
-    shown = run_command("text board near.keymap old/near.keymap").stdout
-    expect shown.contains("  near.keymap ") and shown.contains("  old/near.keymap ")
-  })
+  shown = run_sample("text board near.keymap old/near.keymap", [("old/near.keymap", near)]).stdout
+  expect shown.contains("  near.keymap ") and shown.contains("  old/near.keymap ")
 }
 
 test "a layout's short name is never blank, or another layout's path" with scenarios {
-  with_files(sample_files, () => {
-    paths = ".keymap x x.keymap x.keymap.keymap"
-    for path in paths.words() { write_file("{path}", near) }
-    rows = rows_under("Layers", run_command("text board {paths}").stdout)
-    expect rows[1..].map(row => row[0]).join(" ") == paths
-  })
+  paths = ".keymap x x.keymap x.keymap.keymap"
+  others = paths.words().map(path => (copy path, copy near))
+  rows = rows_under("Layers", run_sample("text board {paths}", others).stdout)
+  expect rows[1..].map(row => row[0]).join(" ") == paths
 }
 
 test "a keymap's name can't send control characters to the terminal" with scenarios {
-  with_files(sample_files, () => {
-    write_file("red\u{1b}c.keymap", near)
-    outcome = run_command("text board red\u{1b}c.keymap")
-    expect outcome.exit_code == 0 and not outcome.stdout.has('\u{1b}')
-  })
-}
-
-fn refused(message: Str) -> CommandResult {
-  CommandResult { exit_code: 2, stderr: "effort: {message}\n" }
+  outcome = run_sample("text board red\u{1b}c.keymap", [("red\u{1b}c.keymap", near)])
+  expect outcome.exit_code == 0 and not outcome.stdout.has('\u{1b}')
 }
 
 test "input that's wrong or can't be read gives no report" with scenarios {
-  with_files(sample_files, () => {
-    write_file("bad", "layer base\n[nav]")
-    write_file("blank", "")
+  others: List<File> = [("bad", "layer base\n[nav]"), ("blank", "")]
+  with_files(sample_files + others, () => {
     expect run_command("text board bad") == refused("bad:2: [nav] names no layer")
     expect run_command("text blank bad") == refused("blank: the board has no keys")
     expect run_command("text board gone") == refused(`"gone": no such file or folder`)
