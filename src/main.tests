@@ -1,8 +1,10 @@
 // Tests the command itself: its report, its options, the text that it reads, its layouts' names and
 // its refusals. The folder command has a file of tests for each rule of typing and ranking.
 import server/scenarios { CommandResult, main_host, run_command, start_command }
-import ./command/runs { File, home_row_board, run_on, run_with, with_files }
-import ./printed { rows_under }
+import ./command/runs {
+  File, home_row_board, report_on, row_board, run_on, run_with, saved, with_files,
+}
+import ./printed { layouts_in, rows_under }
 import ./samples
 
 const near = """
@@ -103,6 +105,33 @@ test "the costs can be changed" with scenarios {
   expect run_sample("{both} --press-cost 0.0001").exit_code == 2
 }
 
+test "the options work together, with or without an equals sign" with scenarios {
+  keymaps: [File] = [
+    ("plain.keymap", "layer base\n d f g j -- space"),
+    ("combo.keymap", "layer base\n d f -- j -- space\n combo D J g"),
+  ]
+  options = "--top 1 --repeat-cost 0.5 --stretch-cost=0 --press-cost 4"
+  report = report_on("fgfgd", keymaps, row_board, options)
+  expect report.contains("+ 0.5 a repeat + 0 a stretch + 4 a press + 0.25 a hold")
+  expect rows_under("Worst sequences on plain", report)[1..].size == 1
+  expect report == saved("options")
+}
+
+// The byte-order mark is dropped, e and its accent are one character, and so is CR LF.
+test "every file below the folder is read, unless it's hidden" with scenarios {
+  files: [File] = [
+    ("board", row_board),
+    ("one.keymap", "// a comment\nlayer base\n d é g j -- enter // and another\n"),
+    ("text/a.txt", "\u{feff}de\u{301}\r\ng"),
+    ("text/more/b.txt", "g"),
+    ("text/.secret", "jjj"),
+  ]
+  outcome = run_with(files, "text board one.keymap")
+  expect outcome.exit_code == 0 and outcome.stderr == "effort: skipped .secret: it's hidden\n"
+  expect outcome.stdout.contains("files read  2\n  characters  5\n")
+  expect outcome.stdout == saved("several_files")
+}
+
 test "with no shared text there's no ranking, but missing characters are still listed"
     with scenarios {
   others: [File] = [("other/a", "x"), ("other/.b", "a")]
@@ -115,9 +144,28 @@ test "with no shared text there's no ranking, but missing characters are still l
     == "effort: skipped .b: it's hidden\neffort: there is no text that every layout can type\n"
 }
 
+test "layouts that share no character each list all that they lack" with scenarios {
+  outcome = run_on("dd j\t’x?\n", [
+    ("left.keymap", "layer base\n d f g -- -- --"),
+    ("right.keymap", "layer base\n -- -- -- j -- space"),
+  ])
+  expect outcome.exit_code == 1 and outcome.stderr.contains("no text that every layout can type")
+  expect outcome.stdout.count("can't type: 7\n") == 2
+  expect outcome.stdout == saved("no_shared_text")
+}
+
 test "keymaps with the same name are told apart by their paths" with scenarios {
   shown = run_sample("text board near.keymap old/near.keymap", [("old/near.keymap", near)]).stdout
   expect shown.contains("  near.keymap ") and shown.contains("  old/near.keymap ")
+}
+
+test "layouts that are named by their paths are listed by them when they tie" with scenarios {
+  report = report_on("fjgxg", [
+    ("old/mine.keymap", "layer base\n d f g j -- space"),
+    ("new/mine.keymap", "layer base\n d f g x -- space"),
+  ])
+  expect layouts_in(report) == ["new/mine.keymap", "old/mine.keymap"]
+  expect report == saved("clashing_names")
 }
 
 test "a layout's short name is never blank, or another layout's path" with scenarios {
@@ -142,6 +190,18 @@ test "input that's wrong or can't be read gives no report" with scenarios {
     main_host().edit_disk(disk => { disk.denied = ["text/notes"] })
     expect run_command(both) == refused(`"text": access is denied`)
   })
+}
+
+test "a second home key for a finger is refused, with its line" with scenarios {
+  board_text = row_board.replace("G 2 0 left-index", "G 2 0 left-index home")
+  expect run_on("d", [("one.keymap", "layer base\n d f g j -- space")], board_text)
+    == refused("board:3: left-index already has a home key")
+}
+
+test "a combo that's too wide for its one finger is refused, with its line" with scenarios {
+  board_text = row_board.replace("G 2 0", "G 2.501 0")
+  expect run_on("d", [("wide.keymap", "layer base\n d f g j -- space\n combo F G x")], board_text)
+    == refused("wide.keymap:3: F and G are too far apart for left-index to press both")
 }
 
 test "a second pair for a dead key and a character is refused, with its line" with scenarios {

@@ -25,6 +25,22 @@ fn two_layers(one: Str, two: Str, combo: Str = "") -> Text {
     + "layer one\n __ __ {one} a __\n {combo}\n layer two\n __ __ {two} b __\n {combo}"
 }
 
+test "a character under the finger that holds its layer is left out" with scenarios {
+  sym = "layer base\n d f[sym] g j -- space\n layer sym\n ( __ ) = __ __"
+  report = report_on("f(=)", [("sym", sym)])
+  expect report.ends_with("can't type: 1\n  ) (1)\n")
+  expect report == saved("under_holding_finger")
+}
+
+// The finger moves half a key from f to the X. Shift and comma give a semicolon, and not a <.
+test "a held shift works on a one-finger combo, and on a key with a shifted line" with scenarios {
+  tip = "layer base\n d f g , [shift] space\n combo F G x\n shifted , ;"
+  report = report_on("fX;<", [("tip", tip)])
+  expect figures_for("tip", report) is Figures { travel: "1.0", repeats: 1, holds: 2, .. }
+  expect report.ends_with("can't type: 1\n  < (1)\n")
+  expect report == saved("one_finger_combo")
+}
+
 test "a combo holds a layer for one more press than a key does" with scenarios {
   keymaps: [File] = [
     ("pair", "layer base\n d f g a b -- space\n combo D F [num]\n {numbers}"),
