@@ -1,5 +1,8 @@
 import random
 import ./model
+import ./model/alter
+import ./model/drawn
+import ./model/written
 import ./samples { character_strokes, name_of, strokes_in }
 
 fn ways(keymap_text: Str, character: Char) -> Text {
@@ -158,7 +161,7 @@ fn keys_used(
   keyboard: Board,
   layout: model.Layout,
 ) -> Map<Char, List<(List<(Key, Key?)>, List<Key>)>> {
-  all = character_strokes(keyboard, layout.file_text())
+  all = character_strokes(keyboard, written.keymap_text(layout))
   Map.of(
     all.keys(),
     character => (
@@ -173,10 +176,10 @@ fn keys_used(
 // The time and memory that text takes depend on a keymap only through these ways.
 test "on any keymap, layers that type nothing add no ways to search" (seed: u64) {
   var rng = random.new(seed)
-  slow_board = model.random_keyboard(edit rng)
-  keyboard = board.parse(slow_board.file_text())
-  var layout = model.random_layout(slow_board, edit rng)
+  slow_board = drawn.random_keyboard(edit rng)
+  keyboard = board.parse(written.board_text(slow_board))
+  var layout = drawn.random_layout(slow_board, edit rng)
   plain = keys_used(keyboard, layout)
-  for _ in 0..=rng.below(8) { _ = layout.add_layer([], edit rng) }
+  for _ in 0..=rng.below(8) { _ = alter.add_layer(edit layout, [], edit rng) }
   expect keys_used(keyboard, layout) == plain
 }

@@ -4,6 +4,9 @@ import ./board { Finger, Widths }
 import ./effort { Costs }
 import ./keymap
 import ./model
+import ./model/alter
+import ./model/drawn
+import ./model/written
 import ./samples { small_board, small_keymap, usual_costs }
 
 fn work(keymap_text: Str, passages: [Str], costs: Costs = usual_costs) -> Tally {
@@ -258,8 +261,8 @@ test "on any keymap, a long line takes little memory, however many ways there ar
   seed: u64,
 ) {
   var rng = random.new(seed)
-  layout = small_keymap(model.random_layout(model.small_keyboard(), edit rng).file_text())
-  setup = Setup(small_board(), layout, usual_costs)
+  text = written.keymap_text(drawn.random_layout(drawn.small_keyboard(), edit rng))
+  setup = Setup(small_board(), small_keymap(text), usual_costs)
   character = rng.choice(setup.endings.keys()) else return
   total = work_in_little_memory(setup, List.filled(10_000, character))
   expect total.presses.total == 10_000 + total.combos + total.shifts + total.layer_switches
@@ -288,12 +291,12 @@ fn costs_of(prices: model.Prices) -> Costs {
 }
 
 fn typist_for(slow_board: model.Keyboard, layout: model.Layout, costs: Costs) -> Typist {
-  keyboard = board.parse(slow_board.file_text())
-  Typist(Setup(keyboard, keymap.parse(layout.file_text(), keyboard), costs))
+  keyboard = board.parse(written.board_text(slow_board))
+  Typist(Setup(keyboard, keymap.parse(written.keymap_text(layout), keyboard), costs))
 }
 
 fn compare_with_model(slow_board: model.Keyboard, prices: model.Prices, edit rng: random.Rng) {
-  compare_on(model.random_layout(slow_board, edit rng), slow_board, prices, edit rng)
+  compare_on(drawn.random_layout(slow_board, edit rng), slow_board, prices, edit rng)
 }
 
 fn compare_on(
@@ -304,7 +307,7 @@ fn compare_on(
 ) {
   costs = costs_of(prices)
   var hands = typist_for(slow_board, layout, costs)
-  typable = model.characters.filter(each => layout.cheapest("{each}", prices) is not none)
+  typable = drawn.characters.filter(each => layout.cheapest("{each}", prices) is not none)
   expect hands.alphabet() == Set.of(typable)
   if typable.is_empty() { return }
 
@@ -328,14 +331,14 @@ fn compare_on(
 
 test "on any keymap, the effort is the least that a slow typist can find" (seed: u64) {
   var rng = random.new(seed)
-  prices = model.random_prices(edit rng)
-  compare_with_model(model.small_keyboard(), prices, edit rng)
+  prices = drawn.random_prices(edit rng)
+  compare_with_model(drawn.small_keyboard(), prices, edit rng)
 }
 
 test "on any board, the effort is the least that a slow typist can find" (seed: u64) {
   var rng = random.new(seed)
-  slow_board = model.random_keyboard(edit rng)
-  prices = model.random_prices(edit rng)
+  slow_board = drawn.random_keyboard(edit rng)
+  prices = drawn.random_prices(edit rng)
   compare_with_model(slow_board, prices, edit rng)
 }
 
@@ -343,7 +346,7 @@ test "on any board, the effort is the least that a slow typist can find" (seed: 
 test "where ways tie for effort, the ranked amounts are still the slow typist's" (seed: u64) {
   var rng = random.new(seed)
   prices = model.Prices { repeat: each(0, 2000), stretch: each(0, 2000), press: 0, hold: 0 }
-  compare_with_model(model.small_keyboard(), prices, edit rng)
+  compare_with_model(drawn.small_keyboard(), prices, edit rng)
 }
 
 test "with one-shot keys and dead keys, the effort is the least that a slow typist can find" (
@@ -351,56 +354,62 @@ test "with one-shot keys and dead keys, the effort is the least that a slow typi
 ) {
   var rng = random.new(seed)
   slow_board = if each(true, false) {
-    model.small_keyboard()
+    drawn.small_keyboard()
   } else {
-    model.random_keyboard(edit rng)
+    drawn.random_keyboard(edit rng)
   }
 
-  var layout = model.random_layout(slow_board, edit rng)
-  if rng.below(2) == 0 { _ = layout.add_layer("abc".char_list(), edit rng) }
-  layout.add_one_shot_and_dead_keys(edit rng)
-  compare_on(layout, slow_board, model.random_prices(edit rng), edit rng)
+  var layout = drawn.random_layout(slow_board, edit rng)
+  if rng.below(2) == 0 {
+    _ = alter.add_layer(edit layout, "abc".char_list(), edit rng)
+  }
+
+  alter.add_one_shot_and_dead_keys(edit layout, edit rng)
+  compare_on(layout, slow_board, drawn.random_prices(edit rng), edit rng)
 }
 
 test "with held combos, the effort is the least that a slow typist can find" (seed: u64) {
   var rng = random.new(seed)
   slow_board = if each(true, false) {
-    model.small_keyboard()
+    drawn.small_keyboard()
   } else {
-    model.random_keyboard(edit rng)
+    drawn.random_keyboard(edit rng)
   }
 
-  var layout = model.random_layout(slow_board, edit rng)
-  if rng.below(2) == 0 { _ = layout.add_layer("abc".char_list(), edit rng) }
-  layout.add_held_combos(edit rng)
-  if rng.below(2) == 0 { layout.add_one_shot_and_dead_keys(edit rng) }
-  compare_on(layout, slow_board, model.random_prices(edit rng), edit rng)
+  var layout = drawn.random_layout(slow_board, edit rng)
+  if rng.below(2) == 0 {
+    _ = alter.add_layer(edit layout, "abc".char_list(), edit rng)
+  }
+
+  alter.add_held_combos(edit layout, edit rng)
+  if rng.below(2) == 0 { alter.add_one_shot_and_dead_keys(edit layout, edit rng) }
+  compare_on(layout, slow_board, drawn.random_prices(edit rng), edit rng)
 }
 
 test "with a repeating layer, the effort is the least that a slow typist can find" (seed: u64) {
   var rng = random.new(seed)
-  slow_board = model.random_keyboard(edit rng)
-  var layout = model.random_layout(slow_board, edit rng)
-  layout.add_held_combos(edit rng)
-  if rng.below(2) == 0 { layout.add_one_shot_and_dead_keys(edit rng) }
-  added = layout.add_layer([], edit rng)
-  if each(false, true) { layout.offer_on_spare_keys(added) }
-  layout.repeat_first_layer(added, edit rng)
-  compare_on(layout, slow_board, model.random_prices(edit rng), edit rng)
+  slow_board = drawn.random_keyboard(edit rng)
+  var layout = drawn.random_layout(slow_board, edit rng)
+  alter.add_held_combos(edit layout, edit rng)
+  if rng.below(2) == 0 { alter.add_one_shot_and_dead_keys(edit layout, edit rng) }
+  added = alter.add_layer(edit layout, [], edit rng)
+  if each(false, true) { alter.offer_on_spare_keys(edit layout, added) }
+  alter.repeat_first_layer(edit layout, added, edit rng)
+  compare_on(layout, slow_board, drawn.random_prices(edit rng), edit rng)
 }
 
 test "with a hold that layers share, the effort is the least that a slow typist can find" (
   seed: u64,
 ) {
   var rng = random.new(seed)
-  slow_board = model.random_keyboard(edit rng)
-  var layout = model.random_layout(slow_board, edit rng)
-  _ = layout.add_layer("abc".char_list(), edit rng)
-  if rng.below(2) == 0 { layout.add_one_shot_and_dead_keys(edit rng) }
-  layout.empty_first_layer()
-  keys = layout.key_or_pair(edit rng)
-  layout.share_hold(keys, each(0, 3), first: 1)
-  compare_on(layout, slow_board, model.random_prices(edit rng), edit rng)
+  slow_board = drawn.random_keyboard(edit rng)
+  var layout = drawn.random_layout(slow_board, edit rng)
+  _ = alter.add_layer(edit layout, "abc".char_list(), edit rng)
+  if rng.below(2) == 0 { alter.add_one_shot_and_dead_keys(edit layout, edit rng) }
+  alter.empty_first_layer(edit layout)
+  keys = drawn.key_or_pair(layout, edit rng)
+  alter.share_hold(edit layout, keys, each(0, 3), first: 1)
+  compare_on(layout, slow_board, drawn.random_prices(edit rng), edit rng)
 }
 
 fn ranked_amounts(take hands: Typist, line: [Char]) -> (Widths, Widths, Int, Int) {
@@ -412,18 +421,18 @@ fn ranked_amounts(take hands: Typist, line: [Char]) -> (Widths, Widths, Int, Int
 test "adding layers that the text has no use for changes no ranked amount" (seed: u64) {
   var rng = random.new(seed)
   slow_board = if each(true, false) {
-    model.small_keyboard()
+    drawn.small_keyboard()
   } else {
-    model.random_keyboard(edit rng)
+    drawn.random_keyboard(edit rng)
   }
 
-  costs = costs_of(model.random_prices(edit rng))
-  var layout = model.random_layout(slow_board, edit rng)
+  costs = costs_of(drawn.random_prices(edit rng))
+  var layout = drawn.random_layout(slow_board, edit rng)
   plain = typist_for(slow_board, layout, costs)
   var line = List<Char>()
   for _ in 0..40 { line.push(rng.choice(plain.alphabet().keys()) else return) }
   for _ in 0..=rng.below(2) {
-    _ = layout.add_layer("xy".char_list()[..rng.below(3)], edit rng)
+    _ = alter.add_layer(edit layout, "xy".char_list()[..rng.below(3)], edit rng)
   }
 
   expect ranked_amounts(typist_for(slow_board, layout, costs), line) == ranked_amounts(plain, line)
@@ -431,15 +440,15 @@ test "adding layers that the text has no use for changes no ranked amount" (seed
 
 test "adding a one-shot layer that the text has no use for changes no ranked amount" (seed: u64) {
   var rng = random.new(seed)
-  slow_board = model.random_keyboard(edit rng)
-  costs = costs_of(model.random_prices(edit rng))
-  var layout = model.random_layout(slow_board, edit rng)
-  layout.add_one_shot_and_dead_keys(edit rng)
+  slow_board = drawn.random_keyboard(edit rng)
+  costs = costs_of(drawn.random_prices(edit rng))
+  var layout = drawn.random_layout(slow_board, edit rng)
+  alter.add_one_shot_and_dead_keys(edit layout, edit rng)
   plain = typist_for(slow_board, layout, costs)
   var line = List<Char>()
   for _ in 0..40 { line.push(rng.choice(plain.alphabet().keys()) else return) }
-  added = layout.add_layer("xy".char_list()[..rng.below(3)], edit rng)
-  layout.offer_on_spare_keys(added)
+  added = alter.add_layer(edit layout, "xy".char_list()[..rng.below(3)], edit rng)
+  alter.offer_on_spare_keys(edit layout, added)
   expect ranked_amounts(typist_for(slow_board, layout, costs), line) == ranked_amounts(plain, line)
 }
 
@@ -447,33 +456,33 @@ test "with held combos, adding a layer that the text has no use for changes no r
   seed: u64,
 ) {
   var rng = random.new(seed)
-  slow_board = model.random_keyboard(edit rng)
-  costs = costs_of(model.random_prices(edit rng))
-  var layout = model.random_layout(slow_board, edit rng)
-  layout.add_held_combos(edit rng)
+  slow_board = drawn.random_keyboard(edit rng)
+  costs = costs_of(drawn.random_prices(edit rng))
+  var layout = drawn.random_layout(slow_board, edit rng)
+  alter.add_held_combos(edit layout, edit rng)
   plain = typist_for(slow_board, layout, costs)
   var line = List<Char>()
   for _ in 0..40 { line.push(rng.choice(plain.alphabet().keys()) else return) }
-  added = layout.add_layer("xy".char_list()[..rng.below(3)], edit rng)
-  layout.hold_on_spare_combos(added)
+  added = alter.add_layer(edit layout, "xy".char_list()[..rng.below(3)], edit rng)
+  alter.hold_on_spare_combos(edit layout, added)
   expect ranked_amounts(typist_for(slow_board, layout, costs), line) == ranked_amounts(plain, line)
 }
 
 // Such a layer can count under a waiting layer, or one that leads to shift. These have neither.
 test "adding a layer that only repeats the first one changes no ranked amount" (seed: u64) {
   var rng = random.new(seed)
-  slow_board = model.random_keyboard(edit rng)
-  costs = costs_of(model.random_prices(edit rng))
-  var layout = model.random_layout(slow_board, edit rng)
-  layout.add_held_combos(edit rng)
-  layout.keep_shift_on_first_layer()
+  slow_board = drawn.random_keyboard(edit rng)
+  costs = costs_of(drawn.random_prices(edit rng))
+  var layout = drawn.random_layout(slow_board, edit rng)
+  alter.add_held_combos(edit layout, edit rng)
+  alter.keep_shift_on_first_layer(edit layout)
   plain = typist_for(slow_board, layout, costs)
   var line = List<Char>()
   for _ in 0..40 { line.push(rng.choice(plain.alphabet().keys()) else return) }
-  added = layout.add_layer([], edit rng)
-  layout.hold_on_spare_combos(added)
-  if each(false, true) { layout.offer_on_spare_keys(added) }
-  layout.repeat_first_layer(added, edit rng)
+  added = alter.add_layer(edit layout, [], edit rng)
+  alter.hold_on_spare_combos(edit layout, added)
+  if each(false, true) { alter.offer_on_spare_keys(edit layout, added) }
+  alter.repeat_first_layer(edit layout, added, edit rng)
   repeating = typist_for(slow_board, layout, costs)
   expect repeating.alphabet() == plain.alphabet()
   expect ranked_amounts(repeating, line) == ranked_amounts(plain, line)
@@ -482,16 +491,16 @@ test "adding a layer that only repeats the first one changes no ranked amount" (
 // The first layer types nothing, so shift is never of use without one of the others.
 test "a shift that's on every later layer is as good as one that's on the first too" (seed: u64) {
   var rng = random.new(seed)
-  slow_board = model.random_keyboard(edit rng)
-  costs = costs_of(model.random_prices(edit rng))
-  var layout = model.random_layout(slow_board, edit rng)
-  layout.empty_first_layer()
-  keys = layout.key_or_pair(edit rng)
+  slow_board = drawn.random_keyboard(edit rng)
+  costs = costs_of(drawn.random_prices(edit rng))
+  var layout = drawn.random_layout(slow_board, edit rng)
+  alter.empty_first_layer(edit layout)
+  keys = drawn.key_or_pair(layout, edit rng)
   if keys is [1 | 2] { return }  // Shift would take the place of a layer's key.
-  layout.share_hold(keys, 0, first: 1)
+  alter.share_hold(edit layout, keys, 0, first: 1)
   nested = typist_for(slow_board, layout, costs)
   var line = List<Char>()
   for _ in 0..40 { line.push(rng.choice(nested.alphabet().keys()) else return) }
-  layout.share_hold(keys, 0, first: 0)
+  alter.share_hold(edit layout, keys, 0, first: 0)
   expect ranked_amounts(nested, line) == ranked_amounts(typist_for(slow_board, layout, costs), line)
 }

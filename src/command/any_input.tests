@@ -2,6 +2,9 @@
 import random
 import server/scenarios { CommandResult }
 import ../model { Cheapest }
+import ../model/alter
+import ../model/drawn
+import ../model/written
 import ../printed { figures_for, layouts_in, read_count, row_for, rows_under }
 import ./runs { File, run_with }
 
@@ -46,14 +49,14 @@ test "on any board, keymaps and text, the report agrees with a slow typist" (see
 
 // With `has_dead_keys`, the first layout has those, and one-shot keys.
 fn random_inputs(has_dead_keys: Bool, edit rng: random.Rng) -> Inputs {
-  keyboard = model.random_keyboard(edit rng)
-  prices = model.random_prices(edit rng)
+  keyboard = drawn.random_keyboard(edit rng)
+  prices = drawn.random_prices(edit rng)
   var layouts = List<model.Layout>(), texts = List<List<Char>>()
-  for _ in 0..=rng.below(3) { layouts.push(model.random_layout(keyboard, edit rng)) }
-  if has_dead_keys { layouts[0].add_one_shot_and_dead_keys(edit rng) }
+  for _ in 0..=rng.below(3) { layouts.push(drawn.random_layout(keyboard, edit rng)) }
+  if has_dead_keys { alter.add_one_shot_and_dead_keys(edit layouts[0], edit rng) }
   for _ in 0..=rng.below(3) {
     var text = List<Char>()
-    for _ in 0..rng.below(16) { text.push(rng.choice(model.characters + ['?']) else '?') }
+    for _ in 0..rng.below(16) { text.push(rng.choice(drawn.characters + ['?']) else '?') }
     texts.push(text)
   }
 
@@ -63,16 +66,14 @@ fn random_inputs(has_dead_keys: Bool, edit rng: random.Rng) -> Inputs {
 fn name_of(layout: Int) -> Text { "map{layout}" }
 
 fn Inputs.run(self) -> CommandResult {
-  var files: List<File> = [("board", @keyboard.file_text())]
-  for at, layout in @layouts { files.push((name_of(at), layout.file_text())) }
+  var files: List<File> = [("board", written.board_text(@keyboard))]
+  for at, layout in @layouts { files.push((name_of(at), written.keymap_text(layout))) }
   for at, text in @texts {
     files.push(("text/{at}", text.map(each => "{each}").join("")))
   }
 
   names = List.filled_by(@layouts.size, at => name_of(at))
-  costs = "--repeat-cost {model.thousandths(@prices.repeat)} --stretch-cost {model.thousandths(@prices.stretch)}"
-    + " --press-cost {model.thousandths(@prices.press)} --hold-cost {model.thousandths(@prices.hold)}"
-  run_with(files, "text board {names.join(" ")} {costs}")
+  run_with(files, "text board {names.join(" ")} {written.cost_options(@prices)}")
 }
 
 // The lines of the files, cut again wherever a character is left out.
@@ -94,7 +95,8 @@ fn cheapest_total(layout: model.Layout, pieces: [Text], prices: model.Prices) ->
 fn expect_missing(report: Str, name: Str, missing: [Char]) {
   kinds =
     Set.of(missing).keys().sorted_by(kind => (-missing.count(each => each == kind), Int(kind)))
-  listed = kinds.flat_map(kind => [model.name_of(kind), "({missing.count(each => each == kind)})"])
+  listed =
+    kinds.flat_map(kind => [written.name_of(kind), "({missing.count(each => each == kind)})"])
   title = "Characters that {name} can't type: {missing.size}"
   expect report.lines().has(title) and rows_under(title, report).flat_map(row => row) == listed
 }
@@ -115,7 +117,7 @@ fn expect_work(report: Str, name: Str, expected: Cheapest, typed: Int, has_dead_
   expect expected.allows(:combos, shown.combos)
   expect expected.allows(:dead_keys, dead_keys)
 
-  presses = model.finger_names.map(finger => presses_by(finger, name, report))
+  presses = written.finger_names.map(finger => presses_by(finger, name, report))
   expect expected.allows_presses(presses)
   expect presses_by("total", name, report) == presses.sum()
   expect presses.sum() == typed + shown.layer_switches + shown.shifts + shown.combos + dead_keys
