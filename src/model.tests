@@ -7,11 +7,11 @@
 const finger_count = 10
 const thumbs = [4, 5]
 
-pub type Spot = (Int, Int)
+type Spot = (Int, Int)
 type Held = List<(List<Int>, Int)>  // each key or combo, with its layer, or 0 for shift
 type Hands = List<Spot?>
 
-// a one-shot key has a layer, or 0 for shift
+// A one-shot key has a layer, or 0 for shift.
 pub type Sign = letter(Char) | once(Int) | accent(Int)
 
 pub data Button { spot: Spot, finger: Int, is_home: Bool }

@@ -261,8 +261,7 @@ test "on any keymap, a long line takes little memory, however many ways there ar
   seed: u64,
 ) {
   var rng = random.new(seed)
-  text = written.keymap_text(drawn.random_layout(drawn.small_keyboard(), edit rng))
-  setup = Setup(small_board(), small_keymap(text), usual_costs)
+  setup = typist_for(on_small_board(edit rng), usual_costs).setup
   character = rng.choice(setup.endings.keys()) else return
   total = work_in_little_memory(setup, List.filled(10_000, character))
   expect total.presses.total == 10_000 + total.combos + total.shifts + total.layer_switches
@@ -290,23 +289,29 @@ fn costs_of(prices: model.Prices) -> Costs {
   }
 }
 
-fn typist_for(slow_board: model.Keyboard, layout: model.Layout, costs: Costs) -> Typist {
-  keyboard = board.parse(written.board_text(slow_board))
+fn typist_for(layout: model.Layout, costs: Costs) -> Typist {
+  keyboard = board.parse(written.board_text(model.Keyboard { keys: layout.keys }))
   Typist(Setup(keyboard, keymap.parse(written.keymap_text(layout), keyboard), costs))
 }
 
-fn compare_with_model(slow_board: model.Keyboard, prices: model.Prices, edit rng: random.Rng) {
-  compare_on(drawn.random_layout(slow_board, edit rng), slow_board, prices, edit rng)
+fn on_small_board(edit rng: random.Rng) -> model.Layout {
+  drawn.random_layout(drawn.small_keyboard(), edit rng)
 }
 
-fn compare_on(
-  layout: model.Layout,
-  slow_board: model.Keyboard,
-  prices: model.Prices,
-  edit rng: random.Rng,
-) {
+fn on_random_board(edit rng: random.Rng) -> model.Layout {
+  keyboard = drawn.random_keyboard(edit rng)
+  drawn.random_layout(keyboard, edit rng)
+}
+
+// The test is run once with each.
+fn on_either_board(edit rng: random.Rng) -> model.Layout {
+  if each(true, false) { on_small_board(edit rng) } else { on_random_board(edit rng) }
+}
+
+// The two typists can type the same characters, and do the same work on three random lines.
+fn expect_slow_typist_agrees(layout: model.Layout, prices: model.Prices, edit rng: random.Rng) {
   costs = costs_of(prices)
-  var hands = typist_for(slow_board, layout, costs)
+  var hands = typist_for(layout, costs)
   typable = drawn.characters.filter(each => layout.cheapest("{each}", prices) is not none)
   expect hands.alphabet() == Set.of(typable)
   if typable.is_empty() { return }
@@ -331,85 +336,70 @@ fn compare_on(
 
 test "on any keymap, the effort is the least that a slow typist can find" (seed: u64) {
   var rng = random.new(seed)
-  prices = drawn.random_prices(edit rng)
-  compare_with_model(drawn.small_keyboard(), prices, edit rng)
+  layout = on_small_board(edit rng)
+  expect_slow_typist_agrees(layout, drawn.random_prices(edit rng), edit rng)
 }
 
 test "on any board, the effort is the least that a slow typist can find" (seed: u64) {
   var rng = random.new(seed)
-  slow_board = drawn.random_keyboard(edit rng)
-  prices = drawn.random_prices(edit rng)
-  compare_with_model(slow_board, prices, edit rng)
+  layout = on_random_board(edit rng)
+  expect_slow_typist_agrees(layout, drawn.random_prices(edit rng), edit rng)
 }
 
 // A reach to the next key and back is 2 key widths, so these prices make many ways tie.
 test "where ways tie for effort, the ranked amounts are still the slow typist's" (seed: u64) {
   var rng = random.new(seed)
   prices = model.Prices { repeat: each(0, 2000), stretch: each(0, 2000), press: 0, hold: 0 }
-  compare_with_model(drawn.small_keyboard(), prices, edit rng)
+  expect_slow_typist_agrees(on_small_board(edit rng), prices, edit rng)
 }
 
 test "with one-shot keys and dead keys, the effort is the least that a slow typist can find" (
   seed: u64,
 ) {
   var rng = random.new(seed)
-  slow_board = if each(true, false) {
-    drawn.small_keyboard()
-  } else {
-    drawn.random_keyboard(edit rng)
-  }
-
-  var layout = drawn.random_layout(slow_board, edit rng)
+  var layout = on_either_board(edit rng)
   if rng.below(2) == 0 {
     _ = alter.add_layer(edit layout, "abc".char_list(), edit rng)
   }
 
   alter.add_one_shot_and_dead_keys(edit layout, edit rng)
-  compare_on(layout, slow_board, drawn.random_prices(edit rng), edit rng)
+  expect_slow_typist_agrees(layout, drawn.random_prices(edit rng), edit rng)
 }
 
 test "with held combos, the effort is the least that a slow typist can find" (seed: u64) {
   var rng = random.new(seed)
-  slow_board = if each(true, false) {
-    drawn.small_keyboard()
-  } else {
-    drawn.random_keyboard(edit rng)
-  }
-
-  var layout = drawn.random_layout(slow_board, edit rng)
+  var layout = on_either_board(edit rng)
   if rng.below(2) == 0 {
     _ = alter.add_layer(edit layout, "abc".char_list(), edit rng)
   }
 
   alter.add_held_combos(edit layout, edit rng)
   if rng.below(2) == 0 { alter.add_one_shot_and_dead_keys(edit layout, edit rng) }
-  compare_on(layout, slow_board, drawn.random_prices(edit rng), edit rng)
+  expect_slow_typist_agrees(layout, drawn.random_prices(edit rng), edit rng)
 }
 
 test "with a repeating layer, the effort is the least that a slow typist can find" (seed: u64) {
   var rng = random.new(seed)
-  slow_board = drawn.random_keyboard(edit rng)
-  var layout = drawn.random_layout(slow_board, edit rng)
+  var layout = on_random_board(edit rng)
   alter.add_held_combos(edit layout, edit rng)
   if rng.below(2) == 0 { alter.add_one_shot_and_dead_keys(edit layout, edit rng) }
   added = alter.add_layer(edit layout, [], edit rng)
   if each(false, true) { alter.offer_on_spare_keys(edit layout, added) }
   alter.repeat_first_layer(edit layout, added, edit rng)
-  compare_on(layout, slow_board, drawn.random_prices(edit rng), edit rng)
+  expect_slow_typist_agrees(layout, drawn.random_prices(edit rng), edit rng)
 }
 
 test "with a hold that layers share, the effort is the least that a slow typist can find" (
   seed: u64,
 ) {
   var rng = random.new(seed)
-  slow_board = drawn.random_keyboard(edit rng)
-  var layout = drawn.random_layout(slow_board, edit rng)
+  var layout = on_random_board(edit rng)
   _ = alter.add_layer(edit layout, "abc".char_list(), edit rng)
   if rng.below(2) == 0 { alter.add_one_shot_and_dead_keys(edit layout, edit rng) }
   alter.empty_first_layer(edit layout)
   keys = drawn.key_or_pair(layout, edit rng)
   alter.share_hold(edit layout, keys, each(0, 3), first: 1)
-  compare_on(layout, slow_board, drawn.random_prices(edit rng), edit rng)
+  expect_slow_typist_agrees(layout, drawn.random_prices(edit rng), edit rng)
 }
 
 fn ranked_amounts(take hands: Typist, line: [Char]) -> (Widths, Widths, Int, Int) {
@@ -418,89 +408,72 @@ fn ranked_amounts(take hands: Typist, line: [Char]) -> (Widths, Widths, Int, Int
   (total.effort(hands.setup.costs), total.travel, total.repeats, total.stretches)
 }
 
+// At random costs, a line of the first layout's characters comes out the same on both.
+fn expect_tie(first: model.Layout, second: model.Layout, edit rng: random.Rng) {
+  costs = costs_of(drawn.random_prices(edit rng))
+  hands = typist_for(first, costs)
+  var line = List<Char>()
+  for _ in 0..40 { line.push(rng.choice(hands.alphabet().keys()) else return) }
+  expect ranked_amounts(typist_for(second, costs), line) == ranked_amounts(hands, line)
+}
+
 test "adding layers that the text has no use for changes no ranked amount" (seed: u64) {
   var rng = random.new(seed)
-  slow_board = if each(true, false) {
-    drawn.small_keyboard()
-  } else {
-    drawn.random_keyboard(edit rng)
-  }
-
-  costs = costs_of(drawn.random_prices(edit rng))
-  var layout = drawn.random_layout(slow_board, edit rng)
-  plain = typist_for(slow_board, layout, costs)
-  var line = List<Char>()
-  for _ in 0..40 { line.push(rng.choice(plain.alphabet().keys()) else return) }
+  var layout = on_either_board(edit rng)
+  plain = layout
   for _ in 0..=rng.below(2) {
     _ = alter.add_layer(edit layout, "xy".char_list()[..rng.below(3)], edit rng)
   }
 
-  expect ranked_amounts(typist_for(slow_board, layout, costs), line) == ranked_amounts(plain, line)
+  expect_tie(plain, layout, edit rng)
 }
 
 test "adding a one-shot layer that the text has no use for changes no ranked amount" (seed: u64) {
   var rng = random.new(seed)
-  slow_board = drawn.random_keyboard(edit rng)
-  costs = costs_of(drawn.random_prices(edit rng))
-  var layout = drawn.random_layout(slow_board, edit rng)
+  var layout = on_random_board(edit rng)
   alter.add_one_shot_and_dead_keys(edit layout, edit rng)
-  plain = typist_for(slow_board, layout, costs)
-  var line = List<Char>()
-  for _ in 0..40 { line.push(rng.choice(plain.alphabet().keys()) else return) }
+  plain = layout
   added = alter.add_layer(edit layout, "xy".char_list()[..rng.below(3)], edit rng)
   alter.offer_on_spare_keys(edit layout, added)
-  expect ranked_amounts(typist_for(slow_board, layout, costs), line) == ranked_amounts(plain, line)
+  expect_tie(plain, layout, edit rng)
 }
 
 test "with held combos, adding a layer that the text has no use for changes no ranked amount" (
   seed: u64,
 ) {
   var rng = random.new(seed)
-  slow_board = drawn.random_keyboard(edit rng)
-  costs = costs_of(drawn.random_prices(edit rng))
-  var layout = drawn.random_layout(slow_board, edit rng)
+  var layout = on_random_board(edit rng)
   alter.add_held_combos(edit layout, edit rng)
-  plain = typist_for(slow_board, layout, costs)
-  var line = List<Char>()
-  for _ in 0..40 { line.push(rng.choice(plain.alphabet().keys()) else return) }
+  plain = layout
   added = alter.add_layer(edit layout, "xy".char_list()[..rng.below(3)], edit rng)
   alter.hold_on_spare_combos(edit layout, added)
-  expect ranked_amounts(typist_for(slow_board, layout, costs), line) == ranked_amounts(plain, line)
+  expect_tie(plain, layout, edit rng)
 }
 
 // Such a layer can count under a waiting layer, or one that leads to shift. These have neither.
 test "adding a layer that only repeats the first one changes no ranked amount" (seed: u64) {
   var rng = random.new(seed)
-  slow_board = drawn.random_keyboard(edit rng)
-  costs = costs_of(drawn.random_prices(edit rng))
-  var layout = drawn.random_layout(slow_board, edit rng)
+  var layout = on_random_board(edit rng)
   alter.add_held_combos(edit layout, edit rng)
   alter.keep_shift_on_first_layer(edit layout)
-  plain = typist_for(slow_board, layout, costs)
-  var line = List<Char>()
-  for _ in 0..40 { line.push(rng.choice(plain.alphabet().keys()) else return) }
+  plain = layout
   added = alter.add_layer(edit layout, [], edit rng)
   alter.hold_on_spare_combos(edit layout, added)
   if each(false, true) { alter.offer_on_spare_keys(edit layout, added) }
   alter.repeat_first_layer(edit layout, added, edit rng)
-  repeating = typist_for(slow_board, layout, costs)
-  expect repeating.alphabet() == plain.alphabet()
-  expect ranked_amounts(repeating, line) == ranked_amounts(plain, line)
+  expect typist_for(layout, usual_costs).alphabet() == typist_for(plain, usual_costs).alphabet()
+  expect_tie(plain, layout, edit rng)
 }
 
 // The first layer types nothing, so shift is never of use without one of the others.
 test "a shift that's on every later layer is as good as one that's on the first too" (seed: u64) {
   var rng = random.new(seed)
-  slow_board = drawn.random_keyboard(edit rng)
-  costs = costs_of(drawn.random_prices(edit rng))
-  var layout = drawn.random_layout(slow_board, edit rng)
+  var layout = on_random_board(edit rng)
   alter.empty_first_layer(edit layout)
   keys = drawn.key_or_pair(layout, edit rng)
   if keys is [1 | 2] { return }  // Shift would take the place of a layer's key.
   alter.share_hold(edit layout, keys, 0, first: 1)
-  nested = typist_for(slow_board, layout, costs)
-  var line = List<Char>()
-  for _ in 0..40 { line.push(rng.choice(nested.alphabet().keys()) else return) }
+  nested = layout
   alter.share_hold(edit layout, keys, 0, first: 0)
-  expect ranked_amounts(nested, line) == ranked_amounts(typist_for(slow_board, layout, costs), line)
+  expect_tie(nested, layout, edit rng)
 }
