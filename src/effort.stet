@@ -133,15 +133,18 @@ pub fn Tally.effort(self, costs: Costs) -> Widths {
     + costs.hold * @holds
 }
 
-// What ways to type are compared by. Each amount settles a tie in those before it.
-pub fn Tally.ranked(self, costs: Costs) -> (Int, Int, Int, Int) {
-  claim result == @rank(costs)
+// What ways to type are compared by: effort, travel, repeats and stretches, in that order. Each
+// amount settles a tie in those before it.
+pub type Burden = (Int, Int, Int, Int)
+
+pub fn Tally.burden(self, costs: Costs) -> Burden {
+  claim result == @exact_burden(costs)
 
   (@effort(costs).units, @travel.units, @repeats, @stretches)
 }
 
 // The same for claims, whose sums can't overflow.
-pub spec fn Tally.rank(self, costs: Costs) -> (Int, Int, Int, Int) {
+pub spec fn Tally.exact_burden(self, costs: Costs) -> Burden {
   (@amount(:effort(costs)), @amount(:travel), @amount(:repeats), @amount(:stretches))
 }
 

@@ -13,18 +13,18 @@ import ./syntax { Mistake }
 
 type Keymaps = List<cli.File> where it.size > 0
 type RowCount = Int where it >= 1
-type Cost = board.Thousandths where 0 <= it <= 1000
+type CostOption = board.Thousandths where 0 <= it <= 1000
 
 // Types your own text on several keyboard layouts, and ranks them by effort.
 data Options {
-  folder: cli.File,        // your writing and code
-  board: cli.File,         // where the keys are, and which finger presses each
-  keymaps: Keymaps,        // the layouts to compare
-  top: RowCount = 5,       // show the N worst sequences of each kind
-  repeat_cost: Cost = 3,   // cost of a same-finger repeat, in key widths of travel
-  stretch_cost: Cost = 2,  // cost of a stretch
-  press_cost: Cost = 1,    // cost of a press
-  hold_cost: Cost = 0.25,  // cost of holding a key through one stroke
+  folder: cli.File,              // your writing and code
+  board: cli.File,               // where the keys are, and which finger presses each
+  keymaps: Keymaps,              // the layouts to compare
+  top: RowCount = 5,             // show the N worst sequences of each kind
+  repeat_cost: CostOption = 3,   // cost of a same-finger repeat, in key widths of travel
+  stretch_cost: CostOption = 2,  // cost of a stretch
+  press_cost: CostOption = 1,    // cost of a press
+  hold_cost: CostOption = 0.25,  // cost of holding a key through one stroke
 }
 
 Options is cli.Cli { folder as "FOLDER", board as "BOARD", keymaps as "KEYMAP" }

@@ -234,14 +234,14 @@ pub fn Cheapest.then(self, next: Cheapest) -> Cheapest {
 
 pub fn Cheapest.travel(self) -> Int { @low[Int(Measure.travel)] }
 
-// The amounts in the ranking's four columns.
-pub fn Cheapest.ranked(self) -> List<Int> {
+// Effort, travel, repeats and stretches, as in the ranking's four columns.
+pub fn Cheapest.burden(self) -> List<Int> {
   [@effort, @travel(), @low[Int(Measure.repeats)], @low[Int(Measure.stretches)]]
 }
 
 fn Cheapest.consider(edit self, other: Cheapest) {
-  if other.ranked() < @ranked() { self = other }
-  if other.ranked() > @ranked() { return }
+  if other.burden() < @burden() { self = other }
+  if other.burden() > @burden() { return }
   for at in 0..@low.size {
     @low[at] = min(@low[at], other.low[at])
     @high[at] = max(@high[at], other.high[at])

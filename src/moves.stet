@@ -2,7 +2,7 @@
 part proofs/moves
 
 import ./board { Board }
-import ./effort { Costs, Figure, Tally }
+import ./effort { Burden, Costs, Figure, Tally }
 import ./keymap { Keymap }
 import ./route { Leg }
 import ./ways { Ending, Endings }
@@ -48,21 +48,21 @@ pub fn Setup.new(take keyboard: Board, take layout: Keymap, costs: Costs) -> Set
   Setup { keyboard, layout, costs, endings, resting: [ways.rest()] }
 }
 
-// The costs of all the moves for a pair.
+// The burdens of all the moves for a pair.
 pub fn Setup.leg(self, pair: Pair) -> Leg {
   claim @is_leg_for(pair, result)
 
   from_count = @endings_for(pair.first).size
-  costs = List.filled_by(@endings_for(pair.second).size, to => {
+  steps = List.filled_by(@endings_for(pair.second).size, to => {
     List.filled_by(from_count, from => @step(Move { pair, from, to }))
   })
 
-  Leg { from_count, costs }
+  Leg { from_count, steps }
 }
 
 fn Setup.step(self, move: Move) -> route.Step? {
   work = try @known_work(move)
-  Frozen.of(work.ranked(@costs))
+  Frozen.of(work.burden(@costs))
 }
 
 pub fn Setup.work(self, move: Move) -> Tally {
@@ -134,7 +134,7 @@ spec fn Setup.is_least_work_for(self, move: Move, work: Tally) -> Bool {
   })
     and every way in to.ways {
       if way.presses_only_as_needed(previous, @keyboard, @layout) {
-        work.rank(@costs) <= way.rank_after(previous, @keyboard, @costs)
+        work.exact_burden(@costs) <= way.burden_after(previous, @keyboard, @costs)
       }
     }
 }
@@ -165,18 +165,18 @@ pub spec fn Setup.total_for(self, pair: Pair, moves: [Move], figure: Figure) -> 
 
 pub spec fn Setup.is_leg_for(self, pair: Pair, leg: Leg) -> Bool {
   leg.from_count == @choices(pair.first)
-    and leg.costs.size == @choices(pair.second)
-    and every to in 0..leg.costs.size {
-      every from in 0..leg.from_count { @is_step_for(Move { pair, from, to }, leg.costs[to][from]) }
+    and leg.steps.size == @choices(pair.second)
+    and every to in 0..leg.steps.size {
+      every from in 0..leg.from_count { @is_step_for(Move { pair, from, to }, leg.steps[to][from]) }
     }
 }
 
-// A move has a cost just if it's allowed.
+// A move has a burden just if it's allowed.
 spec fn Setup.is_step_for(self, move: Move, step: route.Step?) -> Bool {
-  cost = step else return not @presses_only_as_needed(move)
+  burden = step else return not @presses_only_as_needed(move)
   @presses_only_as_needed(move)
     and @counts_cheapest_strokes(move)
-    and cost.value == @ranked([move])
+    and burden.value == @total_burden([move])
     and @amount(move, :characters) == Int(move.pair.second is not none)
 }
 
@@ -193,8 +193,8 @@ spec fn have_same_pairs(one: [Move], other: [Move]) -> Bool {
   one.size == other.size and every at in 0..one.size { one[at].pair == other[at].pair }
 }
 
-// All that a layout is ranked by.
-pub spec fn Setup.ranked(self, moves: [Move]) -> (Int, Int, Int, Int) {
+// All that a layout is judged by.
+pub spec fn Setup.total_burden(self, moves: [Move]) -> Burden {
   (
     @total(moves, :effort(@costs)),
     @total(moves, :travel),
@@ -208,6 +208,8 @@ pub spec fn Setup.ranked(self, moves: [Move]) -> (Int, Int, Int, Int) {
 pub spec fn Setup.is_cheapest(self, moves: [Move]) -> Bool {
   opaque
   @is_way(moves) and every other: List<Move> {
-    if @is_way(other) and have_same_pairs(other, moves) { @ranked(moves) <= @ranked(other) }
+    if @is_way(other) and have_same_pairs(other, moves) {
+      @total_burden(moves) <= @total_burden(other)
+    }
   }
 }

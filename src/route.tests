@@ -1,9 +1,9 @@
-fn leg_of(rows: List<List<Cost?>>) -> Frozen<Leg> {
-  costs = rows.map(row => row.map(cost => cost.map(allowed => Frozen.of(allowed))))
-  Frozen.of(Leg { from_count: costs[0].size, costs })
+fn leg_of(rows: List<List<Burden?>>) -> Frozen<Leg> {
+  steps = rows.map(row => row.map(burden => burden.map(allowed => Frozen.of(allowed))))
+  Frozen.of(Leg { from_count: steps[0].size, steps })
 }
 
-// A leg whose costs have only a first amount.
+// A leg whose steps have only a first amount.
 fn leg(amounts: List<List<Int?>>) -> Frozen<Leg> {
   leg_of(amounts.map(row => row.map(amount => amount.map(first => (first, 0, 0, 0)))))
 }
@@ -17,7 +17,7 @@ test "a step that isn't allowed is never taken, nor one from a choice that no ro
 }
 
 test "each amount outweighs all those after it" {
-  ties: [(Cost, Cost)] = [
+  ties: [(Burden, Burden)] = [
     ((2, 0, 0, 0), (1, 9, 9, 9)),
     ((1, 2, 0, 0), (1, 1, 9, 9)),
     ((1, 1, 2, 0), (1, 1, 1, 9)),

@@ -4,7 +4,7 @@ import ./effort { Figure, Tally }
 import ./moves { Move, Pair, Setup, pairs_in }
 import ./route { Leg }
 
-// The costs between a pair's endings, and how often each (from, to) of them has been chosen.
+// The steps between a pair's endings, and how often each (from, to) of them has been chosen.
 data Link { pair: Pair, leg: Frozen<Leg>, uses: Map<(Size, Size), Int> = Map() }
 
 spec fn Link.amount(self, setup: Setup, figure: Figure) -> Int {
@@ -24,7 +24,7 @@ pub type Typist {
   claim every move in @made { @setup.presses_only_as_needed(move) }
   // The strokes that are counted for each move type its character, and leave nothing waiting.
   claim every move in @made { @setup.counts_cheapest_strokes(move) }
-  // Each pair has one link, whose costs are the real ones.
+  // Each pair has one link, whose steps are the real ones.
   claim every pair, id in @link_ids { id < @links.size and @links[id].pair == pair }
   claim every id, link in @links { @link_ids.get(link.pair) == id }
   claim every link in @links { @setup.is_leg_for(link.pair, link.leg) }
@@ -112,7 +112,7 @@ fn Typist.advance(edit self, pair: Pair, edit undecided: List<Size>) {
 
   id = @link_id(pair)
   undecided.push(id)
-  if @links[id].leg.costs.size == 1 {
+  if @links[id].leg.steps.size == 1 {
     @settle(undecided)
     undecided.clear()
   }
@@ -121,7 +121,7 @@ fn Typist.advance(edit self, pair: Pair, edit undecided: List<Size>) {
 fn Typist.settle(edit self, ids: [Size]) {
   proved require ids.size > 0 and every id in ids { id < @links.size }
   proved require @links[ids[0]].leg.from_count == 1
-    and @links[ids[ids.size - 1]].leg.costs.size == 1
+    and @links[ids[ids.size - 1]].leg.steps.size == 1
   proved require @has_typed_cheaply()
   claim identical(@setup, old @setup) and @has_typed_cheaply()
   claim @pairs() == (old self).pairs() + (old self).pairs_of(ids)
@@ -141,8 +141,8 @@ fn Typist.settle(edit self, ids: [Size]) {
 fn Typist.count_use(edit self, id: Size, from: Size, to: Size) {
   proved require id < @links.size
     and from < @links[id].leg.from_count
-    and to < @links[id].leg.costs.size
-    and @links[id].leg.costs[to][from] is not none
+    and to < @links[id].leg.steps.size
+    and @links[id].leg.steps[to][from] is not none
   claim identical(@setup, old @setup) and @has_links_of(old self)
   claim @made == old @made + [Move { pair: (old @links)[id].pair, from, to }]
 
@@ -155,7 +155,7 @@ spec fn Typist.has_links_of(self, earlier: Typist) -> Bool {
     and every id, link in earlier.links { @links[id].pair == link.pair }
 }
 
-// A pair's costs are worked out the first time that it's met.
+// A pair's steps are worked out the first time that it's met.
 fn Typist.link_id(edit self, pair: Pair) -> Size {
   claim result < @links.size and @links[result].pair == pair
   claim identical(@setup, old @setup) and @has_links_of(old self) and @made == old @made

@@ -1,7 +1,7 @@
 import random
 import tasks
 import ./board { Finger, Widths }
-import ./effort { Costs }
+import ./effort { Burden, Costs }
 import ./keymap
 import ./model
 import ./model/alter
@@ -402,10 +402,10 @@ test "with a hold that layers share, the effort is the least that a slow typist 
   expect_slow_typist_agrees(layout, drawn.random_prices(edit rng), edit rng)
 }
 
-fn ranked_amounts(take hands: Typist, line: [Char]) -> (Widths, Widths, Int, Int) {
+fn burden_of(take hands: Typist, line: [Char]) -> Burden {
   hands.type_passage(line)
   total = hands.total_work()
-  (total.effort(hands.setup.costs), total.travel, total.repeats, total.stretches)
+  (total.effort(hands.setup.costs).units, total.travel.units, total.repeats, total.stretches)
 }
 
 // At random costs, a line of the first layout's characters comes out the same on both.
@@ -414,7 +414,7 @@ fn expect_tie(first: model.Layout, second: model.Layout, edit rng: random.Rng) {
   hands = typist_for(first, costs)
   var line = List<Char>()
   for _ in 0..40 { line.push(rng.choice(hands.alphabet().keys()) else return) }
-  expect ranked_amounts(typist_for(second, costs), line) == ranked_amounts(hands, line)
+  expect burden_of(typist_for(second, costs), line) == burden_of(hands, line)
 }
 
 test "adding layers that the text has no use for changes no ranked amount" (seed: u64) {

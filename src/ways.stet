@@ -2,7 +2,7 @@
 part proofs/ways
 
 import ./board { Board, Key }
-import ./effort { Costs, Figure, Tally }
+import ./effort { Burden, Costs, Figure, Tally }
 import ./keymap { Effect, Keymap, Output }
 import ./strokes { Hold, Stroke }
 
@@ -102,9 +102,11 @@ fn shortlist(ways: [Way], costs: Costs) -> List<Way> {
 
 fn cheapest(rivals: [Way], costs: Costs) -> Way {
   claim any way in rivals { identical(result, way) }
-  claim every way in rivals { result.onward.rank(costs) <= way.onward.rank(costs) }
+  claim every way in rivals {
+    result.onward.exact_burden(costs) <= way.onward.exact_burden(costs)
+  }
 
-  rivals.min_by(way => way.onward.ranked(costs)) else panic("no group is empty")
+  rivals.min_by(way => way.onward.burden(costs)) else panic("no group is empty")
 }
 
 // The ways to type a character that end on the same keys. What follows can't tell them apart, so
@@ -133,14 +135,15 @@ pub fn Ending.work_after(self, previous: Stroke, keyboard: Board, costs: Costs) 
 
   claim every way in @ways {
     if way.first().can_follow(previous) {
-      result is some(work) and work.rank(costs) <= way.rank_after(previous, keyboard, costs)
+      result is some(work)
+        and work.exact_burden(costs) <= way.burden_after(previous, keyboard, costs)
     }
   }
 
   var best: Tally? = none
   for way in @ways {
     work = way.work_after(previous, keyboard) else continue
-    if best is some(rival) and rival.ranked(costs) <= work.ranked(costs) { continue }
+    if best is some(rival) and rival.burden(costs) <= work.burden(costs) { continue }
     best = work
   }
 

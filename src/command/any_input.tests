@@ -146,6 +146,6 @@ fn expect_places(report: Str, totals: [Cheapest]) {
 
 // The amounts that places go by.
 fn as_shown(total: Cheapest) -> List<Int> {
-  amounts = total.ranked()
+  amounts = total.burden()
   amounts[..2].map(length => printed.tenths(length)) + amounts[2..]
 }

@@ -1,4 +1,4 @@
-// Why searching a piece at a time, over cached costs, finds the cheapest way to type it all.
+// Why searching a piece at a time, over cached steps, finds the cheapest way to type it all.
 part of moves
 
 // Two cheapest ways make a cheapest way, if one starts where the other ends.
@@ -9,7 +9,7 @@ pub proof fn cheapest_joined(setup: Setup, before: [Move], after: [Move]) {
 
   prove every other: List<Move> {
     if setup.is_way(other) and have_same_pairs(other, before + after) {
-      setup.ranked(before + after) <= setup.ranked(other)
+      setup.total_burden(before + after) <= setup.total_burden(other)
     }
   } by {
     (head, tail) = (other[..before.size], other[before.size..])
@@ -32,17 +32,17 @@ pub proof fn cheapest_route_is_cheapest_way(
   require legs.size > 0, are_legs_for(setup, pairs, legs), route.is_route(legs, choices)
   require every other: List<Size> {
     if route.is_route(legs, other) {
-      route.cost_up_to(legs, choices, legs.size) <= route.cost_up_to(legs, other, legs.size)
+      route.burden_up_to(legs, choices, legs.size) <= route.burden_up_to(legs, other, legs.size)
     }
   }
 
   claim setup.is_cheapest(along(pairs, choices))
 
   chosen = along(pairs, choices)
-  route_costs_its_moves(setup, legs, choices, chosen, legs.size)
+  route_adds_up_its_moves(setup, legs, choices, chosen, legs.size)
   prove every other: List<Move> {
     if setup.is_way(other) and have_same_pairs(other, chosen) {
-      setup.ranked(chosen) <= setup.ranked(other)
+      setup.total_burden(chosen) <= setup.total_burden(other)
     }
   } by {
     stops = [other[0].from] + other.map(move => move.to)
@@ -50,11 +50,11 @@ pub proof fn cheapest_route_is_cheapest_way(
       other[at].from == stops[at] and other[at].to == stops[at + 1]
     }
 
-    route_costs_its_moves(setup, legs, stops, other, legs.size)
+    route_adds_up_its_moves(setup, legs, stops, other, legs.size)
   }
 }
 
-proof fn route_costs_its_moves(
+proof fn route_adds_up_its_moves(
   setup: Setup,
   legs: [Frozen<Leg>],
   stops: [Size],
@@ -66,7 +66,9 @@ proof fn route_costs_its_moves(
     setup.is_leg_for(move.pair, legs[at]) and move.from == stops[at] and move.to == stops[at + 1]
   }
 
-  claim route.cost_up_to(legs, stops, count) == setup.ranked(moves[..count])
+  claim route.burden_up_to(legs, stops, count) == setup.total_burden(moves[..count])
 
-  if count > 0 { route_costs_its_moves(setup, legs, stops, moves, count - 1) }
+  if count > 0 {
+    route_adds_up_its_moves(setup, legs, stops, moves, count - 1)
+  }
 }

@@ -113,12 +113,7 @@ pub spec fn Way.amount_after(self, previous: Stroke, keyboard: Board, figure: Fi
   move_amount(previous, @first(), keyboard, figure) + amount_along(@strokes, keyboard, figure)
 }
 
-pub spec fn Way.rank_after(
-  self,
-  previous: Stroke,
-  keyboard: Board,
-  costs: Costs,
-) -> (Int, Int, Int, Int) {
+pub spec fn Way.burden_after(self, previous: Stroke, keyboard: Board, costs: Costs) -> Burden {
   (
     @amount_after(previous, keyboard, :effort(costs)),
     @amount_after(previous, keyboard, :travel),
@@ -145,7 +140,7 @@ spec fn are_among(kept: [Way], all: [Way]) -> Bool {
 spec fn Way.is_as_good_as(self, other: Way, costs: Costs) -> Bool {
   keys_of(@first()) == keys_of(other.first())
     and keys_of(@last()) == keys_of(other.last())
-    and @onward.rank(costs) <= other.onward.rank(costs)
+    and @onward.exact_burden(costs) <= other.onward.exact_burden(costs)
 }
 
 spec fn Way.is_join_of(self, start: Way, rest: Way, keyboard: Board) -> Bool {
