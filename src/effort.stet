@@ -1,7 +1,8 @@
 // What it takes to go from one stroke to the next. A finger that a stroke doesn't use is at home
 // during it, so the two strokes alone decide what the move between them costs.
 import ./board { Board, Finger, Key, Point, Widths, finger_count }
-import ./strokes { Hold, Stroke }
+import ./grips { Hold }
+import ./strokes { Stroke }
 
 // A cost is the travel that takes the same effort. The range keeps totals from overflowing.
 pub type Cost = Widths where 0 <= it <= 1000

@@ -1,61 +1,7 @@
 // Finds every stroke that a pair of hands can make on a keymap, and what each one gives.
-import ./board { Board, Finger, Key }
-import ./keymap { Combo, Effect, Keymap, Output }
-
-// A key that's held, or a combo, whose other key is the partner.
-pub data Hold { key: Key, partner: Key? = none, effect: Effect }
-
-// The keys go in order of position, so it's the same hold however each layer writes the combo.
-fn Hold.of_combo(combo: Combo, effect: Effect) -> Hold {
-  keys = [combo.first, combo.second].sorted_by(key => (key.center.x, key.center.y))
-  Hold { key: keys[0], partner: keys[1], effect }
-}
-
-pub fn Hold.is_combo(self) -> Bool { @partner is not none }
-
-fn Hold.occupies(self, finger: Finger) -> Bool {
-  @key.finger == finger or @partner?.finger == finger
-}
-
-pub spec fn Hold.keys(self) -> [Key] {
-  if @partner is some(partner) { [@key, partner] } else { [@key] }
-}
-
-fn key_count(holds: [Hold]) -> Int {
-  claim result == holds.sum(hold => hold.keys().size)
-
-  holds.size + holds.count(hold => hold.is_combo())
-}
-
-// All that's held down at once. The holds are in order of finger, so equal sets compare equal.
-pub type Grip { pub readonly holds: List<Hold> = [] }
-  // No finger holds two keys, unless they're the two of one combo.
-  claim every i in 0..@holds.size {
-    every j in 0..i { share_no_finger(@holds[i].keys(), @holds[j].keys()) }
-  }
-
-spec fn share_no_finger(keys: [Key], others: [Key]) -> Bool {
-  every key in keys {
-    every other in others { key.finger != other.finger }
-  }
-}
-
-fn Grip.occupies(self, finger: Finger) -> Bool { @holds.any(hold => hold.occupies(finger)) }
-
-fn Grip.effects(self) -> List<Effect> { @holds.map(hold => hold.effect) }
-
-fn Grip.is_within(self, other: Grip) -> Bool { @holds.all(hold => other.holds.has(hold)) }
-
-// The grip with one more key or combo held, or none if a finger that it takes is busy.
-fn Grip.plus(self, added: Hold) -> Grip? {
-  if @occupies(added.key.finger) { return none }
-  if added.partner is some(partner) and @occupies(partner.finger) { return none }
-  var holds = @holds
-  holds.insert(@holds.count(hold => Int(hold.key.finger) < Int(added.key.finger)), added)
-  Grip { holds }
-}
-
-fn Grip.minus(self, lifted: Hold) -> Grip { Grip { holds: @holds.filter(hold => hold != lifted) } }
+import ./board { Board, Key }
+import ./grips { Grip, HeadStarts, Hold, is_worth_adding, key_count, share_no_finger }
+import ./keymap { Effect, Keymap, Output }
 
 // A tap of one key, or of the two of a combo, while the grip is held.
 pub type Stroke {
@@ -63,11 +9,8 @@ pub type Stroke {
   pub readonly taps: List<Key>,
   pub readonly waiting: List<Effect>,  // what one-shot keys have turned on for it
   pub readonly gives: Output?,         // none for the hands at rest
-  // The parts of the grip from which the rest of it can be pressed. Not every part will do, since a
-  // layer can cover the shift key or another layer's key, and a key that the stroke doesn't need
-  // has to be down already. But a part that can't be held by itself may do, as no stroke is made
-  // with it.
-  head_starts: Frozen<Set<Grip>>,
+  // Those of the grip's head starts that have each key which the stroke doesn't need.
+  head_starts: HeadStarts,
 }
   // A finger that's holding a key never taps one.
   claim every hold in @grip.holds { share_no_finger(hold.keys(), @taps) }
@@ -85,11 +28,11 @@ pub fn rest() -> Stroke {
   claim result.taps.is_empty() and result.grip.holds.is_empty() and result.waiting.is_empty()
 
   Stroke {
-    grip: Grip {},
+    grip: grips.empty(),
     taps: [],
     waiting: [],
     gives: none,
-    head_starts: Frozen.of(Set.of([Grip {}])),
+    head_starts: Frozen.of(Set.of([grips.empty()])),
   }
 }
 
@@ -188,11 +131,9 @@ pub fn repertoire(keyboard: Board, layout: Keymap, waiting: [Effect] = []) -> Re
     }
   }
 
-  var found: Repertoire = Map(), known = Map<Grip, Frozen<Set<Grip>>>()
-  for grip in holdable_grips(keyboard, layout) {
-    if grip.holds.any(hold => waiting.has(hold.effect)) { continue }
+  var found: Repertoire = Map()
+  for (grip, head_starts) in grips.holdable(keyboard, layout, waiting) {
     effects = grip.effects() + waiting
-    head_starts = head_starts_of(grip, keyboard, layout, edit known)
     for taps in keys_and_combos(keyboard, layout, effects) {
       output = output_of(keyboard, layout, grip, taps, waiting) else continue
       if output is :one_shot(effect) and not is_worth_adding(effect, effects, layout) { continue }
@@ -304,7 +245,7 @@ fn stroke_of(
   taps: [Key],
   waiting: [Effect],
   gives: Output,
-  head_starts: Frozen<Set<Grip>>,
+  head_starts: HeadStarts,
 ) -> Stroke? {
   proved require 1 <= taps.size <= 2
   proved require every hold in grip.holds { not waiting.has(hold.effect) }
@@ -368,71 +309,4 @@ pub fn Stroke.relies_on(
   not (@gives is some(output)
     and known[others].get(output) is some(ways)
     and ways.any(other => other.is_part_of(self)))
-}
-
-// Every grip that can be reached from nothing, by pressing one key or combo after another. Smaller
-// ones come first.
-fn holdable_grips(keyboard: Board, layout: Keymap) -> List<Grip> {
-  var reached = Set.of([Grip {}]), waiting = Deque<Grip>()
-  waiting.push_back(Grip {})
-  while waiting.pop_front() is some(grip) {
-    for larger in larger_grips(grip, keyboard, layout) {
-      if not reached.has(larger) { waiting.push_back(larger) }
-      reached.add(larger)
-    }
-  }
-
-  reached.keys()
-}
-
-// A grip is its own head start, and has those of each grip from which one more press leads to it.
-fn head_starts_of(
-  grip: Grip,
-  keyboard: Board,
-  layout: Keymap,
-  edit known: Map<Grip, Frozen<Set<Grip>>>,
-) -> Frozen<Set<Grip>> {
-  if known.get(grip) is some(found) { return found }
-  var starts = Set.of([grip])
-  for hold in grip.holds {
-    smaller = grip.minus(hold)
-    if holds_offered(keyboard, layout, smaller.effects()).has(hold) {
-      starts.add_all(head_starts_of(smaller, keyboard, layout, edit known).value)
-    }
-  }
-
-  known[grip] = Frozen.of(starts)
-  known[grip]
-}
-
-// The grips that one more press leads to.
-fn larger_grips(grip: Grip, keyboard: Board, layout: Keymap) -> List<Grip> {
-  effects = grip.effects()
-  var found = List<Grip>()
-  for hold in holds_offered(keyboard, layout, effects) {
-    if not is_worth_adding(hold.effect, effects, layout) { continue }
-    if grip.plus(hold) is some(larger) { found.push(larger) }
-  }
-
-  found
-}
-
-// Each key and combo that has square brackets while these effects are held.
-fn holds_offered(keyboard: Board, layout: Keymap, held: [Effect]) -> List<Hold> {
-  var found = List<Hold>()
-  for index, key in keyboard.keys {
-    if layout.binding(index, held).hold is some(effect) { found.push(Hold { key, effect }) }
-  }
-
-  for combo in layout.combos(held) {
-    if combo.binding.hold is some(effect) { found.push(Hold.of_combo(combo, effect)) }
-  }
-
-  found
-}
-
-// Nobody holds or taps a key for an effect that's on. Nor does any stroke need a blank layer, and
-// each one that's tried would multiply the ways to search.
-fn is_worth_adding(effect: Effect, on: [Effect], layout: Keymap) -> Bool {
-  not on.has(effect) and not (effect is :layer(layer) and layout.is_blank(layer))
 }

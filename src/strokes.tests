@@ -143,7 +143,7 @@ test "a layer isn't needed to reach a held combo that it repeats, whichever key 
 // Each layer has the key to the next, under the next finger. The last has a character on every key.
 test "nine fingers can hold nested layers, and then only the tenth can type" {
   keyboard = board.parse(
-    Finger.all.map(finger => "{finger.name} {Int(finger)} 0 {finger.label} home").join("\n")
+    board.Finger.all.map(finger => "{finger.name} {Int(finger)} 0 {finger.label} home").join("\n")
   )
   var text = ""
   for layer in 0..9 {

@@ -3,8 +3,9 @@ part proofs/ways
 
 import ./board { Board, Key }
 import ./effort { Burden, Costs, Figure, Tally }
+import ./grips { Hold }
 import ./keymap { Effect, Keymap, Output }
-import ./strokes { Hold, Stroke }
+import ./strokes { Stroke }
 
 // Strokes that are made one after another.
 pub type Way {
