@@ -5,7 +5,9 @@
 //       L     T
 import ./board { Board, Key }
 import ./effort { Costs }
+import ./grips { Hold }
 import ./keymap
+import ./needs
 import ./strokes
 
 pub const usual_costs = Costs { repeat: 3, stretch: 2, press: 1, hold: 0.25 }
@@ -35,7 +37,7 @@ pub fn small_keymap(text: Str) -> keymap.Keymap { keymap.parse(text, small_board
 // The strokes that type each character by themselves.
 pub fn character_strokes(keyboard: Board, keymap_text: Str) -> Map<Char, List<strokes.Stroke>> {
   var found = Map<Char, List<strokes.Stroke>>()
-  for output, options in strokes.repertoire(keyboard, keymap.parse(keymap_text, keyboard)) {
+  for output, options in needs.allowed_strokes(keyboard, keymap.parse(keymap_text, keyboard)) {
     if output is :character(typed) { found[typed] = options }
   }
 
@@ -44,4 +46,24 @@ pub fn character_strokes(keyboard: Board, keymap_text: Str) -> Map<Char, List<st
 
 pub fn strokes_in(keymap_text: Str) -> Map<Char, List<strokes.Stroke>> {
   character_strokes(small_board(), keymap_text)
+}
+
+pub fn spelled_strokes(keymap_text: Str, character: Char) -> Text {
+  all = strokes_in(keymap_text)
+  spelled(all.get(character) else return "")
+}
+
+// Lists strokes by their keys, with the held keys in brackets.
+pub fn spelled(found: [strokes.Stroke]) -> Text {
+  words = found.map(stroke => {
+    held = stroke.grip.holds.map(hold => "[{name_of_hold(hold)}]").join("")
+    held + stroke.taps.map(tap => name_of(tap)).join("+")
+  })
+
+  words.sorted().join(" ")
+}
+
+fn name_of_hold(hold: Hold) -> Text {
+  partner = hold.partner else return name_of(hold.key)
+  "{name_of(hold.key)}+{name_of(partner)}"
 }

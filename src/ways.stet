@@ -5,6 +5,7 @@ import ./board { Board, Key }
 import ./effort { Burden, Costs, Figure, Tally }
 import ./grips { Hold }
 import ./keymap { Effect, Keymap, Output }
+import ./needs { Judge, is_allowed }
 import ./strokes { Stroke }
 
 // Strokes that are made one after another.
@@ -206,7 +207,7 @@ fn ways_to_type(keyboard: Board, layout: Keymap, costs: Costs) -> Map<Char, List
   found
 }
 
-// What some one-shot strokes have left waiting, and which of that no stroke has relied on yet.
+// What some one-shot strokes have left waiting, and which of that no stroke has needed yet.
 data Pending { waiting: List<Effect> = [], unused: List<Effect> = [] }
 
 // The effects are kept in order, so that ways which leave the same things waiting meet.
@@ -216,8 +217,8 @@ fn with_effect(effects: [Effect], added: Effect) -> List<Effect> {
   (effects + [added]).sorted_by(effect => if effect is :layer(layer) { layer } else { 0 })
 }
 
-// A stroke relies on one layer at most, which is the one that its key or combo is on, and only the
-// last stroke can rely on shift. So a one-shot stroke never lowers the number of unused effects,
+// A stroke needs one layer at most, which is the one that its key or combo is on, and only the
+// last stroke can need shift. So a one-shot stroke never lowers the number of unused effects,
 // and the last stroke can use just two. Stopping there saves trying every set of one-shot keys.
 const max_unused = 2
 
@@ -226,7 +227,7 @@ const max_unused = 2
 fn ways_to_give(keyboard: Board, layout: Keymap, costs: Costs) -> Map<Output, List<Way>> {
   claim give_their_outputs(result, keyboard, layout)
 
-  var found = Map<Output, List<Way>>(), known = Map<List<Effect>, strokes.Repertoire>()
+  var found = Map<Output, List<Way>>(), judge = Judge(keyboard, layout)
   var unfinished = Map.of_pairs([(Pending {}, List<Way>())])
   while unfinished.size > 0 {
     invariant give_their_outputs(found, keyboard, layout) and lead_in(unfinished, keyboard, layout)
@@ -236,17 +237,15 @@ fn ways_to_give(keyboard: Board, layout: Keymap, costs: Costs) -> Map<Output, Li
       invariant give_their_outputs(found, keyboard, layout) and lead_in(longer, keyboard, layout)
 
       lead_ins = shortlist(so_far, costs)
-      for output, options in strokes.repertoire(keyboard, layout, pending.waiting) {
+      for output, options in needs.allowed_strokes(keyboard, layout, pending.waiting) {
         invariant give_their_outputs(found, keyboard, layout) and lead_in(longer, keyboard, layout)
 
         for stroke in options {
           invariant give_their_outputs(found, keyboard, layout)
             and lead_in(longer, keyboard, layout)
 
-          prove stroke.is_allowed(keyboard, layout)
-          unused = pending.unused.filter(
-            effect => not stroke.relies_on(effect, keyboard, layout, edit known)
-          )
+          prove is_allowed(stroke, keyboard, layout)
+          unused = pending.unused.filter(effect => not judge.needs_waiting(stroke, effect))
           if output is :one_shot(effect) {
             if unused.size >= max_unused { continue }
             next = Pending {
@@ -270,7 +269,7 @@ fn ways_to_give(keyboard: Board, layout: Keymap, costs: Costs) -> Map<Output, Li
 
 // A stroke that has nothing waiting is a way by itself.
 fn ending_with(stroke: Stroke, lead_ins: [Way], keyboard: Board, layout: Keymap) -> List<Way> {
-  proved require stroke.is_allowed(keyboard, layout)
+  proved require is_allowed(stroke, keyboard, layout)
     and all_play(lead_ins, [], stroke.waiting, keyboard, layout)
   claim every waiting: List<Effect> {
     if stroke.leaves(waiting) {

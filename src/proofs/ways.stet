@@ -24,7 +24,7 @@ spec fn Way.plays(
 ) -> Bool {
   opaque
   @is_measured(keyboard)
-    and (every stroke in @strokes { stroke.is_allowed(keyboard, layout) })
+    and (every stroke in @strokes { is_allowed(stroke.value, keyboard, layout) })
     and @first().waiting.is_empty()
     and given_by(@strokes) == outputs
     and @last().leaves(waiting)
@@ -86,7 +86,11 @@ pub spec fn Way.presses_only_as_needed(
   opaque
   every at, stroke in @strokes {
     before = if at == 0 { previous } else { @strokes[at - 1].value }
-    stroke.presses_only_as_needed(before, stroke.peers(keyboard, layout))
+    needs.presses_only_as_needed(
+      stroke.value,
+      before,
+      needs.peers_of(stroke.value, keyboard, layout),
+    )
   }
 }
 
