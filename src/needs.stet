@@ -103,6 +103,14 @@ fn needs_held(stroke: Stroke, hold: Hold, plainest: Plainest) -> Bool {
   not plainest.strokes.any(other => is_part_of(other, stroke) and not other.grip.holds.has(hold))
 }
 
+// What some one-shot strokes have left waiting, and which of that no stroke has needed yet.
+pub data Pending { waiting: List<Effect> = [], unneeded: List<Effect> = [] }
+
+// A stroke needs one layer at most, which is the one that its key or combo is on, and only the last
+// stroke can need shift. So a one-shot stroke never lowers the number of unneeded things, and the
+// last stroke can need just two. Stopping there saves trying every set of one-shot keys.
+const max_unneeded = 2
+
 // Judges which waiting things a layout's strokes need. That takes the strokes for when one of them
 // isn't waiting, so it keeps the plainest of those once it has found them.
 pub type Judge {
@@ -113,8 +121,34 @@ pub type Judge {
 
 pub fn Judge.new(take keyboard: Board, take layout: Keymap) -> Judge { Judge { keyboard, layout } }
 
+// What's pending once the stroke is made. It's none if something that waits could never be needed.
+pub fn Judge.pending_after(edit self, pending: Pending, stroke: Stroke) -> Pending? {
+  proved require stroke.waiting == pending.waiting
+  claim if result is some(later) { stroke.leaves(later.waiting) }
+
+  unneeded = pending.unneeded.filter(effect => not @needs_waiting(stroke, effect))
+  if stroke.gives is some(:one_shot(added)) {
+    if unneeded.size >= max_unneeded { return none }
+    return Pending {
+      waiting: with_effect(pending.waiting, added),
+      unneeded: with_effect(unneeded, added),
+    }
+  }
+
+  // A character or a dead key uses everything up, so this was the last chance to need it.
+  if unneeded.is_empty() { Pending {} } else { none }
+}
+
+// The effects are kept in order, so that ways which leave the same things waiting meet. Shift comes
+// before any layer, so no two effects tie.
+fn with_effect(effects: [Effect], added: Effect) -> List<Effect> {
+  claim is_permutation(result, effects + [added])
+
+  (effects + [added]).sorted_by(effect => if effect is :layer(layer) { Int(layer) } else { -1 })
+}
+
 // Whether the stroke needs this one of the things that are waiting.
-pub fn Judge.needs_waiting(edit self, stroke: Stroke, effect: Effect) -> Bool {
+fn Judge.needs_waiting(edit self, stroke: Stroke, effect: Effect) -> Bool {
   others = stroke.waiting.filter(each => each != effect)
   if not @plainest_while.has(others) {
     all = strokes.repertoire(@keyboard, @layout, others)

@@ -5,7 +5,7 @@ import ./board { Board, Key }
 import ./effort { Burden, Costs, Figure, Tally }
 import ./grips { Hold }
 import ./keymap { Effect, Keymap, Output }
-import ./needs { Judge, is_allowed }
+import ./needs { Judge, Pending, is_allowed }
 import ./strokes { Stroke }
 
 // Strokes that are made one after another.
@@ -57,20 +57,20 @@ fn Way.then(self, next: Way, keyboard: Board) -> Way? {
 // Each of `before` followed by each of `after`, where that's allowed.
 fn joined(before: [Way], after: [Way], keyboard: Board) -> List<Way> {
   proved require every start in before {
-    every rest in after {
+    every next in after {
       start.is_measured(keyboard)
-        and rest.is_measured(keyboard)
-        and start.last().leaves(rest.first().waiting)
+        and next.is_measured(keyboard)
+        and start.last().leaves(next.first().waiting)
     }
   }
 
   claim every way in result {
     any start in before {
-      any rest in after { way.is_join_of(start, rest, keyboard) }
+      any next in after { way.is_join_of(start, next, keyboard) }
     }
   }
 
-  before.flat_map(start => after.filter_map(rest => start.then(rest, keyboard)))
+  before.flat_map(start => after.filter_map(next => start.then(next, keyboard)))
 }
 
 // The keys that are held and tapped.
@@ -207,68 +207,53 @@ fn ways_to_type(keyboard: Board, layout: Keymap, costs: Costs) -> Map<Char, List
   found
 }
 
-// What some one-shot strokes have left waiting, and which of that no stroke has needed yet.
-data Pending { waiting: List<Effect> = [], unused: List<Effect> = [] }
-
-// The effects are kept in order, so that ways which leave the same things waiting meet.
-fn with_effect(effects: [Effect], added: Effect) -> List<Effect> {
-  claim is_permutation(result, effects + [added])
-
-  (effects + [added]).sorted_by(effect => if effect is :layer(layer) { layer } else { 0 })
-}
-
-// A stroke needs one layer at most, which is the one that its key or combo is on, and only the
-// last stroke can need shift. So a one-shot stroke never lowers the number of unused effects,
-// and the last stroke can use just two. Stopping there saves trying every set of one-shot keys.
-const max_unused = 2
-
 // The ways to get each character or dead key out of the layout, with no dead key before it. Each is
 // any number of one-shot strokes, all of them needed, and then the stroke that uses them up.
 fn ways_to_give(keyboard: Board, layout: Keymap, costs: Costs) -> Map<Output, List<Way>> {
   claim give_their_outputs(result, keyboard, layout)
 
-  var found = Map<Output, List<Way>>(), judge = Judge(keyboard, layout)
-  var unfinished = Map.of_pairs([(Pending {}, List<Way>())])
-  while unfinished.size > 0 {
-    invariant give_their_outputs(found, keyboard, layout) and lead_in(unfinished, keyboard, layout)
-
-    var longer = Map<Pending, List<Way>>()
-    for pending, so_far in unfinished {
-      invariant give_their_outputs(found, keyboard, layout) and lead_in(longer, keyboard, layout)
-
-      lead_ins = shortlist(so_far, costs)
-      for output, options in needs.allowed_strokes(keyboard, layout, pending.waiting) {
-        invariant give_their_outputs(found, keyboard, layout) and lead_in(longer, keyboard, layout)
-
-        for stroke in options {
-          invariant give_their_outputs(found, keyboard, layout)
-            and lead_in(longer, keyboard, layout)
-
-          prove is_allowed(stroke, keyboard, layout)
-          unused = pending.unused.filter(effect => not judge.needs_waiting(stroke, effect))
-          if output is :one_shot(effect) {
-            if unused.size >= max_unused { continue }
-            next = Pending {
-              waiting: with_effect(pending.waiting, effect),
-              unused: with_effect(unused, effect),
-            }
-
-            longer.get_or_insert(next, []).append(ending_with(stroke, lead_ins, keyboard, layout))
-          } else if unused.is_empty() {
-            found.get_or_insert(output, []).append(ending_with(stroke, lead_ins, keyboard, layout))
-          }
-        }
-      }
+  var search = Search { keyboard, layout, judge: Judge(keyboard, layout) }
+  search.try_each_stroke(Pending {}, [])
+  while search.unfinished.size > 0 {
+    for pending, lead_ins in replace(edit search.unfinished, Map()) {
+      search.try_each_stroke(pending, shortlist(lead_ins, costs))
     }
-
-    unfinished = longer
   }
 
-  found
+  search.finished
 }
 
-// A stroke that has nothing waiting is a way by itself.
-fn ending_with(stroke: Stroke, lead_ins: [Way], keyboard: Board, layout: Keymap) -> List<Way> {
+// The ways that have been found so far. An unfinished one has only one-shot strokes, and is a
+// lead-in to longer ones.
+type Search {
+  keyboard: Board,
+  layout: Keymap,
+  judge: Judge,
+  finished: Map<Output, List<Way>> = Map(),
+  unfinished: Map<Pending, List<Way>> = Map(),
+}
+  claim give_their_outputs(@finished, @keyboard, @layout)
+  claim lead_in(@unfinished, @keyboard, @layout)
+
+// Follows the lead-ins with each stroke that can come next.
+fn Search.try_each_stroke(edit self, pending: Pending, lead_ins: [Way]) {
+  proved require all_play(lead_ins, [], pending.waiting, @keyboard, @layout)
+
+  for output, options in needs.allowed_strokes(@keyboard, @layout, pending.waiting) {
+    for stroke in options {
+      later = @judge.pending_after(pending, stroke) else continue
+      longer = followed_by(lead_ins, stroke, @keyboard, @layout)
+      if output is :one_shot(_) {
+        @unfinished.get_or_insert(later, []).append(longer)
+      } else {
+        @finished.get_or_insert(output, []).append(longer)
+      }
+    }
+  }
+}
+
+// Each lead-in, and then the stroke. A stroke that has nothing waiting is a way by itself.
+fn followed_by(lead_ins: [Way], stroke: Stroke, keyboard: Board, layout: Keymap) -> List<Way> {
   proved require is_allowed(stroke, keyboard, layout)
     and all_play(lead_ins, [], stroke.waiting, keyboard, layout)
   claim every waiting: List<Effect> {

@@ -147,8 +147,8 @@ spec fn Way.is_as_good_as(self, other: Way, costs: Costs) -> Bool {
     and @onward.exact_burden(costs) <= other.onward.exact_burden(costs)
 }
 
-spec fn Way.is_join_of(self, start: Way, rest: Way, keyboard: Board) -> Bool {
-  identical(@strokes[..], start.strokes + rest.strokes) and @is_measured(keyboard)
+spec fn Way.is_join_of(self, start: Way, next: Way, keyboard: Board) -> Bool {
+  identical(@strokes[..], start.strokes + next.strokes) and @is_measured(keyboard)
 }
 
 proof fn amounts_add_up(before: [Frozen<Stroke>], after: [Frozen<Stroke>], keyboard: Board) {
