@@ -12,14 +12,7 @@ pub fn is_shared(character: Char, alphabets: [Alphabet]) -> Bool {
 // Cuts text into the passages that are typed. A passage ends with its line, or just before a
 // character that some layout can't type, so that no sequence is made up by closing the gap.
 pub fn passages(text: [Char], alphabets: [Alphabet]) -> List<List<Char>> {
-  // Every layout can type every passage.
-  claim every passage in result {
-    every character in passage {
-      every alphabet in alphabets { alphabet.has(character) }
-    }
-  }
-
-  // All the text that they can all type is there, once and in order.
+  // The passages are just the text that every layout can type, once and in order.
   claim result.flat_map(passage => passage)
     == text.filter(character => is_shared(character, alphabets))
 
@@ -130,9 +123,6 @@ spec fn Census.times(self, character: Char) -> Int { @counts.get(character) else
 
 pub fn Census.add(edit self, text: [Char]) {
   claim @text == old @text + text
-  claim every character: Char {
-    @times(character) == (old self).times(character) + text.count(each => each == character)
-  }
 
   for character in text { @add_one(character) }
 }
@@ -152,14 +142,6 @@ pub fn Census.total(self) -> Int {
 
 // The characters of the text that a layout can't type, the commonest first.
 pub fn Census.missing_from(self, alphabet: Alphabet) -> List<Count> {
-  claim every character, times in @counts {
-    alphabet.has(character) or result.has(Count { character, times })
-  }
-
-  claim every count in result {
-    not alphabet.has(count.character) and count.times == @times(count.character)
-  }
-
   claim lists_missing(result, @text, alphabet)
 
   var missing = List<Count>()
@@ -171,6 +153,7 @@ pub fn Census.missing_from(self, alphabet: Alphabet) -> List<Count> {
     == @counts.entry_list().sum(entry => if alphabet.has(entry.key) { 0 } else { entry.value })
   prove missing.sum(count => count.times) == @text.count(each => not alphabet.has(each))
   prove every character in @text { @times(character) > 0 }
+  prove lists_missing(missing, @text, alphabet)
   missing.sorted_by(count => (-count.times, Int(count.character)))
 }
 

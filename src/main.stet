@@ -50,6 +50,7 @@ fn layout_name(path: Str, all: [Text]) -> Str {
   if is_taken or short.is_empty() { path } else { short }
 }
 
+// Nothing calls this lemma. It stands as a claim by itself.
 pub proof fn names_tell_layouts_apart(all: [Text], one: Size, other: Size) {
   require one < all.size and other < all.size
   claim all[one].is_empty() or not layout_name(all[one], all).is_empty()

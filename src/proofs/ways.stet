@@ -178,7 +178,7 @@ pub proof fn allowed_if_it_can_start(
 }
 
 // Moves are measured from an ending's one stroke. They're the same from the last stroke of any of
-// its ways.
+// its ways. Nothing calls this lemma. It stands as a claim by itself.
 pub proof fn ending_stands_for_its_ways(ending: Ending, at: Size, next: Stroke, keyboard: Board) {
   require at < ending.ways.size
   claim ending.ways[at].last().grip == ending.stroke().grip
