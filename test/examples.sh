@@ -2,6 +2,7 @@
 # Runs the example layouts on several megabytes, including one very long line, and checks the
 # printed totals against each other and against the text.
 set -eu
+. "$(dirname "$0")/figures.sh"
 examples=$(dirname "$0")/../examples
 
 mkdir text
@@ -13,14 +14,9 @@ printf 'ééé' > text/accents
 
 "$PROGRAM" text "$examples/split42.board" "$examples"/*.keymap > report
 
-tr -d , < report | awk -v typable="$typable" '
-  function check(name, got, expected) {
-    if (got != expected) { print name ": expected " expected ", but got " got; failed = 1 }
-    checks++
-  }
+check_figures 9 '
   $1 == "ranked" { check("ranked characters", $2, typable + 0) }
   /^Characters that/ { check("missing characters", $NF, $3 == "french" ? 0 : 3) }
   $1 ~ /^(left|right)-/ { for (column = 2; column <= 8; column += 2) sum[column] += $column }
   $1 == "total" { for (column = 2; column <= 8; column += 2) check("presses", $column, sum[column]) }
-  END { check("checks made", checks, 9); exit failed }
-'
+' typable="$typable"

@@ -1,6 +1,7 @@
 #!/bin/sh
 # Types 5 MB of French on the example with dead keys and one-shot keys.
 set -eu
+. "$(dirname "$0")/figures.sh"
 examples=$(dirname "$0")/../examples
 
 # This line has 66 characters with its enter, and 10 of them take a dead key.
@@ -9,21 +10,12 @@ yes "À Noël, l'élève reçut 12 gâteaux (30 €) : « Où êtes-vous ? » É
 
 timeout 60 "$PROGRAM" text "$examples/split42.board" "$examples/french.keymap" > report
 
-tr -d , < report | awk '
-  function check(name, got, expected) {
-    if (got != expected) { print name ": expected " expected ", but got " got; failed = 1 }
-    checks++
-  }
-  /^[A-Z]/ { section = $1 }
+check_figures 3 '
   $1 == "ranked" { check("ranked characters", $2, 66 * 64000) }
   section == "Layers" && $1 == "french" {
     check("dead keys", $6, 10 * 64000)
     extra_presses = $2 + $3 + $5 + $6
   }
   $1 ~ /^(left|right)-/ { presses += $2 }
-  END {
-    check("presses", presses, 66 * 64000 + extra_presses)
-    check("checks made", checks, 3)
-    exit failed
-  }
+  END { check("presses", presses, 66 * 64000 + extra_presses) }
 '

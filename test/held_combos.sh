@@ -1,6 +1,7 @@
 #!/bin/sh
 # Types 4.5 MB on the example QWERTY, with combos in place of its layer keys, shift keys and enter.
 set -eu
+. "$(dirname "$0")/figures.sh"
 examples=$(dirname "$0")/../examples
 
 cat > held.keymap <<END
@@ -22,12 +23,7 @@ yes 'A 1 2 ()' | head -n 500000 > text/lines
 
 timeout 60 "$PROGRAM" text "$examples/split42.board" held.keymap > report
 
-tr -d , < report | awk -v lines=500000 '
-  function check(name, got, expected) {
-    if (got != expected) { print name ": expected " expected ", but got " got; failed = 1 }
-    checks++
-  }
-  /^[A-Z]/ { section = $1 }
+check_figures 7 '
   $1 == "ranked" { check("ranked characters", $2, 9 * lines) }
   section == "Layers" && $1 == "held" {
     check("layer switches", $2, 2 * lines)
@@ -37,5 +33,4 @@ tr -d , < report | awk -v lines=500000 '
   }
   $1 == "left-thumb" { check("left thumb presses", $2, 4 * lines) }
   $1 == "total" { check("presses", $2, 16 * lines) }
-  END { check("checks made", checks, 7); exit failed }
-'
+' lines=500000
