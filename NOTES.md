@@ -40,9 +40,7 @@ Text:
 - A file with a zero byte in it isn't text.
 
 Boards and keymaps:
-- Positions are from -1000 to 1000 and costs from 0 to 1000, with at most three decimals.
-- A keymap is refused if a combo is `__` or `--`, or is too wide for the one finger that has both of
-  its keys.
+- A keymap is refused if a combo is too wide for the one finger that has both of its keys.
 - Shift with tab or enter types nothing. Any other character with no shifted form is unchanged.
 - A `dead` line needs no key that uses it, but a dead key without a `dead` line is refused where it's
   first used. Dead keys and layers may share a name.
@@ -52,17 +50,20 @@ Typing:
 - A layer may be let go and pressed again, as another layer switch, to let an earlier layer's combo
   go down.
 - A held key leads to another if the other can't be held for the same layer, or for shift, without it.
-- The stroke after a dead key is judged by the pair's first character. So with `dead acute e é E é`,
-  shift may go down for the E, though e would type é too.
+- A key can't go down early, at a dead key, for the capital that follows. The stroke after a dead key
+  is judged by the pair's first character. So with `dead acute e é E é`, shift may go down for the E,
+  though e would type é too.
 - A key that's let go just before a stroke isn't held in it. So `{shift}` can follow a held shift.
 - Equally good ways don't share the load. If they tie on effort, travel, repeats and stretches, the
   first one found is used, so one of two home space keys gets every press.
 
 The report:
 - A layout is named after its file, without `.keymap`, or by its path if that's blank or ambiguous.
-- A layout has three places, for travel, repeats and stretches, and an overall one by effort.
+- Pressing a key or combo to hold it, or tapping a one-shot key, is one layer switch or shift. A combo
+  also counts as a combo, whatever it does.
+- If any keymap has a `dead` line, the report also counts the strokes that give a dead key.
+- Choosing the cheapest way, and ordering the worst pairs, use the amounts before they're rounded.
 - Two one-finger combos that land on the same spot don't make a same-finger repeat.
 - A stretch is measured from each finger's latest key. So G and then the combo of D and F isn't one,
   though the reverse order is. Thumbs never count in a stretch, and staying stretched doesn't count
   again.
-- The worst sequences are ordered by what they add over the whole text.
