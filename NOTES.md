@@ -62,8 +62,10 @@ The report:
 - Pressing a key or combo to hold it, or tapping a one-shot key, is one layer switch or shift. A combo
   also counts as a combo, whatever it does.
 - If any keymap has a `dead` line, the report also counts the strokes that give a dead key.
+- A pair of characters is charged for the moves to all of its second character's strokes.
 - Choosing the cheapest way, and ordering the worst pairs, use the amounts before they're rounded.
-- Two one-finger combos that land on the same spot don't make a same-finger repeat.
+- A finger that presses both keys of a combo lands midway between them. Two such combos that land on
+  the same spot don't make a same-finger repeat.
 - A stretch is measured from each finger's latest key. So G and then the combo of D and F isn't one,
   though the reverse order is. Thumbs never count in a stretch, and staying stretched doesn't count
   again.
